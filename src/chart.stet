@@ -1,0 +1,68 @@
+// The restorer's chart of what remains of a floor.
+import ./grid { Frame, Point }
+
+// The letter that stands for a color.
+pub type Color = u8 where it is 'A'..='Z' | 'a'..='z'
+
+pub data Survivor { at: Point, color: Color }
+
+// The top left square is at (0, 0), and a missing square is none.
+pub data Chart { width: Size, rows: List<List<Color?>> }
+  where every row in rows { row.size == width }
+
+pub type Problem =
+  | no_squares
+  | bad_square(line: Int, found: Char)
+  | ragged_row(line: Int, squares: Int, expected: Int)
+
+pub fn Problem.message(self) -> Text {
+  match self {
+    :no_squares => "the chart has no squares"
+    :bad_square(line, found) => "line {line}: '{found}' isn't a letter from A to Z or a '?'"
+    :ragged_row(line, squares, expected) => "line {line}: this row has {squares.with_noun("square", "squares")}, but the first has {expected}"
+  }
+}
+
+fn parse_row(text: Str, line: Int) -> List<Color?> {
+  var row = List<Color?>()
+  for found in text.chars {
+    match found {
+      ' ' | '\t' => {}
+      '?' => row.push(none)
+      'A'..='Z' | 'a'..='z' => row.push(u8(Int(found)))
+      else => fail Problem.bad_square(line, found)
+    }
+  }
+
+  row
+}
+
+// Reads a row from each line, apart from blank lines and those that begin with #.
+pub fn parse(text: Str) -> Chart {
+  var rows = List<List<Color?>>()
+  for index, untrimmed in text.trim_prefix("\u{feff}").lines() {
+    line = untrimmed.trim()
+    if line.is_empty() or line.starts_with("#") { continue }
+
+    row = parse_row(line, index + 1)
+    if rows.first() is some(first) and row.size != first.size {
+      fail Problem.ragged_row(index + 1, row.size, first.size)
+    }
+
+    rows.push(row)
+  }
+
+  first = rows.first() else fail Problem.no_squares
+  Chart { width: first.size, rows }
+}
+
+pub fn Chart.frame(self) -> Frame { Frame { width: @width, height: @rows.size } }
+
+// Returns none for a square that is missing or off the chart.
+pub fn Chart.color_at(self, point: Point) -> Color? {
+  if @frame().has(point) { @rows[point.y][point.x] } else { none }
+}
+
+pub fn Chart.survivors(self) -> List<Survivor> {
+  @frame().points().filter_map(at => @color_at(at).map(color => Survivor { at, color }))
+}

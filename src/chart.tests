@@ -1,0 +1,24 @@
+test "letters are colors, and question marks are holes" {
+  chart = parse("ab?\n?Ba\n")
+  expect chart.frame() == Frame { width: 3, height: 2 }
+  expect chart.color_at(Point { x: 1, y: 1 }) == 'B'
+  expect chart.color_at(Point { x: 2, y: 0 }) is none
+  expect chart.color_at(Point { x: -1, y: 0 }) is none
+  expect chart.survivors().map(survivor => survivor.color) == ['a', 'b', 'B', 'a']
+}
+
+test "comments, blank lines, spaces and an editor's marks are ignored" {
+  expect parse("\u{feff}# The nave\r\n\r\n  a b\t? \r\n? B a") == parse("ab?\n?Ba\n")
+}
+
+test "a mistake is reported with its line" {
+  expect parse(each("", "# Nothing yet\n\n")) fails :no_squares
+  expect parse("# Nave\nab\na1") fails :bad_square(3, '1')
+  expect parse("aé") fails :bad_square(1, 'é')
+  expect parse("ab\n\nabc") fails :ragged_row(3, 3, 2)
+}
+
+test "any text is either read or refused" (text: Text) {
+  chart = parse(text) catch _ { return }
+  expect chart.width > 0
+}

@@ -1,0 +1,31 @@
+// Positions on the floor. x grows to the right and y grows downward, as in a chart.
+
+// A square, or a step from one square to another.
+pub data Point { x: Int, y: Int }
+
+// A rectangle of squares.
+pub data Frame { left: Int = 0, top: Int = 0, width: Size, height: Size }
+
+pub fn Frame.right(self) -> Int { @left + @width }
+pub fn Frame.bottom(self) -> Int { @top + @height }
+
+pub fn Frame.has(self, point: Point) -> Bool {
+  @left <= point.x < @right() and @top <= point.y < @bottom()
+}
+
+// Lists the squares in reading order.
+pub fn Frame.points(self) -> List<Point> {
+  var points = List<Point>()
+  for y in @top..@bottom() {
+    for x in @left..@right() { points.push(Point { x, y }) }
+  }
+
+  points
+}
+
+test "a frame lists its squares in reading order" {
+  frame = Frame { left: -1, top: 4, width: 2, height: 2 }
+  expect frame.points().map(point => (point.x, point.y)) == [(-1, 4), (0, 4), (-1, 5), (0, 5)]
+  expect frame.points().all(point => frame.has(point))
+  expect not frame.has(Point { x: 1, y: 4 }) and not frame.has(Point { x: 0, y: 6 })
+}
