@@ -3,6 +3,16 @@
 // A square, or a step from one square to another.
 pub data Point { x: Int, y: Int }
 
+pub const origin = Point { x: 0, y: 0 }
+
+pub fn Point.plus(self, other: Point) -> Point { Point { x: @x + other.x, y: @y + other.y } }
+pub fn Point.minus(self, other: Point) -> Point { Point { x: @x - other.x, y: @y - other.y } }
+pub fn Point.times(self, factor: Int) -> Point { Point { x: @x * factor, y: @y * factor } }
+pub fn Point.dot(self, other: Point) -> Int { @x * other.x + @y * other.y }
+
+// This is zero when the two steps are parallel.
+pub fn Point.cross(self, other: Point) -> Int { @x * other.y - @y * other.x }
+
 // A rectangle of squares.
 pub data Frame { left: Int = 0, top: Int = 0, width: Size, height: Size }
 

@@ -1,0 +1,65 @@
+// The ways to lay a grid of squares over itself.
+import ./grid { Point }
+
+// The eight ways to turn or flip the grid about the square at (0, 0). Each takes (x, y) to
+// (xx * x + xy * y, yx * x + yy * y).
+pub table Turn    | xx: Int | xy: Int | yx: Int | yy: Int {
+  upright         | 1       | 0       | 0       | 1
+  half            | -1      | 0       | 0       | -1
+  clockwise       | 0       | -1      | 1       | 0
+  anticlockwise   | 0       | 1       | -1      | 0
+  flip_vertical   | -1      | 0       | 0       | 1
+  flip_horizontal | 1       | 0       | 0       | -1
+  flip_falling    | 0       | 1       | 1       | 0
+  flip_rising     | 0       | -1      | -1      | 0
+}
+
+pub fn Turn.apply(self, point: Point) -> Point {
+  Point { x: @xx * point.x + @xy * point.y, y: @yx * point.x + @yy * point.y }
+}
+
+// The turn that does `first` and then this one.
+fn Turn.after(self, first: Turn) -> Turn {
+  across = @apply(Point { x: first.xx, y: first.yx })
+  down = @apply(Point { x: first.xy, y: first.yy })
+  match (across.x, across.y, down.x, down.y) {
+    (1, 0, 0, 1) => :upright
+    (-1, 0, 0, -1) => :half
+    (0, 1, -1, 0) => :clockwise
+    (0, -1, 1, 0) => :anticlockwise
+    (-1, 0, 0, 1) => :flip_vertical
+    (1, 0, 0, -1) => :flip_horizontal
+    (0, 1, 1, 0) => :flip_falling
+    (0, -1, -1, 0) => :flip_rising
+    else => panic("two turns always make a turn")
+  }
+}
+
+// A turn and then a shift. Every repeat, mirror, rotation and sliding reflection is one of these.
+pub data Move { turn: Turn = :upright, shift: Point = grid.origin }
+
+pub fn Move.apply(self, point: Point) -> Point { @turn.apply(point).plus(@shift) }
+
+// The move that does `first` and then this one.
+pub fn Move.after(self, first: Move) -> Move {
+  Move { turn: @turn.after(first.turn), shift: @apply(first.shift) }
+}
+
+pub proof fn after_does_both(second: Move, first: Move, point: Point) {
+  claim second.after(first).apply(point) == second.apply(first.apply(point))
+}
+
+test "a quarter turn goes clockwise on the page" {
+  expect Turn.clockwise.apply(Point { x: 2, y: 0 }) == Point { x: 0, y: 2 }
+}
+
+test "a mirror can run between two columns" {
+  mirror = Move { turn: :flip_vertical, shift: Point { x: 5, y: 0 } }
+  expect mirror.apply(Point { x: 2, y: 7 }) == Point { x: 3, y: 7 }
+  expect mirror.after(mirror) == Move {}
+}
+
+test "a sliding reflection, done twice, is a repeat" {
+  glide = Move { turn: :flip_horizontal, shift: Point { x: 3, y: 4 } }
+  expect glide.after(glide) == Move { shift: Point { x: 6, y: 0 } }
+}
