@@ -3,7 +3,7 @@ import ./grid { Point }
 import ./moves { Move, Turn }
 
 // A medallion has no repeats, a border has one, and an all-over pattern has two.
-pub type Lattice { pub readonly repeats: List<Point> = [] } where is_independent(repeats)
+pub data Lattice { repeats: List<Point> = [] } where is_independent(repeats)
 
 fn is_independent(repeats: [Point]) -> Bool {
   match repeats {

@@ -1,0 +1,56 @@
+// The mended floor: what survived, and what the votes put in the gaps.
+import ./chart { Chart, Color }
+import ./grid { Frame, Point }
+import ./poll { Poll }
+import ./vote { Verdict }
+
+pub type Square =
+  | kept(Color)
+  | disputed(original: Color, voted: Color?)  // `voted` is none after a tie.
+  | filled(Color)
+  | tied
+  | no_votes
+
+// Returns none for a square that is unknown.
+pub fn Square.color(self) -> Color? {
+  match self {
+    :kept(color) | :disputed(color, _) | :filled(color) => color
+    :tied | :no_votes => none
+  }
+}
+
+fn settle(charted: Color?, verdict: Verdict) -> Square {
+  match (charted, verdict) {
+    (some(original), :winner(voted)) if voted == original => :kept(original)
+    (some(original), :winner(voted)) => :disputed(original, voted)
+    (some(original), _) => :disputed(original, none)
+    (none, :winner(voted)) => :filled(voted)
+    (none, :tied) => :tied
+    (none, :no_votes) => :no_votes
+  }
+}
+
+// Squares keep the positions that they have on the chart.
+pub type Floor { pub readonly frame: Frame, pub readonly rows: List<List<Square>> }
+
+pub fn Floor.at(self, point: Point) -> Square { @rows[point.y - @frame.top][point.x - @frame.left] }
+
+pub fn mend(chart: Chart, poll: Poll, frame: Frame) -> Floor {
+  rows = List.filled_by(frame.height, row => List.filled_by(frame.width, column => {
+    point = Point { x: frame.left + column, y: frame.top + row }
+    settle(chart.color_at(point), poll.verdict_at(point))
+  }))
+
+  Floor { frame, rows }
+}
+
+// Writes the floor in the form of a chart.
+pub fn Floor.letters(self) -> Text {
+  var text = ""
+  for row in @rows {
+    for square in row { text.push(square.color() else '?') }
+    text.push('\n')
+  }
+
+  text
+}

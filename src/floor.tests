@@ -1,0 +1,33 @@
+import ./group { Group }
+import ./samples { group_of, move_of }
+
+fn mended(text: Str, group: Group) -> Floor {
+  charted = chart.parse(text)
+  mend(charted, Poll(group, charted.survivors()), charted.frame())
+}
+
+test "repeats and mirrors both vote" {
+  expect mended("ab??bc", group_of([(3, 0)])).letters() == "abcabc\n"
+  expect mended("a????b??", group_of([(4, 0)], [move_of(:flip_vertical, 3, 0)])).letters()
+    == "abbaabba\n"
+}
+
+test "an outvoted square keeps its color, and is marked" {
+  expect mended("aab?", group_of([(1, 0)])).rows
+    == [[:kept('a'), :kept('a'), :disputed('b', 'a'), :filled('a')]]
+}
+
+test "a tie marks both sides, and fills nothing" {
+  expect mended("ab?", group_of([(1, 0)])).rows
+    == [[:disputed('a', none), :disputed('b', none), :tied]]
+}
+
+test "a square that is missing from every repeat stays unknown" {
+  expect mended("a?a?", group_of([(2, 0)])).rows == [[:kept('a'), :no_votes, :kept('a'), :no_votes]]
+}
+
+test "a square on a mirror's axis votes only once" {
+  expect mended("b?\naa", group_of([], [move_of(:flip_falling, 0, 0)])).letters() == "ba\naa\n"
+  expect mended("a?b?", group_of([(2, 0)], [move_of(:flip_vertical, 0, 0)])).rows[0][0]
+    == :disputed('a', none)
+}
