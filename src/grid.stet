@@ -23,6 +23,23 @@ pub fn Frame.has(self, point: Point) -> Bool {
   @left <= point.x < @right() and @top <= point.y < @bottom()
 }
 
+// The smallest frame that holds all the points.
+pub fn frame_around(points: [Point]) -> Frame {
+  first = points.first() else return Frame { width: 0, height: 0 }
+  var low = first, high = first
+  for point in points {
+    low = Point { x: min(low.x, point.x), y: min(low.y, point.y) }
+    high = Point { x: max(high.x, point.x), y: max(high.y, point.y) }
+  }
+
+  Frame { left: low.x, top: low.y, width: high.x - low.x + 1, height: high.y - low.y + 1 }
+}
+
+// Where the square comes in reading order, or none if it's outside.
+pub fn Frame.index_of(self, point: Point) -> Int? {
+  if @has(point) { (point.y - @top) * @width + point.x - @left } else { none }
+}
+
 // Lists the squares in reading order.
 pub fn Frame.points(self) -> List<Point> {
   var points = List<Point>()
@@ -36,6 +53,8 @@ pub fn Frame.points(self) -> List<Point> {
 test "a frame lists its squares in reading order" {
   frame = Frame { left: -1, top: 4, width: 2, height: 2 }
   expect frame.points().map(point => (point.x, point.y)) == [(-1, 4), (0, 4), (-1, 5), (0, 5)]
+  expect frame.points().filter_map(point => frame.index_of(point)) == [0, 1, 2, 3]
+  expect frame_around(frame.points()) == frame
   expect frame.points().all(point => frame.has(point))
   expect not frame.has(Point { x: 1, y: 4 }) and not frame.has(Point { x: 0, y: 6 })
 }

@@ -1,0 +1,107 @@
+// Weighs the evidence for a move, by laying the surviving squares over themselves.
+import ./chart { Color, Survivor }
+import ./grid { Frame, Point }
+import ./lattice { Lattice }
+import ./moves { Move }
+
+pub type Evidence = Int where it >= 1
+
+pub data Limits {
+  evidence: Evidence,  // The fewest surviving squares that a symmetry has to overlap.
+  mismatches: Size,    // The most surviving squares that may disagree.
+}
+
+// How many squares there are of each color, by its letter.
+type Census { counts: [Int; 128] = [0; 128] }
+
+// The squares that aren't of the commonest color. They are what tells one pattern from another.
+fn Census.detail(self) -> Int { @counts.sum() - (@counts.max() else 0) }
+
+fn census_of(survivors: [Survivor]) -> Census {
+  var census = Census {}
+  for survivor in survivors { census.counts[survivor.color] += 1 }
+  census
+}
+
+// The allowance goes by detail and not by area, or a few dots on a plain ground could all be
+// dismissed as mistakes.
+pub fn default_limits(survivors: [Survivor]) -> Limits {
+  Limits {
+    evidence: max(6, survivors.size.ceil_div(4)),
+    mismatches: census_of(survivors).detail().ceil_div(20),
+  }
+}
+
+// The surviving squares of one color that fold onto one point. The tallest at each point leads.
+data Pile { at: Point, color: Color, count: Int, leads: Bool = false }
+
+// A chart that is folded by the repeats found so far, so that a square can be compared with any
+// copy of its partner, even where the partner itself is lost.
+pub type Overlay {
+  pub readonly lattice: Lattice,
+  piles: List<Pile>,
+  frame: Frame,
+  leaders: List<Pile?>,  // One for each square of the frame.
+  survivors: Size,
+  detail: Int,
+}
+
+pub fn Overlay.new(survivors: [Survivor], lattice: Lattice) -> Overlay {
+  var counts = Map<(Point, Color), Int>()
+  for survivor in survivors {
+    counts.increment((lattice.fold(survivor.at), survivor.color))
+  }
+
+  var piles = List<Pile>()
+  for (at, color), count in counts { piles.push(Pile { at, color, count }) }
+  piles.sort_by_int(pile => -pile.count)
+
+  frame = grid.frame_around(piles.map(pile => pile.at))
+  var leaders = List<Pile?>()
+  leaders.grow_to(frame.width * frame.height, none)
+  for edit pile in piles {
+    index = frame.index_of(pile.at) else panic("the frame holds every pile")
+    pile.leads = leaders[index] is none
+    if pile.leads { leaders[index] = pile }
+  }
+
+  detail = census_of(survivors).detail()
+  Overlay { lattice, piles, frame, leaders, survivors: survivors.size, detail }
+}
+
+pub data Fit {
+  // The surviving squares that land on another survivor, or on a repeat of one. A square that
+  // lands on itself or on its own repeat shows nothing, and isn't counted.
+  overlap: Int,
+
+  // Where two leading piles meet and differ, the vote will go against one of them, and this adds up
+  // the smaller. A pile meets at most two others, so at least half this many squares will disagree.
+  clashes: Int,
+}
+
+// Returns none if the move has too little evidence, or is sure to leave too many mismatches. Their
+// exact number depends on the other symmetries, and takes a poll.
+pub fn Overlay.fit(self, move: Move, limits: Limits) -> Fit? {
+  claim if result is some(fit) { fit.overlap >= limits.evidence }
+
+  var overlap = 0, clashes = 0, landed = Census {}
+  for pile in @piles {
+    image = @lattice.fold(move.apply(pile.at))
+    index = @frame.index_of(image) else continue
+    partner = @leaders[index] else continue
+    landed.counts[pile.color] += pile.count
+    if image != pile.at { overlap += pile.count }
+    if pile.leads and pile.color != partner.color {
+      clashes += min(pile.count, partner.count)
+      if clashes > 2 * limits.mismatches { return none }
+    }
+  }
+
+  if overlap < limits.evidence { return none }
+
+  // Plain ground matches itself anywhere, so the move has to take in some detail too: at least half
+  // of what that much evidence would hold on average.
+  if 2 * landed.detail() * @survivors < limits.evidence * @detail { return none }
+
+  Fit { overlap, clashes }
+}
