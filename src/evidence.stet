@@ -5,10 +5,11 @@ import ./lattice { Lattice }
 import ./moves { Move }
 
 pub type Evidence = Int where it >= 1
+pub type Allowance = Int where it >= 0
 
 pub data Limits {
-  evidence: Evidence,  // The fewest surviving squares that a symmetry has to overlap.
-  mismatches: Size,    // The most surviving squares that may disagree.
+  evidence: Evidence,     // The fewest surviving squares that a symmetry has to overlap.
+  mismatches: Allowance,  // The most surviving squares that may disagree.
 }
 
 // How many squares there are of each color, by its letter.
@@ -93,7 +94,7 @@ pub fn Overlay.fit(self, move: Move, limits: Limits) -> Fit? {
     if image != pile.at { overlap += pile.count }
     if pile.leads and pile.color != partner.color {
       clashes += min(pile.count, partner.count)
-      if clashes > 2 * limits.mismatches { return none }
+      if clashes.ceil_div(2) > limits.mismatches { return none }
     }
   }
 

@@ -3,18 +3,29 @@ import cli
 import io
 import system
 import ./chart
+import ./evidence { Allowance, Evidence, Limits }
+import ./floor
+import ./search
 
 // Finds the repeats and symmetries of a damaged floor, fills its holes and extends it.
 data Options {
   chart: cli.File?,  // letters for colors and ? for holes (default: standard input)
+  evidence: Evidence?,  // the fewest squares a symmetry must overlap (default: a quarter of them)
+  mismatches: Allowance?,  // the most squares that may disagree (default: 1 in 20 of the detail)
 }
 
 Options is cli.Cli { chart as "CHART" }
 
 fn run(options: Options) {
-  text = io.reader_or_stdin(options.chart?.path()).read_all().utf8_lossy()
-  survivors = chart.parse(text).survivors()
-  io.print_error("Surviving squares: {survivors.size}")
+  charted = chart.parse(io.reader_or_stdin(options.chart?.path()).read_all().utf8_lossy())
+  defaults = evidence.default_limits(charted.survivors())
+  limits = Limits {
+    evidence: options.evidence else defaults.evidence,
+    mismatches: options.mismatches else defaults.mismatches,
+  }
+
+  found = search.discover(charted, limits)
+  io.write_stdout(floor.mend(charted, found.poll, charted.frame()).letters())
 }
 
 fn report_error(exit_code: u8, message: Str) -> u8 {

@@ -2,13 +2,25 @@
 import server/scenarios { CommandResult, run_command }
 
 fn with_tool(scene: fn()) {
-  scenarios.run(main, autostart: false, files: [("in", "abab\nba?a\n")], scene)
+  scenarios.run(main, autostart: false, files: [("in", "abcabcaxcab?\n")], scene)
 }
 
 test "reads a file or standard input" with scenarios {
   with_tool(() => {
-    expect run_command("in") == CommandResult { stderr: "Surviving squares: 7\n" }
-    expect run_command("", input: "a?") == CommandResult { stderr: "Surviving squares: 1\n" }
+    expect run_command("in") == CommandResult { stdout: "abcabcaxcabc\n" }
+    expect run_command("", input: "a?") == CommandResult { stdout: "a?\n" }
+  })
+}
+
+test "the limits can be set" with scenarios {
+  with_tool(() => {
+    expect run_command("in --evidence 8 --mismatches 1").stdout == "abcabcaxcabc\n"
+    expect run_command("in --evidence 9").stdout == "abcabcaxcab?\n"
+    expect run_command("in --evidence 8 --mismatches 0").stdout == "abcabcaxcab?\n"
+    expect run_command("in --evidence 9223372036854775807").stdout == "abcabcaxcab?\n"
+    expect run_command("in --mismatches 9223372036854775807").exit_code == 0
+    expect run_command("in --evidence 0").exit_code == 2
+    expect run_command("in --mismatches -1").exit_code == 2
   })
 }
 

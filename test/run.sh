@@ -18,9 +18,9 @@ expect_text() {
   grep -qF -- "$2" "$1" || { echo "expected '$2' in $1, but got: $(cat "$1")"; exit 1; }
 }
 
-printf 'a\nb\n' > in
+echo 'abcabcab?abc' > in
 expect_exit 0 "$PROGRAM" in
-expect_text err 'Surviving squares: 2'
+expect_text out abcabcabcabc
 
 expect_exit 2 "$PROGRAM" missing
 expect_text err 'no such file or folder'
