@@ -3,7 +3,7 @@
 ## Open questions
 
 - **How much evidence is enough, and how many mismatches are allowed?** SPEC.md gives no numbers, so
-  both are options. By default a symmetry has to overlap a quarter of the surviving squares, and at
+  both are options. By default a symmetry has to overlap 30% of the surviving squares, and at
   least 6. One square may disagree for each 20 survivors, rounded up, that aren't of the commonest
   color. A design that is nearly symmetric on purpose needs `--mismatches 0`.
 - **Is a mismatch a pair of squares, or a square?** Here it's an original square that its relatives

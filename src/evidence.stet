@@ -28,7 +28,7 @@ fn census_of(survivors: [Survivor]) -> Census {
 // dismissed as mistakes.
 pub fn default_limits(survivors: [Survivor]) -> Limits {
   Limits {
-    evidence: max(6, survivors.size.ceil_div(4)),
+    evidence: max(6, (3 * survivors.size).ceil_div(10)),
     mismatches: census_of(survivors).detail().ceil_div(20),
   }
 }

@@ -38,5 +38,5 @@ test "one stray square clashes twice, and is still one mismatch" {
 test "the default limits follow the size of the chart, and its detail" {
   expect default_limits([]) == Limits { evidence: 6, mismatches: 0 }
   expect default_limits(chart.parse("aaaaaaaab".repeat(21)).survivors())
-    == Limits { evidence: 48, mismatches: 2 }
+    == Limits { evidence: 57, mismatches: 2 }
 }

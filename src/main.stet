@@ -9,8 +9,8 @@ import ./search
 
 // Finds the repeats and symmetries of a damaged floor, fills its holes and extends it.
 data Options {
-  chart: cli.File?,  // letters for colors and ? for holes (default: standard input)
-  evidence: Evidence?,  // the fewest squares a symmetry must overlap (default: a quarter of them)
+  chart: cli.File?,        // letters for colors and ? for holes (default: standard input)
+  evidence: Evidence?,     // the fewest squares a symmetry must overlap (default: 30% of them)
   mismatches: Allowance?,  // the most squares that may disagree (default: 1 in 20 of the detail)
 }
 

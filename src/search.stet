@@ -4,11 +4,13 @@ import ./evidence { Limits, Overlay }
 import ./grid { Frame, Point }
 import ./group { Group }
 import ./lattice { Lattice }
-import ./moves { Move }
+import ./moves { Move, Turn }
 import ./poll { Poll }
 
-// An accepted move, and how many surviving squares it overlaps.
-pub data Symmetry { move: Move, overlap: Int }
+// Why a move is believed: it overlaps this many surviving squares, or the repeats leave no choice.
+pub type Grounds = overlap(Int) | repeats
+
+pub data Symmetry { move: Move, grounds: Grounds }
 
 pub data Finding { poll: Poll, symmetries: List<Symmetry> = [] }
 
@@ -38,11 +40,80 @@ fn Finding.add_repeat(edit self, steps: [Point], survivors: [Survivor], limits: 
     move = Move { shift: step }
     fit = overlay.fit(move, limits) else continue
     @poll = poll_within(Group(lattice), survivors, limits) else continue
-    @symmetries.push(Symmetry { move, overlap: fit.overlap })
+    @symmetries.push(Symmetry { move, grounds: :overlap(fit.overlap) })
     return true
   }
 
   false
+}
+
+// Every move with this turn that lays part of the chart over itself, apart from those that differ
+// only by whole repeats, and those that would bring in a new repeat.
+fn moves_with(turn: Turn, frame: Frame, lattice: Lattice) -> List<Move> {
+  if not lattice.allows(turn) { return [] }
+
+  far = Point { x: frame.width - 1, y: frame.height - 1 }
+  turned = turn.apply(far)
+  reach = grid.frame_around([grid.origin, far, turned.times(-1), far.minus(turned)])
+  shifts = Set.of(reach.points().map(shift => lattice.fold(shift)))
+  plain = Group(lattice)
+  shifts.map(shift => Move { turn, shift }).filter(move => plain.with_move(move) is not none)
+}
+
+// Among equally good moves, the simpler kind is tried first. An anticlockwise turn always comes
+// with a clockwise one.
+const turns_to_try: List<Turn> = [
+  :flip_vertical,
+  :flip_horizontal,
+  :flip_falling,
+  :flip_rising,
+  :half,
+  :clockwise,
+]
+
+// The mirrors, rotations and sliding reflections that fit by themselves, the best supported first.
+fn candidates(overlay: Overlay, frame: Frame, limits: Limits) -> List<Move> {
+  var implied = List<Move>(), scored = List<(Move, Int)>()
+  for turn in turns_to_try {
+    for move in moves_with(turn, frame, overlay.lattice) {
+      if overlay.lattice.implies(move) {
+        implied.push(move)
+      } else if overlay.fit(move, limits) is some(fit) {
+        scored.push((move, fit.overlap - 2 * fit.clashes))
+      }
+    }
+  }
+
+  implied + scored.sorted_by(((_, agreeing)) => -agreeing).map(((move, _)) => move)
+}
+
+// Returns none unless every one of the moves has grounds of its own.
+fn justify(moves: [Move], overlay: Overlay, limits: Limits) -> List<Symmetry>? {
+  var symmetries = List<Symmetry>()
+  for move in moves {
+    if overlay.lattice.implies(move) {
+      symmetries.push(Symmetry { move, grounds: :repeats })
+    } else {
+      fit = try overlay.fit(move, limits)
+      symmetries.push(Symmetry { move, grounds: :overlap(fit.overlap) })
+    }
+  }
+
+  symmetries
+}
+
+// Adds each candidate that still fits along with those before it, and with all that they imply.
+fn Finding.add_turns(edit self, frame: Frame, survivors: [Survivor], limits: Limits) {
+  overlay = Overlay(survivors, @poll.group.lattice)
+  for move in candidates(overlay, frame, limits) {
+    if @poll.group.has_turn(move.turn) { continue }
+
+    group = @poll.group.with_move(move) else continue
+    added = group.moves.filter(each => not @poll.group.has_turn(each.turn))
+    symmetries = justify(added, overlay, limits) else continue
+    @poll = poll_within(group, survivors, limits) else continue
+    @symmetries += symmetries
+  }
 }
 
 pub fn discover(chart: Chart, limits: Limits) -> Finding {
@@ -53,5 +124,6 @@ pub fn discover(chart: Chart, limits: Limits) -> Finding {
     if not found.add_repeat(steps, survivors, limits) { break }
   }
 
+  found.add_turns(chart.frame(), survivors, limits)
   found
 }

@@ -1,3 +1,5 @@
+import ./samples { move_of }
+
 fn found_in(text: Str, limits: Limits? = none) -> Finding {
   charted = chart.parse(text)
   discover(charted, limits else evidence.default_limits(charted.survivors()))
@@ -38,4 +40,42 @@ test "sparse dots aren't dismissed as mistakes" {
 test "a border's matching edges don't make it repeat across" {
   rows = ["kkkk", "aaba", "abba", "aaab", "baaa", "kkkk"]
   expect repeats_in(rows.map(row => row.repeat(5)).join("\n")) == [(4, 0)]
+}
+
+fn turns_in(text: Str, limits: Limits? = none) -> List<Move> {
+  found_in(text, limits).poll.group.moves[1..].sorted_by(move => Int(move.turn))
+}
+
+test "a medallion has a mirror without any repeat, and it needn't be central" {
+  chart = "abccbad\nc?aaecd\nbbddbba"
+  expect repeats_in(chart) == []
+  expect turns_in(chart) == [move_of(:flip_vertical, 5, 0)]
+}
+
+test "a pinwheel has rotations and no mirror" {
+  expect turns_in("abca\ncd?b\nbddc\nacba")
+    == [move_of(:half, 3, 3), move_of(:clockwise, 3, 0), move_of(:anticlockwise, 0, 3)]
+}
+
+test "footprints have a sliding reflection" {
+  rows = ["aadddd", "bcdddd", "dddbcd", "dddaad"]
+  expect turns_in(rows.map(row => row.repeat(3)).join("\n")) == [move_of(:flip_horizontal, 3, 3)]
+}
+
+test "a checkerboard has every turn, by its repeats alone" {
+  found = found_in("abab\nba?a\nabab\nbaba")
+  expect found.symmetries.count(symmetry => symmetry.grounds is :repeats) == 7
+}
+
+test "a stripe that is lost everywhere isn't guessed from a mirror with no evidence" {
+  expect found_in("abc?abc?abc?\n".repeat(4)).poll.verdict_at(Point { x: 3, y: 0 }) == :no_votes
+}
+
+test "symmetries share one allowance" {
+  // The x breaks only the vertical mirror, and the y only the horizontal one, as each lies on the
+  // other's axis.
+  chart = "abyba\ncdedc\nxghgf\ncdedc\nabiba"
+  expect turns_in(chart, Limits { evidence: 16, mismatches: 1 }).size == 0
+  expect turns_in(chart, Limits { evidence: 16, mismatches: 3 }).size == 1
+  expect turns_in(chart, Limits { evidence: 16, mismatches: 4 }).size == 3
 }
