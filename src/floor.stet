@@ -35,6 +35,22 @@ pub type Floor { pub readonly frame: Frame, pub readonly rows: List<List<Square>
 
 pub fn Floor.at(self, point: Point) -> Square { @rows[point.y - @frame.top][point.x - @frame.left] }
 
+// The chart with a margin all round, less the outer rows and columns of the margin that no vote
+// reaches. So a border grows only along its length, and a whole medallion doesn't grow at all.
+pub fn extended_frame(chart: Chart, poll: Poll, margin: Size) -> Frame {
+  charted = chart.frame()
+  var low = grid.origin, high = Point { x: charted.width - 1, y: charted.height - 1 }
+  for y in -margin..charted.height + margin {
+    for x in -margin..charted.width + margin {
+      if poll.verdict_at(Point { x, y }) is :no_votes { continue }
+      low = Point { x: min(low.x, x), y: min(low.y, y) }
+      high = Point { x: max(high.x, x), y: max(high.y, y) }
+    }
+  }
+
+  grid.frame_around([low, high])
+}
+
 pub fn mend(chart: Chart, poll: Poll, frame: Frame) -> Floor {
   rows = List.filled_by(frame.height, row => List.filled_by(frame.width, column => {
     point = Point { x: frame.left + column, y: frame.top + row }

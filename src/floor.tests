@@ -1,9 +1,10 @@
 import ./group { Group }
 import ./samples { group_of, move_of }
 
-fn mended(text: Str, group: Group) -> Floor {
+fn mended(text: Str, group: Group, margin: Size = 0) -> Floor {
   charted = chart.parse(text)
-  mend(charted, Poll(group, charted.survivors()), charted.frame())
+  poll = Poll(group, charted.survivors())
+  mend(charted, poll, extended_frame(charted, poll, margin))
 }
 
 test "repeats and mirrors both vote" {
@@ -30,4 +31,22 @@ test "a square on a mirror's axis votes only once" {
   expect mended("b?\naa", group_of([], [move_of(:flip_falling, 0, 0)])).letters() == "ba\naa\n"
   expect mended("a?b?", group_of([(2, 0)], [move_of(:flip_vertical, 0, 0)])).rows[0][0]
     == :disputed('a', none)
+}
+
+test "an all-over pattern extends on every side" {
+  expect mended("ab\nb?", group_of([(1, 1), (-1, 1)]), margin: 1).letters()
+    == "abab\nbaba\nabab\nbaba\n"
+}
+
+test "a border extends only along its length" {
+  expect mended("abc\nd?f", group_of([(3, 0)]), margin: 2).letters() == "bcabcab\n?fd?fd?\n"
+}
+
+test "a mirror extends a medallion as far as its other side" {
+  expect mended("abcb", group_of([], [move_of(:flip_vertical, 4, 0)]), margin: 5).letters()
+    == "abcba\n"
+}
+
+test "the chart itself is never trimmed" {
+  expect mended("???\n?a?", group_of([]), margin: 3).letters() == "???\n?a?\n"
 }

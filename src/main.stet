@@ -10,6 +10,7 @@ import ./search
 // Finds the repeats and symmetries of a damaged floor, fills its holes and extends it.
 data Options {
   chart: cli.File?,        // letters for colors and ? for holes (default: standard input)
+  extend: Size = 4,        // how many squares to add on each side
   evidence: Evidence?,     // the fewest squares a symmetry must overlap (default: 30% of them)
   mismatches: Allowance?,  // the most squares that may disagree (default: 1 in 20 of the detail)
 }
@@ -25,7 +26,8 @@ fn run(options: Options) {
   }
 
   found = search.discover(charted, limits)
-  io.write_stdout(floor.mend(charted, found.poll, charted.frame()).letters())
+  frame = floor.extended_frame(charted, found.poll, options.extend)
+  io.write_stdout(floor.mend(charted, found.poll, frame).letters())
 }
 
 fn report_error(exit_code: u8, message: Str) -> u8 {

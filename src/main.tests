@@ -7,14 +7,14 @@ fn with_tool(scene: fn()) {
 
 test "reads a file or standard input" with scenarios {
   with_tool(() => {
-    expect run_command("in") == CommandResult { stdout: "abcabcaxcabc\n" }
+    expect run_command("in --extend 0") == CommandResult { stdout: "abcabcaxcabc\n" }
     expect run_command("", input: "a?") == CommandResult { stdout: "a?\n" }
   })
 }
 
 test "the limits can be set" with scenarios {
   with_tool(() => {
-    expect run_command("in --evidence 8 --mismatches 1").stdout == "abcabcaxcabc\n"
+    expect run_command("in --evidence 8 --mismatches 1").stdout == "cabcabcabcaxcabcabca\n"
     expect run_command("in --evidence 9").stdout == "abcabcaxcab?\n"
     expect run_command("in --evidence 8 --mismatches 0").stdout == "abcabcaxcab?\n"
     expect run_command("in --evidence 9223372036854775807").stdout == "abcabcaxcab?\n"
