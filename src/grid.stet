@@ -23,6 +23,17 @@ pub fn Frame.has(self, point: Point) -> Bool {
   @left <= point.x < @right() and @top <= point.y < @bottom()
 }
 
+pub fn Frame.corners(self) -> [Point; 4] {
+  right = @right() - 1
+  bottom = @bottom() - 1
+  [
+    Point { x: @left, y: @top },
+    Point { x: right, y: @top },
+    Point { x: @left, y: bottom },
+    Point { x: right, y: bottom },
+  ]
+}
+
 // The smallest frame that holds all the points.
 pub fn frame_around(points: [Point]) -> Frame {
   first = points.first() else return Frame { width: 0, height: 0 }

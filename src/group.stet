@@ -11,6 +11,10 @@ pub fn Group.new(lattice: Lattice) -> Group { Group { lattice, moves: [Move {}] 
 
 pub fn Group.has_turn(self, turn: Turn) -> Bool { @moves.any(move => move.turn == turn) }
 
+pub fn Group.has(self, other: Move) -> Bool {
+  @moves.any(move => move.turn == other.turn and @lattice.has(move.shift.minus(other.shift)))
+}
+
 // Adds a move and all that follows from it. Returns none if that would include a new repeat, as
 // two parallel mirrors do, because a repeat needs evidence of its own.
 pub fn Group.with_move(self, added: Move) -> Group? {
