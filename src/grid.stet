@@ -10,6 +10,8 @@ pub fn Point.minus(self, other: Point) -> Point { Point { x: @x - other.x, y: @y
 pub fn Point.times(self, factor: Int) -> Point { Point { x: @x * factor, y: @y * factor } }
 pub fn Point.dot(self, other: Point) -> Int { @x * other.x + @y * other.y }
 
+pub fn Point.length_squared(self) -> Int { @dot(self) }
+
 // This is zero when the two steps are parallel.
 pub fn Point.cross(self, other: Point) -> Int { @x * other.y - @y * other.x }
 

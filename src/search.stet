@@ -26,7 +26,7 @@ fn steps_within(frame: Frame) -> List<Point> {
   reach = Frame { left: 1 - frame.width, width: 2 * frame.width, height: frame.height }
   reach.points()
     .filter(step => step.x < frame.width and (step.y > 0 or step.x > 0))
-    .sorted_by(step => (step.dot(step), step.y, -step.x))
+    .sorted_by(step => (step.length_squared(), step.y, -step.x))
 }
 
 // Adds the first step that goes in a new direction and fits. Returns false if there is none.
