@@ -19,3 +19,48 @@ pub fn group_of(repeats: [(Int, Int)], moves: [Move] = []) -> Group {
 
   group
 }
+
+// Every kind of group that a square grid can have, by its name. They suit a chart of 24 by 24.
+pub fn catalog() -> List<(Text, Group)> {
+  vertical = move_of(:flip_vertical, 23, 0)
+  horizontal = move_of(:flip_horizontal, 0, 23)
+  falling = move_of(:flip_falling, 0, 0)
+  half = move_of(:half, 23, 23)
+  quarter = move_of(:clockwise, 23, 0)
+  glide = move_of(:flip_horizontal, 4, 23)
+  strip = [(8, 0)]
+  oblong = [(8, 0), (0, 6)]
+  square = [(8, 0), (0, 8)]
+  bricks = [(8, 0), (4, 5)]
+  [
+    ("No symmetry found", group_of([])),
+    ("Medallion, C2", group_of([], [half])),
+    ("Medallion, C4", group_of([], [quarter])),
+    ("Medallion, D1", group_of([], [falling])),
+    ("Medallion, D2", group_of([], [vertical, horizontal])),
+    ("Medallion, D4", group_of([], [vertical, falling])),
+    ("Border, p1", group_of([(5, 2)])),
+    ("Border, p11g", group_of(strip, [glide])),
+    ("Border, p11g", group_of([(5, 5)], [move_of(:flip_falling, 2, 3)])),
+    ("Border, p11m", group_of(strip, [horizontal])),
+    ("Border, p1m1", group_of(strip, [vertical])),
+    ("Border, p1m1", group_of([(0, 7)], [horizontal])),
+    ("Border, p2", group_of(strip, [half])),
+    ("Border, p2mg", group_of(strip, [vertical, glide])),
+    ("Border, p2mm", group_of(strip, [vertical, horizontal])),
+    ("All-over pattern, p1", group_of([(5, 1), (-2, 6)])),
+    ("All-over pattern, p2", group_of([(7, 1), (2, 6)], [half])),
+    ("All-over pattern, pm", group_of(oblong, [move_of(:flip_vertical, 0, 0)])),
+    ("All-over pattern, pm", group_of([(4, 4), (-5, 5)], [falling])),
+    ("All-over pattern, pg", group_of(oblong, [glide])),
+    ("All-over pattern, cm", group_of(bricks, [vertical])),
+    ("All-over pattern, cm", group_of([(7, 0), (0, 7)], [falling])),
+    ("All-over pattern, pmm", group_of(oblong, [vertical, horizontal])),
+    ("All-over pattern, pmg", group_of(oblong, [vertical, glide])),
+    ("All-over pattern, pgg", group_of(oblong, [glide, move_of(:flip_vertical, 0, 3)])),
+    ("All-over pattern, cmm", group_of(bricks, [vertical, horizontal])),
+    ("All-over pattern, p4", group_of([(7, 2), (-2, 7)], [quarter])),
+    ("All-over pattern, p4m", group_of(square, [vertical, falling])),
+    ("All-over pattern, p4g", group_of(square, [quarter, move_of(:flip_falling, 4, 4)])),
+  ]
+}
