@@ -4,8 +4,7 @@ import io
 import system
 import ./chart
 import ./evidence { Allowance, Evidence, Limits }
-import ./floor
-import ./search
+import ./restoration
 
 // Finds the repeats and symmetries of a damaged floor, fills its holes and extends it.
 data Options {
@@ -25,9 +24,7 @@ fn run(options: Options) {
     mismatches: options.mismatches else defaults.mismatches,
   }
 
-  found = search.discover(charted, limits)
-  frame = floor.extended_frame(charted, found.poll, options.extend)
-  io.write_stdout(floor.mend(charted, found.poll, frame).letters())
+  io.write_stdout(restoration.restore(charted, limits, options.extend).floor.letters())
 }
 
 fn report_error(exit_code: u8, message: Str) -> u8 {
