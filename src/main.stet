@@ -4,6 +4,7 @@ import io
 import system
 import ./chart
 import ./evidence { Allowance, Evidence, Limits }
+import ./report
 import ./restoration
 
 // Finds the repeats and symmetries of a damaged floor, fills its holes and extends it.
@@ -24,7 +25,9 @@ fn run(options: Options) {
     mismatches: options.mismatches else defaults.mismatches,
   }
 
-  io.write_stdout(restoration.restore(charted, limits, options.extend).floor.letters())
+  restored = restoration.restore(charted, limits, options.extend)
+  io.write_stdout(restored.floor.letters())
+  io.print_error(report.summary(restored))
 }
 
 fn report_error(exit_code: u8, message: Str) -> u8 {

@@ -7,8 +7,20 @@ fn with_tool(scene: fn()) {
 
 test "reads a file or standard input" with scenarios {
   with_tool(() => {
-    expect run_command("in --extend 0") == CommandResult { stdout: "abcabcaxcabc\n" }
-    expect run_command("", input: "a?") == CommandResult { stdout: "a?\n" }
+    expect run_command("in --extend 0") == CommandResult {
+      stdout: "abcabcaxcabc\n",
+      stderr: """
+        Border, p1 (a symmetry has to overlap 6 squares)
+          Repeat, 3 right: overlaps 8 squares
+        Generating patch: 3 squares
+        Filled 1 of 1 hole
+        Disagreeing squares: 1 (up to 1 allowed)
+          Row 1, column 8 is x, but the vote is for b
+
+        """,
+    }
+
+    expect run_command("", input: "a?").stdout == "a?\n"
   })
 }
 
