@@ -22,3 +22,10 @@ test "any text is either read or refused" (text: Text) {
   chart = parse(text) catch _ { return }
   expect chart.width > 0
 }
+
+test "a legend line chooses a letter's paint" {
+  paints = parse("r = #010203\nq=#ffffff\nrb?").paints()
+  expect paints.map((color, paint) => "{Char(color)}{paint.hex()}") == ["b#2d5a8a", "r#010203"]
+  expect parse(each("r = red", "rr = #010203", "? = #010203", "=")) fails :bad_legend(1)
+  expect parse("r = #010203\nr = #010204\nr") fails :repeated_legend(2, 'r')
+}
