@@ -4,20 +4,31 @@ import io
 import system
 import ./chart
 import ./evidence { Allowance, Evidence, Limits }
+import ./picture
 import ./report
 import ./restoration
 
 // Finds the repeats and symmetries of a damaged floor, fills its holes and extends it.
 data Options {
   chart: cli.File?,        // letters for colors and ? for holes (default: standard input)
+  out: cli.File?,          // where to save the picture (default: standard output)
+  text: Bool,              // write letters, as in a chart, and not SVG
   extend: Size = 4,        // how many squares to add on each side
   evidence: Evidence?,     // the fewest squares a symmetry must overlap (default: 30% of them)
   mismatches: Allowance?,  // the most squares that may disagree (default: 1 in 20 of the detail)
 }
 
-Options is cli.Cli { chart as "CHART" }
+Options is cli.Cli { chart as "CHART", out as "-o --out" }
+
+type OverwritesChart {}
 
 fn run(options: Options) {
+  if options.chart is some(from)
+      and options.out is some(to)
+      and io.is_same_file(from.path(), to.path()) {
+    fail OverwritesChart {}
+  }
+
   charted = chart.parse(io.reader_or_stdin(options.chart?.path()).read_all().utf8_lossy())
   defaults = evidence.default_limits(charted.survivors())
   limits = Limits {
@@ -26,7 +37,8 @@ fn run(options: Options) {
   }
 
   restored = restoration.restore(charted, limits, options.extend)
-  io.write_stdout(restored.floor.letters())
+  output = if options.text { restored.floor.letters() } else { picture.svg(restored) }
+  io.save_or_print(options.out?.path(), add => add(output))
   io.print_error(report.summary(restored))
 }
 
@@ -39,6 +51,7 @@ fn main() -> u8 {
   run(options) catch failure {
     return match failure {
       chart.Problem(problem) => report_error(1, problem.message())
+      OverwritesChart(_) => report_error(2, "--out would overwrite the chart")
       io.Error(error) => report_error(2, "{error}")
     }
   }

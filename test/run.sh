@@ -19,7 +19,7 @@ expect_text() {
 }
 
 echo 'abcabcab?abc' > in
-expect_exit 0 "$PROGRAM" in
+expect_exit 0 "$PROGRAM" in --text
 expect_text out abcabcabcabc
 
 expect_exit 2 "$PROGRAM" missing
