@@ -19,3 +19,8 @@
    more squares disagreeing than were allowed.
 5. The repeats are the shortest that fit.
 6. The generating patch yields every square that got a vote, and has no square to spare.
+
+## Other rules
+
+- Once a repeat is known, a further symmetry is refused, whatever the allowance, if it matches up two
+  different colors that have each survived in at least two repeats, with none against them.

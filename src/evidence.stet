@@ -34,7 +34,8 @@ pub fn default_limits(survivors: [Survivor]) -> Limits {
 }
 
 // The surviving squares of one color that fold onto one point. The tallest at each point leads.
-data Pile { at: Point, color: Color, count: Int, leads: Bool = false }
+// A pile is certain if it has at least two squares, and its point has no other pile.
+data Pile { at: Point, color: Color, count: Int, leads: Bool = false, is_certain: Bool }
 
 // A chart that is folded by the repeats found so far, so that a square can be compared with any
 // copy of its partner, even where the partner itself is lost.
@@ -53,8 +54,13 @@ pub fn Overlay.new(survivors: [Survivor], lattice: Lattice) -> Overlay {
     counts.increment((lattice.fold(survivor.at), survivor.color))
   }
 
-  var piles = List<Pile>()
-  for (at, color), count in counts { piles.push(Pile { at, color, count }) }
+  var colors_at = Map<Point, Int>()
+  for (at, _), _ in counts { colors_at.increment(at) }
+
+  var piles = counts.map(((at, color), count) => {
+    Pile { at, color, count, is_certain: count >= 2 and colors_at[at] == 1 }
+  })
+
   piles.sort_by_int(pile => -pile.count)
 
   frame = grid.frame_around(piles.map(pile => pile.at))
@@ -93,6 +99,9 @@ pub fn Overlay.fit(self, move: Move, limits: Limits) -> Fit? {
     landed.counts[pile.color] += pile.count
     if image != pile.at { overlap += pile.count }
     if pile.leads and pile.color != partner.color {
+      // A difference that recurs in every repeat is the design and not damage, however small it is.
+      if pile.is_certain and partner.is_certain { return none }
+
       clashes += min(pile.count, partner.count)
       if clashes.ceil_div(2) > limits.mismatches { return none }
     }

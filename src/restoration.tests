@@ -95,9 +95,27 @@ fn detail_of(colors: [Color]) -> Int {
   colors.size - (colors.map(color => colors.count(other => other == color)).max() else 0)
 }
 
-// The move's overlap, or none if that isn't enough evidence.
+// The color that at least two repeats of a square have, if no repeat has another.
+fn model_certain(chart: Chart, point: Point, repeats: [Point]) -> Color? {
+  copies = chart.survivors().filter(survivor => are_related(point, survivor.at, repeats, []))
+  if copies.size >= 2 and copies.all(other => other.color == copies[0].color) {
+    copies[0].color
+  } else {
+    none
+  }
+}
+
+// The move's overlap, or none if that isn't enough evidence, or the repeats contradict it.
 fn model_overlap(chart: Chart, move: Move, repeats: [Point], limits: Limits) -> Int? {
   all = chart.survivors()
+  for from in all {
+    if model_certain(chart, from.at, repeats) is some(color)
+        and model_certain(chart, move.apply(from.at), repeats) is some(other)
+        and other != color {
+      return none
+    }
+  }
+
   landed = all.filter(from => all.any(to => are_related(move.apply(from.at), to.at, repeats, [])))
   overlap = landed.count(from => not are_related(from.at, move.apply(from.at), repeats, []))
   detail = detail_of(landed.map(survivor => survivor.color))

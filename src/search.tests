@@ -79,3 +79,18 @@ test "symmetries share one allowance" {
   expect turns_in(chart, Limits { evidence: 16, mismatches: 3 }).size == 1
   expect turns_in(chart, Limits { evidence: 16, mismatches: 4 }).size == 3
 }
+
+test "a design that is nearly symmetric in every repeat isn't made symmetric" {
+  rows = ["kkkkkk", "rrrrra", "raaara", "rarrra", "raaara", "rrrrra", "kkkkkk"]
+  chart = rows.map(row => row.repeat(4)).join("\n")
+  expect turns_in(chart, Limits { evidence: 100, mismatches: 8 })
+    == [move_of(:flip_horizontal, 0, 6)]
+}
+
+test "nor is it given a second repeat that is nearly right" {
+  chart = ("ab".repeat(4) + "\n" + "cd".repeat(4) + "\n").repeat(2)
+    + "ab".repeat(4)
+    + "\n"
+    + "ce".repeat(4)
+  expect repeats_in(chart, Limits { evidence: 24, mismatches: 4 }) == [(2, 0)]
+}
