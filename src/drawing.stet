@@ -3,6 +3,7 @@ import markup
 import ./chart { Color }
 import ./floor { Square }
 import ./grid { Frame, Point }
+import ./landmarks { Axis, Center }
 import ./palette { Paint }
 
 pub const unit = 20
@@ -22,9 +23,11 @@ pub fn tiles(shown: [Tile], paints: Paints) -> Html {
   var shapes = Map<Color, Text>(), parts = List<Html>()
   for tile in shown {
     corner = tile.at.times(unit)
+    shape = "M{corner.x} {corner.y}h{unit}v{unit}h-{unit}z"
     if tile.square.color() is some(color) {
-      shapes.get_or_insert(color, "").add("M{corner.x} {corner.y}h{unit}v{unit}h-{unit}z")
+      shapes.get_or_insert(color, "").add(shape)
     } else {
+      parts.push("<path class='mortar' d='{shape}'/>")
       parts.push("<text class='unknown' x='{corner.x + unit / 2}' y='{corner.y + 15}'>?</text>\n")
     }
   }
@@ -67,8 +70,79 @@ pub fn rings(shown: [Tile], paints: Paints) -> Html {
   Html.join(parts)
 }
 
+fn boundary(frame: Frame) -> Text {
+  width = frame.width * unit
+  "M{frame.left * unit} {frame.top * unit}h{width}v{frame.height * unit}h-{width}z"
+}
+
 // Draws the edge of the original chart.
 pub fn chart_edge(frame: Frame) -> Html {
-  shape = "M{frame.left * unit} {frame.top * unit}H{frame.right() * unit}V{frame.bottom() * unit}H{frame.left * unit}z"
+  shape = boundary(frame)
   "<path class='halo' d='{shape}'/><path class='edge' d='{shape}'/>\n"
+}
+
+// Washes out a frame, so that what is drawn over it stands out.
+pub fn veil(frame: Frame) -> Html { "<path class='veil' d='{boundary(frame)}'/>\n" }
+
+// Draws round the patch, along each side of a square that has no neighbor in it.
+pub fn patch_outline(patch: [Point]) -> Html {
+  inside = Set.of(patch)
+  var shape = ""
+  for point in patch {
+    Point { x, y } = point.times(unit)
+    if not inside.has(Point { ..point, y: point.y - 1 }) { shape.add("M{x} {y}h{unit}") }
+    if not inside.has(Point { ..point, y: point.y + 1 }) { shape.add("M{x} {y + unit}h{unit}") }
+    if not inside.has(Point { ..point, x: point.x - 1 }) { shape.add("M{x} {y}v{unit}") }
+    if not inside.has(Point { ..point, x: point.x + 1 }) { shape.add("M{x + unit} {y}v{unit}") }
+  }
+
+  "<path class='halo' d='{shape}'/><path class='patch' d='{shape}'/>\n"
+}
+
+fn undoubled(doubled: Point) -> Point { doubled.times(unit / 2).plus(middle_of(grid.origin)) }
+
+// Where an axis enters and leaves a frame.
+fn ends_of(axis: Axis, frame: Frame) -> (Point, Point) {
+  // The axis is start + along * t. Each pair of sides that it crosses puts bounds on t.
+  along = axis.slant.along
+  start = undoubled(
+    if along.y == 0 { Point { x: 0, y: axis.offset } } else { Point { x: axis.offset, y: 0 } }
+  )
+  sides = [
+    (along.x, start.x, frame.left, frame.right()),
+    (along.y, start.y, frame.top, frame.bottom()),
+  ]
+  var low = Int.min_value(), high = Int.max_value()
+  for (step, from, near, far) in sides {
+    if step == 0 { continue }
+    bounds = ((near * unit - from) / step, (far * unit - from) / step)
+    low = max(low, min(bounds.0, bounds.1))
+    high = min(high, max(bounds.0, bounds.1))
+  }
+
+  (start.plus(along.times(low)), start.plus(along.times(high)))
+}
+
+// Draws a mirror as a solid line, `weight` wide, and a sliding reflection as a dashed one.
+pub fn line(axis: Axis, frame: Frame, weight: F64) -> Html {
+  (first, last) = ends_of(axis, frame)
+  shape = "M{first.x} {first.y}L{last.x} {last.y}"
+  if axis.is_mirror {
+    return "<path class='mirror' stroke-width='{weight.to_fixed(2)}' d='{shape}'/>\n"
+  }
+
+  width = (0.7 * weight).to_fixed(2)
+  dashes = "{(3.0 * weight).to_fixed(2)} {(2.5 * weight).to_fixed(2)}"
+  "<path class='glide' stroke-width='{width}' stroke-dasharray='{dashes}' d='{shape}'/>\n"
+}
+
+// Draws a square for a quarter turn and a lens for a half turn, as crystallographers do.
+pub fn pivot(center: Center, weight: F64) -> Html {
+  at = undoubled(center.doubled)
+  place = "translate({at.x} {at.y}) scale({weight.to_fixed(2)})"
+  if center.is_quarter {
+    "<path class='quarter-turn' transform='{place}' d='M-3-3h6v6h-6z'/>\n"
+  } else {
+    "<path class='half-turn' transform='{place}' d='M0-4Q4.4 0 0 4Q-4.4 0 0-4z'/>\n"
+  }
 }

@@ -46,3 +46,25 @@ test "the chart is shown with its holes" {
 test "a chart with nothing to go on still makes a picture" {
   expect svg_of(each("?", "a", "??\n??", "a\n".repeat(900)), margin: 2).ends_with("</svg>\n")
 }
+
+test "the axes and centers are drawn where they lie" {
+  view = panel_of(svg_of("abcba\nd?fed\nghihg\ndefed\nabcba"), "Symmetries")
+  expect view.count("class='mirror'") == 2 and view.count("class='glide'") == 0
+  expect view.contains("d='M50 0L50 100'") and view.contains("d='M0 50L100 50'")
+  expect view.count("-turn'") == 1
+    and view.contains("class='half-turn' transform='translate(50 50)")
+}
+
+test "a diagonal axis stops at the edges of the floor" {
+  frame = Frame { left: -1, top: 0, width: 4, height: 2 }
+  falling = Axis { slant: :falling, offset: 1, is_mirror: true }
+  expect drawing.line(falling, frame, 1.0).text().contains("d='M10 0L50 40'")
+  rising = Axis { slant: :rising, offset: -2, is_mirror: false }
+  expect drawing.line(rising, frame, 1.0).text().contains("d='M-20 20L0 0'")
+}
+
+test "the patch is shown by itself" {
+  view = panel_of(svg_of(border), "Generating patch")
+  expect painted(view, "#0000aa") == [(8, 0)]
+  expect view.count("class='unknown'") == 1 and view.count("class='patch'") == 1
+}

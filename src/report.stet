@@ -50,7 +50,7 @@ fn count_charted(restored: Restoration, matches: fn(Square) -> Bool) -> Int {
 }
 
 // One line on the holes in the chart, which leaves out the margin.
-pub fn holes(restored: Restoration) -> Text {
+fn holes(restored: Restoration) -> Text {
   filled = count_charted(restored, square => square is :filled(_))
   tied = count_charted(restored, square => square is :tied)
   unvoted = count_charted(restored, square => square is :no_votes)
@@ -72,6 +72,13 @@ fn disagreements(restored: Restoration) -> List<Text> {
   }
 
   lines
+}
+
+// The main points, in one line.
+pub fn headline(restored: Restoration) -> Text {
+  repeats = restored.group.lattice.repeats.map(step => "Repeats {describe_step(step)}")
+  disputed = disagreements(restored).size.with_noun("square disagrees", "squares disagree")
+  (repeats + ["Patch of {squares(restored.patch.size)}", holes(restored), disputed]).join(" · ")
 }
 
 pub fn summary(restored: Restoration) -> Text {
