@@ -1,4 +1,5 @@
 // Weighs the evidence for a move, by laying the surviving squares over themselves.
+import arrays
 import ./chart { Color, Survivor }
 import ./grid { Frame, Point }
 import ./lattice { Lattice }
@@ -90,6 +91,12 @@ pub data Fit {
 // exact number depends on the other symmetries, and takes a poll.
 pub fn Overlay.fit(self, move: Move, limits: Limits) -> Fit? {
   claim if result is some(fit) { fit.overlap >= limits.evidence }
+
+  // With no repeats there are many piles and many moves to try, and most moves land too far away.
+  if @lattice.repeats.is_empty() {
+    image = grid.frame_around(arrays.map(@frame.corners(), corner => move.apply(corner)))
+    if @frame.shared_area(image) < limits.evidence { return none }
+  }
 
   var overlap = 0, clashes = 0, landed = Census {}
   for pile in @piles {

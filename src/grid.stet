@@ -36,6 +36,13 @@ pub fn Frame.corners(self) -> [Point; 4] {
   ]
 }
 
+// How many squares are in both frames.
+pub fn Frame.shared_area(self, other: Frame) -> Int {
+  width = min(@right(), other.right()) - max(@left, other.left)
+  height = min(@bottom(), other.bottom()) - max(@top, other.top)
+  if width > 0 and height > 0 { width * height } else { 0 }
+}
+
 // The smallest frame that holds all the points.
 pub fn frame_around(points: [Point]) -> Frame {
   first = points.first() else return Frame { width: 0, height: 0 }

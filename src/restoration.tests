@@ -3,7 +3,7 @@ import random
 import ./chart { Color }
 import ./floor { Square }
 import ./grid { Frame }
-import ./moves { Move }
+import ./moves { Move, Turn }
 import ./naming
 import ./samples
 
@@ -134,6 +134,21 @@ fn model_shortest(chart: Chart, known: [Point], limits: Limits) -> Int? {
     .min()
 }
 
+// Whether any one mirror, sliding reflection or half turn fits along with the repeats.
+fn model_any_turn_fits(chart: Chart, repeats: [Point], limits: Limits) -> Bool {
+  turns = Turn.all.filter(turn => {
+    turn is not :upright | :clockwise | :anticlockwise
+      and repeats.all(repeat => are_related(grid.origin, turn.apply(repeat), repeats, []))
+  })
+
+  shifts = Frame { left: -4, top: -4, width: 13, height: 13 }.points()
+  turns.flat_map(turn => shifts.map(shift => Move { turn, shift })).any(move => {
+    are_related(grid.origin, move.apply(move.shift), repeats, [])
+      and model_overlap(chart, move, repeats, limits) is not none
+      and model_mismatches(chart, repeats, [move]) <= limits.mismatches
+  })
+}
+
 fn check_against_model(chart: Chart, limits: Limits) {
   restored = restore(chart, limits, 1)
   moves = restored.symmetries.map(symmetry => symmetry.move)
@@ -158,6 +173,8 @@ fn check_against_model(chart: Chart, limits: Limits) {
     expect model_shortest(chart, repeats[..at], limits)
       == repeats.get(at).map(step => step.dot(step))
   }
+
+  if turns.is_empty() { expect not model_any_turn_fits(chart, repeats, limits) }
 
   for point in chart.frame().points() {
     expect restored.patch.count(source => are_related(source, point, repeats, turns)) == 1

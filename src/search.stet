@@ -75,6 +75,12 @@ const turns_to_try: List<Turn> = [
 fn candidates(overlay: Overlay, frame: Frame, limits: Limits) -> List<Move> {
   var implied = List<Move>(), scored = List<(Move, Int)>()
   for turn in turns_to_try {
+    // Turned on its side, a long thin chart can't overlap much of itself, wherever it's put.
+    side = min(frame.width, frame.height)
+    if turn.xx == 0 and overlay.lattice.repeats.is_empty() and side * side < limits.evidence {
+      continue
+    }
+
     for move in moves_with(turn, frame, overlay.lattice) {
       if overlay.lattice.implies(move) {
         implied.push(move)
