@@ -38,6 +38,9 @@ pub fn Floor.at(self, point: Point) -> Square { @rows[point.y - @frame.top][poin
 // The chart with a margin all round, less the outer rows and columns of the margin that no vote
 // reaches. So a border grows only along its length, and a whole medallion doesn't grow at all.
 pub fn extended_frame(chart: Chart, poll: Poll, margin: Size) -> Frame {
+  claim result.left <= 0 and result.right() >= chart.width
+  claim result.top <= 0 and result.bottom() >= chart.rows.size
+
   charted = chart.frame()
   var low = grid.origin, high = Point { x: charted.width - 1, y: charted.height - 1 }
   for y in -margin..charted.height + margin {
@@ -48,10 +51,29 @@ pub fn extended_frame(chart: Chart, poll: Poll, margin: Size) -> Frame {
     }
   }
 
-  grid.frame_around([low, high])
+  Frame { left: low.x, top: low.y, width: high.x - low.x + 1, height: high.y - low.y + 1 }
+}
+
+// A survivor keeps its color, and is marked exactly when that color didn't win its vote. A hole has
+// a color exactly when that color won.
+pub spec fn is_right(square: Square, charted: Color?, verdict: Verdict) -> Bool {
+  match charted {
+    some(original) =>
+      square.color() == original and (square is :disputed(..)) == (verdict != :winner(original))
+    none => square.color() == if verdict is :winner(color) { color } else { none }
+  }
 }
 
 pub fn mend(chart: Chart, poll: Poll, frame: Frame) -> Floor {
+  claim result.frame == frame
+  claim every y in frame.top..frame.bottom(), x in frame.left..frame.right() {
+    is_right(
+      result.at(Point { x, y }),
+      chart.color_at(Point { x, y }),
+      poll.verdict_at(Point { x, y }),
+    )
+  }
+
   rows = List.filled_by(frame.height, row => List.filled_by(frame.width, column => {
     point = Point { x: frame.left + column, y: frame.top + row }
     settle(chart.color_at(point), poll.verdict_at(point))

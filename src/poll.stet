@@ -6,10 +6,26 @@ import ./vote { Verdict }
 
 pub type Poll { pub readonly group: Group, verdicts: Map<Point, Verdict> }
 
+spec fn ballots_in(family: Point, group: Group, survivors: [Survivor]) -> [Color] {
+  survivors.filter(survivor => group.family(survivor.at) == family).map(survivor => survivor.color)
+}
+
 // Each surviving square casts one vote, in its own family.
 pub fn Poll.new(group: Group, survivors: [Survivor]) -> Poll {
+  claim result.group == group
+  claim every family: Point {
+    vote.is_outcome(
+      result.verdicts.get(family) else :no_votes,
+      ballots_in(family, group, survivors),
+    )
+  }
+
   var ballots = Map<Point, List<Color>>()
-  for survivor in survivors {
+  for done, survivor in survivors {
+    invariant every family: Point {
+      (ballots.get(family) else []) == ballots_in(family, group, survivors[..done])
+    }
+
     ballots.get_or_insert(group.family(survivor.at), []).push(survivor.color)
   }
 

@@ -17,6 +17,12 @@ pub data Restoration {
 }
 
 pub fn restore(chart: Chart, limits: Limits, margin: Size) -> Restoration {
+  // Whatever the search finds, every surviving square is on the floor in its own color.
+  claim every y in 0..chart.rows.size, x in 0..chart.width {
+    result.floor.frame.has(Point { x, y })
+      and if chart.rows[y][x] is some(color) { result.floor.at(Point { x, y }).color() == color }
+  }
+
   found = search.discover(chart, limits)
   Restoration {
     chart,

@@ -14,6 +14,22 @@ pub data Symmetry { move: Move, grounds: Grounds }
 
 pub data Finding { poll: Poll, symmetries: List<Symmetry> = [] }
 
+spec fn have_evidence(symmetries: [Symmetry], limits: Limits) -> Bool {
+  every symmetry in symmetries {
+    if symmetry.grounds is :overlap(count) { count >= limits.evidence }
+  }
+}
+
+spec fn is_trivial(group: Group) -> Bool {
+  group.lattice.repeats.is_empty() and group.moves.size == 1
+}
+
+// Either nothing was accepted, or it all has enough evidence and few enough mismatches.
+spec fn Finding.is_within(self, survivors: [Survivor], limits: Limits) -> Bool {
+  have_evidence(@symmetries, limits)
+    and (is_trivial(@poll.group) or @poll.mismatches(survivors) <= limits.mismatches)
+}
+
 // Holds the vote, and returns none if too many surviving squares disagree with it.
 fn poll_within(group: Group, survivors: [Survivor], limits: Limits) -> Poll? {
   poll = Poll(group, survivors)
@@ -31,6 +47,8 @@ fn steps_within(frame: Frame) -> List<Point> {
 
 // Adds the first step that goes in a new direction and fits. Returns false if there is none.
 fn Finding.add_repeat(edit self, steps: [Point], survivors: [Survivor], limits: Limits) -> Bool {
+  claim if (old self).is_within(survivors, limits) { @is_within(survivors, limits) }
+
   overlay = Overlay(survivors, @poll.group.lattice)
   var tried = Set<Point>()
   for step in steps {
@@ -95,6 +113,8 @@ fn candidates(overlay: Overlay, frame: Frame, limits: Limits) -> List<Move> {
 
 // Returns none unless every one of the moves has grounds of its own.
 fn justify(moves: [Move], overlay: Overlay, limits: Limits) -> List<Symmetry>? {
+  claim if result is some(found) { have_evidence(found, limits) }
+
   var symmetries = List<Symmetry>()
   for move in moves {
     if overlay.lattice.implies(move) {
@@ -110,6 +130,8 @@ fn justify(moves: [Move], overlay: Overlay, limits: Limits) -> List<Symmetry>? {
 
 // Adds each candidate that still fits along with those before it, and with all that they imply.
 fn Finding.add_turns(edit self, frame: Frame, survivors: [Survivor], limits: Limits) {
+  claim if (old self).is_within(survivors, limits) { @is_within(survivors, limits) }
+
   overlay = Overlay(survivors, @poll.group.lattice)
   for move in candidates(overlay, frame, limits) {
     if @poll.group.has_turn(move.turn) { continue }
@@ -123,6 +145,8 @@ fn Finding.add_turns(edit self, frame: Frame, survivors: [Survivor], limits: Lim
 }
 
 pub fn discover(chart: Chart, limits: Limits) -> Finding {
+  claim result.is_within(chart.survivors(), limits)
+
   survivors = chart.survivors()
   steps = steps_within(chart.frame())
   var found = Finding { poll: Poll(Group(Lattice {}), survivors) }

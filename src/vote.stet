@@ -14,12 +14,16 @@ pub spec fn wins(ballots: [Color], color: Color) -> Bool {
   }
 }
 
-pub fn tally(ballots: [Color]) -> Verdict {
-  claim (result is :no_votes) == ballots.is_empty()
-  claim if result is :winner(color) { wins(ballots, color) }
-  claim if result is :tied {
-    every color in ballots { not wins(ballots, color) }
+pub spec fn is_outcome(verdict: Verdict, ballots: [Color]) -> Bool {
+  match verdict {
+    :winner(color) => wins(ballots, color)
+    :tied => not ballots.is_empty() and every color in ballots { not wins(ballots, color) }
+    :no_votes => ballots.is_empty()
   }
+}
+
+pub fn tally(ballots: [Color]) -> Verdict {
+  claim is_outcome(result, ballots)
 
   var colors = List<Color>()
   for done, ballot in ballots {
