@@ -1,5 +1,4 @@
 // Weighs the evidence for a move, by laying the surviving squares over themselves.
-import arrays
 import ./chart { Color, Survivor }
 import ./grid { Frame, Point }
 import ./lattice { Lattice }
@@ -94,7 +93,7 @@ pub fn Overlay.fit(self, move: Move, limits: Limits) -> Fit? {
 
   // With no repeats there are many piles and many moves to try, and most moves land too far away.
   if @lattice.repeats.is_empty() {
-    image = grid.frame_around(arrays.map(@frame.corners(), corner => move.apply(corner)))
+    image = grid.frame_around(@frame.corners().map(corner => move.apply(corner)))
     if @frame.shared_area(image) < limits.evidence { return none }
   }
 

@@ -1,5 +1,4 @@
 // The paint that stands for each letter in a picture.
-import arrays
 
 pub data Paint { red: u8, green: u8, blue: u8 }
 
@@ -26,11 +25,12 @@ const stones: [Int; 26] = [
   0x97a0a8, 0x2a8088, 0x77553a, 0xa48ac4, 0xf5f0e3, 0x6e6a60, 0xecc450, 0x86b7dc,
 ]
 
+fn toward(level: u8, target: u8) -> u8 { u8((2 * Int(level) + target) / 3) }
+
 // Moves a paint a third of the way to white if it's dark, and to black if it isn't.
 fn Paint.second_shade(self) -> Paint {
-  target = if @is_dark() { 255 } else { 0 }
-  [red, green, blue] = arrays.map([@red, @green, @blue], level => u8((2 * Int(level) + target) / 3))
-  Paint { red, green, blue }
+  target: u8 = if @is_dark() { 255 } else { 0 }
+  Paint { red: toward(@red, target), green: toward(@green, target), blue: toward(@blue, target) }
 }
 
 // A capital looks like its small letter, unless the chart uses both.
