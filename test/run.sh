@@ -27,3 +27,16 @@ expect_text err 'no such file or folder'
 
 expect_exit 0 "$PROGRAM" --help
 expect_text out usage
+
+# Each example makes well-formed XML, and is recognized for what it is.
+examples=$(dirname "$0")/../examples
+expect_example() {
+  expect_exit 0 "$PROGRAM" "$examples/$1.txt" -o "$1.svg"
+  python3 -c 'import sys, xml.dom.minidom as dom; dom.parse(sys.argv[1])' "$1.svg"
+  shift
+  for line in "$@"; do expect_text err "$line"; done
+}
+
+expect_example stars 'All-over pattern, p4m' 'Filled 316 of 316 holes' 'Disagreeing squares: 2 ('
+expect_example meander 'Border, p1 ' 'Filled 128 of 128 holes' 'Disagreeing squares: 0 ('
+expect_example whirl 'Medallion, C4' 'Filled 173 of 177 holes' 'Disagreeing squares: 0 ('
