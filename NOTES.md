@@ -5,9 +5,13 @@
 - **How much evidence is enough, and how many mismatches are allowed?** SPEC.md gives no numbers, so
   both are options. By default a symmetry has to overlap 30% of the surviving squares, and at
   least 6. One square may disagree for each 20 survivors, rounded up, that aren't of the commonest
-  color. A design that is nearly symmetric on purpose needs `--mismatches 0`.
+  color.
 - **Is a mismatch a pair of squares, or a square?** Here it's an original square that its relatives
   outvote or tie with, so the allowance is also the most squares that can be marked as disagreeing.
+- **Should a short repeat that nearly fits beat a longer one that fits exactly?** Here it does, as
+  SPEC.md asks for the shortest that fits. If every fourth star has a different center, the first
+  repeat may be one star long, and those centers are then marked as disagreeing, and outvoted where
+  they are lost. `--mismatches 0` finds the longer repeat.
 
 ## Rules that must always hold
 
@@ -18,9 +22,25 @@
 4. No symmetry is accepted on less evidence than was asked for, and all of them together leave no
    more squares disagreeing than were allowed.
 5. The repeats are the shortest that fit.
-6. The generating patch yields every square that got a vote, and has no square to spare.
+6. The generating patch has one square from each family of related squares on the chart, and none
+   to spare.
 
 ## Other rules
 
 - Once a repeat is known, a further symmetry is refused, whatever the allowance, if it matches up two
   different colors that have each survived in at least two repeats, with none against them.
+- A symmetry's overlap is the surviving squares that it lays on another survivor, or on a known
+  repeat of one. A square that lands on itself, or on its own repeat, isn't counted.
+- A symmetry that takes every square to one of its own repeats needs no evidence of its own.
+- Plain ground isn't evidence by itself. Apart from their commonest color, the squares that land on
+  survivors have to number at least half of what that much evidence would hold on average.
+- Of two repeats of equal length, the one nearer to horizontal is tried first, and then the one that
+  goes right. The other symmetries are tried in order of how many squares agree with them.
+- A symmetry is accepted along with all that it implies, or not at all. It's refused if it implies a
+  repeat that wasn't accepted, as two parallel mirrors do.
+- Symmetries keep colors as they are. One that swaps black and white isn't looked for.
+- Only original squares vote, once each. In a tie, all of the family's survivors disagree.
+- The margin loses any outer rows and columns that no vote reaches, so a border grows only along its
+  length. The chart itself is never trimmed. `--extend` has no upper limit.
+- A chart with no symmetry isn't an error: it's drawn as it is, and the exit code is 0.
+- Rows have to be of equal length, and a letter can be given only one paint. `-o` can't name the chart.
