@@ -49,17 +49,18 @@ These hold for every chart, in every run that finishes. Overflow and indexes are
 
 - Every surviving square is on the mended floor in its own color. It counts as disagreeing exactly
   when that color didn't win its vote.
-- Each surviving square casts one vote, in its own family of related squares. A missing square gets
-  a color exactly when that color has more votes than any other, so a tie or no votes leaves it
-  unknown.
+- Each square that is put to the vote counts once, in its own family of related squares. A missing
+  square gets a color exactly when that color has more votes than any other, so a tie or no votes
+  leaves it unknown.
 - Each overlap that is listed for a symmetry is at least `--evidence`. If any symmetry is accepted,
-  no more squares disagree than `--mismatches` allows.
+  the count of squares that disagree is at most `--mismatches`.
 
 ## What's only tested
 
-- Which squares are related, how overlaps are counted, which symmetries follow from the repeats
-  alone, that the repeats are the shortest that fit, and that the patch has exactly one square from
-  each family. These are compared with a slow model on small random charts.
+- Which squares are related, that every survivor is put to the vote, how overlaps and mismatches are
+  counted, which symmetries follow from the repeats alone, that the repeats are the shortest that
+  fit, and that the patch has exactly one square from each family. These are compared with a slow
+  model on small random charts.
 - That the symmetries are found and named correctly. Damaged floors of all 12 wallpaper groups, 7
   frieze groups and 6 point groups that fit a square grid are mended, and compared with their designs.
 - Reading the chart, and writing the floor and its marks as SVG, as letters and in the report.

@@ -15,7 +15,7 @@ data Options {
   text: Bool,              // write letters, as in a chart, and not SVG
   extend: Size = 4,        // how many squares to add on each side
   evidence: Evidence?,     // the fewest squares a symmetry must overlap (default: 30% of them)
-  mismatches: Allowance?,  // the most squares that may disagree (default: 1 in 20 of the detail)
+  mismatches: Allowance?,  // the most squares that may disagree (default: 5% of rarer colors)
 }
 
 Options is cli.Cli { chart as "CHART", out as "-o --out" }
