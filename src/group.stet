@@ -35,7 +35,13 @@ pub fn Group.with_move(self, added: Move) -> Group? {
     done += 1
   }
 
-  Group { lattice: @lattice, moves }
+  Group { lattice: copy @lattice, moves }
+}
+
+pub fn Group.with_moves(self, added: [Move]) -> Group? {
+  var group = copy self
+  for move in added { group = try group.with_move(move) }
+  group
 }
 
 // Returns one point that stands for all the squares that the symmetries carry this one to.

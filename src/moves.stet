@@ -18,6 +18,8 @@ pub fn Turn.apply(self, point: Point) -> Point {
   Point { x: @xx * point.x + @xy * point.y, y: @yx * point.x + @yy * point.y }
 }
 
+pub fn Turn.is_flip(self) -> Bool { @xx * @yy - @xy * @yx < 0 }
+
 // The turn that does `first` and then this one.
 fn Turn.after(self, first: Turn) -> Turn {
   across = @apply(Point { x: first.xx, y: first.yx })

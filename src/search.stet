@@ -128,15 +128,30 @@ fn justify(moves: [Move], overlay: Overlay, limits: Limits) -> List<Symmetry>? {
   symmetries
 }
 
-// Adds each candidate that still fits along with those before it, and with all that they imply.
+// Each candidate by itself, and then the reflections in pairs. A stray square ties with its one
+// mirror image, so both count as mismatches until a second mirror outvotes it. Every group is made
+// by one move or by two reflections, so nothing else has to be tried together.
+fn proposals(singles: [Move]) -> List<List<Move>> {
+  var all = singles.map(move => List.filled(1, move))
+  reflections = singles.filter(move => move.turn.is_flip())
+  for at, first in reflections {
+    for second in reflections[at + 1..] {
+      if first.turn != second.turn { all.push([first, second]) }
+    }
+  }
+
+  all
+}
+
+// Adds each proposal that still fits along with those before it, and with all that they imply.
 fn Finding.add_turns(edit self, frame: Frame, survivors: [Survivor], limits: Limits) {
   claim if (old self).is_within(survivors, limits) { @is_within(survivors, limits) }
 
   overlay = Overlay(survivors, @poll.group.lattice)
-  for move in candidates(overlay, frame, limits) {
-    if @poll.group.has_turn(move.turn) { continue }
+  for proposal in proposals(candidates(overlay, frame, limits)) {
+    if proposal.all(move => @poll.group.has_turn(move.turn)) { continue }
 
-    group = @poll.group.with_move(move) else continue
+    group = @poll.group.with_moves(proposal) else continue
     added = group.moves.filter(each => not @poll.group.has_turn(each.turn))
     symmetries = justify(added, overlay, limits) else continue
     @poll = poll_within(group, survivors, limits) else continue

@@ -80,6 +80,13 @@ test "symmetries share one allowance" {
   expect turns_in(chart, Limits { evidence: 16, mismatches: 4 }).size == 3
 }
 
+test "two mirrors are found together, though each alone makes a tie" {
+  chart = "abccba\ndeffed\ndeffed\nxbccba"
+  expect turns_in(chart, Limits { evidence: 8, mismatches: 1 })
+    == [move_of(:half, 5, 3), move_of(:flip_vertical, 5, 0), move_of(:flip_horizontal, 0, 3)]
+  expect turns_in(chart, Limits { evidence: 8, mismatches: 0 }) == []
+}
+
 test "a design that is nearly symmetric in every repeat isn't made symmetric" {
   rows = ["kkkkkk", "rrrrra", "raaara", "rarrra", "raaara", "rrrrra", "kkkkkk"]
   chart = rows.map(row => row.repeat(4)).join("\n")
