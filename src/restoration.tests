@@ -5,7 +5,7 @@ import ./floor { Square }
 import ./grid { Frame }
 import ./moves { Move, Turn }
 import ./naming
-import ./samples
+import ./samples { chart_of }
 
 const charted = Frame { width: 24, height: 24 }
 
@@ -17,12 +17,6 @@ fn design(group: Group, edit rng: random.Rng) -> Map<Point, Color> {
   }
 
   colors
-}
-
-fn chart_of(frame: Frame, color_at: fn(Point) -> Color?) -> Chart {
-  rows =
-    List.filled_by(frame.height, y => List.filled_by(frame.width, x => color_at(Point { x, y })))
-  Chart { width: frame.width, rows }
 }
 
 test "every kind of pattern is found under damage, and mended to its design" {
@@ -54,17 +48,20 @@ test "every kind of pattern is found under damage, and mended to its design" {
   }
 }
 
+fn are_repeats(first: Point, second: Point, repeats: [Point]) -> Bool {
+  step = second.minus(first)
+  match repeats {
+    [only] => step.cross(only) == 0 and step.dot(only) % only.dot(only) == 0
+    [a, b] => step.cross(a) % a.cross(b) == 0 and step.cross(b) % a.cross(b) == 0
+    else => step.x == 0 and step.y == 0
+  }
+}
+
 // The model's relatives of a square: it turns the square in each way, and asks which of the
 // survivors are then a whole number of repeats away.
 fn are_related(first: Point, second: Point, repeats: [Point], turns: [Move]) -> Bool {
-  ([Move {}] + turns).any(move => {
-    step = second.minus(move.apply(first))
-    match repeats {
-      [only] => step.cross(only) == 0 and step.dot(only) % only.dot(only) == 0
-      [a, b] => step.cross(a) % a.cross(b) == 0 and step.cross(b) % a.cross(b) == 0
-      else => step.x == 0 and step.y == 0
-    }
-  })
+  are_repeats(first, second, repeats)
+    or turns.any(move => are_repeats(move.apply(first), second, repeats))
 }
 
 fn model_square(chart: Chart, point: Point, repeats: [Point], turns: [Move]) -> Square {
@@ -97,7 +94,7 @@ fn detail_of(colors: [Color]) -> Int {
 
 // The color that at least two repeats of a square have, if no repeat has another.
 fn model_certain(chart: Chart, point: Point, repeats: [Point]) -> Color? {
-  copies = chart.survivors().filter(survivor => are_related(point, survivor.at, repeats, []))
+  copies = chart.survivors().filter(survivor => are_repeats(point, survivor.at, repeats))
   if copies.size >= 2 and copies.all(other => other.color == copies[0].color) {
     copies[0].color
   } else {
@@ -116,8 +113,8 @@ fn model_overlap(chart: Chart, move: Move, repeats: [Point], limits: Limits) -> 
     }
   }
 
-  landed = all.filter(from => all.any(to => are_related(move.apply(from.at), to.at, repeats, [])))
-  overlap = landed.count(from => not are_related(from.at, move.apply(from.at), repeats, []))
+  landed = all.filter(from => all.any(to => are_repeats(move.apply(from.at), to.at, repeats)))
+  overlap = landed.count(from => not are_repeats(from.at, move.apply(from.at), repeats))
   detail = detail_of(landed.map(survivor => survivor.color))
   has_detail =
     2 * detail * all.size >= limits.evidence * detail_of(all.map(survivor => survivor.color))
@@ -134,18 +131,74 @@ fn model_shortest(chart: Chart, known: [Point], limits: Limits) -> Int? {
     .min()
 }
 
-// Whether any one mirror, sliding reflection or half turn fits along with the repeats.
-fn model_any_turn_fits(chart: Chart, repeats: [Point], limits: Limits) -> Bool {
-  turns = Turn.all.filter(turn => {
-    turn is not :upright | :clockwise | :anticlockwise
-      and repeats.all(repeat => are_related(grid.origin, turn.apply(repeat), repeats, []))
-  })
+fn model_implies(move: Move, repeats: [Point]) -> Bool {
+  Frame { width: 3, height: 3 }.points().all(at => are_repeats(at, move.apply(at), repeats))
+}
 
-  shifts = Frame { left: -4, top: -4, width: 13, height: 13 }.points()
-  turns.flat_map(turn => shifts.map(shift => Move { turn, shift })).any(move => {
-    are_related(grid.origin, move.apply(move.shift), repeats, [])
-      and model_overlap(chart, move, repeats, limits) is not none
-      and model_mismatches(chart, repeats, [move]) <= limits.mismatches
+fn model_has(turns: [Move], move: Move, repeats: [Point]) -> Bool {
+  turns.any(known => known.turn == move.turn and are_repeats(known.shift, move.shift, repeats))
+}
+
+// The moves with all that they imply, or none if that includes a new repeat.
+fn model_closure(turns: [Move], repeats: [Point]) -> List<Move>? {
+  if turns.any(move => repeats.any(step => not are_repeats(step, move.turn.apply(step), repeats))) {
+    return none
+  }
+
+  for product in turns.flat_map(second => turns.map(first => second.after(first))) {
+    if model_has(turns + [Move {}], product, repeats) { continue }
+    if product.turn is :upright or turns.any(move => move.turn == product.turn) { return none }
+    return model_closure(turns + [product], repeats)
+  }
+
+  copy turns
+}
+
+// Every mirror, rotation and sliding reflection that has grounds of its own.
+fn model_grounded(chart: Chart, repeats: [Point], limits: Limits) -> List<Move> {
+  side = max(chart.width, chart.rows.size)
+  var tried = List<Move>()
+  for shift in Frame { left: -side, top: -side, width: 3 * side, height: 3 * side }.points() {
+    for turn in Turn.all.filter(turn => turn is not :upright) {
+      move = Move { turn, shift }
+      if model_closure([move], repeats) is not none and not model_has(tried, move, repeats) {
+        tried.push(move)
+      }
+    }
+  }
+
+  tried.filter(move => {
+    model_implies(move, repeats) or model_overlap(chart, move, repeats, limits) is not none
+  })
+}
+
+// The squares that would disagree even if every tie were broken. More symmetries can't lower this.
+fn model_outvoted(chart: Chart, repeats: [Point], turns: [Move]) -> Int {
+  var left = chart.survivors(), outvoted = 0
+  while left.first() is some(first) {
+    at = first.at
+    family = left.filter(other => are_related(at, other.at, repeats, turns))
+    outvoted += detail_of(family.map(survivor => survivor.color))
+    left.retain(other => not family.has(other))
+  }
+
+  outvoted
+}
+
+// Whether any number of the grounded moves can be added to `turns`, within the allowance.
+fn model_can_grow(
+  chart: Chart,
+  repeats: [Point],
+  turns: [Move],
+  grounded: [Move],
+  limits: Limits,
+) -> Bool {
+  grounded.filter(move => not model_has(turns, move, repeats)).any(move => {
+    larger = model_closure(turns + [move], repeats) else return false
+    larger.all(implied => model_has(grounded, implied, repeats))
+      and model_outvoted(chart, repeats, larger) <= limits.mismatches
+      and (model_mismatches(chart, repeats, larger) <= limits.mismatches
+        or model_can_grow(chart, repeats, larger, grounded, limits))
   })
 }
 
@@ -159,13 +212,19 @@ fn check_against_model(chart: Chart, limits: Limits) {
     expect restored.floor.at(point) == model_square(chart, point, repeats, turns)
   }
 
+  around = Frame { left: -1, top: -1, width: chart.width + 2, height: chart.rows.size + 2 }
+  reached = around.points().filter(point => {
+    chart.frame().has(point) or model_square(chart, point, repeats, turns) is not :no_votes
+  })
+
+  expect restored.floor.frame == grid.frame_around(reached)
   expect model_mismatches(chart, repeats, turns) <= limits.mismatches
   for at, symmetry in restored.symmetries {
     known = repeats.first_items(at)
     match symmetry.grounds {
       :overlap(overlap) => expect model_overlap(chart, symmetry.move, known, limits) == overlap
       :repeats => expect restored.floor.frame.points()
-        .all(point => { are_related(point, symmetry.move.apply(point), repeats, []) })
+        .all(point => { are_repeats(point, symmetry.move.apply(point), repeats) })
     }
   }
 
@@ -174,7 +233,8 @@ fn check_against_model(chart: Chart, limits: Limits) {
       == repeats.get(at).map(step => step.dot(step))
   }
 
-  if turns.is_empty() { expect not model_any_turn_fits(chart, repeats, limits) }
+  expect model_closure(turns, repeats) == turns
+  expect not model_can_grow(chart, repeats, turns, model_grounded(chart, repeats, limits), limits)
 
   for point in chart.frame().points() {
     expect restored.patch.count(source => are_related(source, point, repeats, turns)) == 1
@@ -196,4 +256,21 @@ test "small charts match a slow model" (
   letters = rng.choice(["ab?", "aaab?", "abc", "ab???"]) else panic("there are choices")
   chart = chart_of(Frame { width, height }, _ => Color.of(letters[rng.below(letters.size)]))
   check_against_model(chart, Limits { evidence: 2 * evidence + 1, mismatches })
+}
+
+// Random charts seldom have a large group, or two repeats with ties, but these do.
+test "damaged designs match a slow model" (seed: u32) {
+  set_time_limit(120s)
+  (chart, limits) = samples.damaged_floor(seed, longest_side: 9)
+  check_against_model(chart, limits)
+}
+
+test "symmetries that need each other match the model" {
+  text = each(
+    "abccba\ndeffed\ndeffed\nxbccba",
+    "abb?\nb?cb\nbccb\n?bxa",
+    "?bxba\n?dedb\ncefec\nbdedy\n??cba",
+  )
+
+  check_against_model(chart.parse(text), Limits { evidence: 7, mismatches: each(0..=4) })
 }

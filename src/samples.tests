@@ -1,5 +1,8 @@
 // What the tests of several modules build their examples from.
-import ./grid { Point }
+import random
+import ./chart { Chart, Color }
+import ./evidence { Limits }
+import ./grid { Frame, Point }
 import ./group { Group }
 import ./lattice { Lattice }
 import ./moves { Move, Turn }
@@ -63,4 +66,60 @@ pub fn catalog() -> List<(Text, Group)> {
     ("All-over pattern, p4m", group_of(square, [vertical, falling])),
     ("All-over pattern, p4g", group_of(square, [quarter, move_of(:flip_falling, 4, 4)])),
   ]
+}
+
+pub fn chart_of(frame: Frame, color_at: fn(Point) -> Color?) -> Chart {
+  rows =
+    List.filled_by(frame.height, y => List.filled_by(frame.width, x => color_at(Point { x, y })))
+  Chart { width: frame.width, rows }
+}
+
+fn random_square(frame: Frame, edit rng: random.Rng) -> Point {
+  Point { x: rng.below(frame.width), y: rng.below(frame.height) }
+}
+
+// Up to two repeats, and whichever of a few moves near the middle of the frame go with them.
+fn random_group(frame: Frame, edit rng: random.Rng) -> Group {
+  across = Point { x: 1 + rng.below(5), y: rng.below(2) * rng.below(4) }
+  other = Point { x: rng.below(5) - 2, y: 1 + rng.below(4) }
+  steps = [across, if rng.below(2) == 0 { Turn.clockwise.apply(across) } else { other }]
+  var lattice = Lattice {}
+  for step in steps {
+    if rng.below(3) == 0 and lattice.with_repeat(step) is some(larger) { lattice = larger }
+  }
+
+  far = Point { x: frame.width - 1, y: frame.height - 1 }
+  var group = Group(lattice)
+  for _ in 0..rng.below(8) {
+    turn = Turn.all[rng.below(8)]
+    doubled = far.minus(turn.apply(far))
+    slide = Point { x: rng.below(2) * rng.below(3), y: 0 }
+    move = Move { turn, shift: Point { x: doubled.x / 2, y: doubled.y / 2 }.plus(slide) }
+    if group.with_move(move) is some(larger) { group = larger }
+  }
+
+  group
+}
+
+// A random design with holes and a few stray squares, and limits that are close to its damage. So
+// it's likely to have ties, and symmetries that only just fit or only just don't.
+pub fn damaged_floor(seed: u32, longest_side: Size) -> (Chart, Limits) {
+  var rng = random.new(seed), colors = Map<Point, Color>()
+  frame = Frame { width: 2 + rng.below(longest_side - 1), height: 1 + rng.below(longest_side) }
+  group = random_group(frame, edit rng)
+  strays = List.filled_by(rng.below(4), _ => random_square(frame, edit rng))
+  color_count = 2 + rng.below(6)
+  tenths_lost = rng.below(4)
+  chart = chart_of(frame, point => {
+    if strays.has(point) {
+      'X'
+    } else if rng.below(10) < tenths_lost {
+      none
+    } else {
+      colors.get_or_insert(group.family(point), u8(97 + rng.below(color_count)))
+    }
+  })
+
+  evidence = 1 + chart.survivors().size * (2 + rng.below(5)) / 10
+  (chart, Limits { evidence, mismatches: max(0, strays.size + rng.below(4) - 1) })
 }
