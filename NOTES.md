@@ -12,6 +12,10 @@
   SPEC.md asks for the shortest that fits. If every fourth star has a different center, the first
   repeat may be one star long, and those centers are then marked as disagreeing, and outvoted where
   they are lost. `--mismatches 0` finds the longer repeat.
+- **Should a repeat be accepted if it only fits with the help of a later symmetry?** Here it isn't,
+  as SPEC.md has the repeats found first, and trying every pair of them would be slow. A floor of
+  two tiles each way with one stray square needs `--mismatches 2`, because the first repeat alone
+  makes a tie, though only one square disagrees in the end.
 
 ## Rules that must always hold
 
@@ -24,6 +28,8 @@
 5. The repeats are the shortest that fit.
 6. The generating patch has one square from each family of related squares on the chart, and none
    to spare.
+7. No more mirrors, rotations or sliding reflections would fit along with those that were accepted,
+   whether alone or together.
 
 ## Other rules
 

@@ -87,6 +87,12 @@ test "two mirrors are found together, though each alone makes a tie" {
   expect turns_in(chart, Limits { evidence: 8, mismatches: 0 }) == []
 }
 
+test "a repeat has to fit before the next is looked for, so its ties count in full" {
+  chart = "abcabc\ndefdef\nabcabc\ndefdex"
+  expect repeats_in(chart, Limits { evidence: 12, mismatches: 1 }) == []
+  expect repeats_in(chart, Limits { evidence: 12, mismatches: 2 }) == [(0, 2), (3, 0)]
+}
+
 test "a design that is nearly symmetric in every repeat isn't made symmetric" {
   rows = ["kkkkkk", "rrrrra", "raaara", "rarrra", "raaara", "rrrrra", "kkkkkk"]
   chart = rows.map(row => row.repeat(4)).join("\n")
