@@ -1,5 +1,6 @@
-import ./chart
+import ./chart { Chart, Color }
 import ./evidence { Limits }
+import ./samples
 
 fn svg_of(text: Str, margin: Size = 0) -> Text {
   svg(restoration.restore(chart.parse(text), Limits { evidence: 6, mismatches: 1 }, margin))
@@ -67,4 +68,112 @@ test "the patch is shown by itself" {
   view = panel_of(svg_of(border), "Generating patch")
   expect painted(view, "#0000aa") == [(8, 0)]
   expect view.count("class='unknown'") == 1 and view.count("class='patch'") == 1
+}
+
+fn attribute(element: Str, name: Str) -> Text {
+  (_, some(rest)) = element.replace("\"", "'").cut_text(" {name}='") else return ""
+  rest.cut('\'').0
+}
+
+// Reads a panel back as what is drawn there and where, from the bottom layer up.
+fn marks_in(view: Str) -> List<Text> {
+  view.split('<').list().flat_map(element => {
+    class = attribute(element, "class")
+    fill = attribute(element, "fill")
+    shapes = attribute(element, "d").split('M').list()[1..].map(shape => "M{shape}")
+    match class {
+      "tiles" | "voted" => shapes.map(shape => "{class} {shape} {fill}")
+      "mortar" | "patch" => shapes.map(shape => "{class} {shape}")
+      "unknown" => [
+        "{element.cut('>').1 else ""} {attribute(element, "x")} {attribute(element, "y")}",
+      ]
+      "filled" | "disputed" => ["{class} {attribute(element, "cx")} {attribute(element, "cy")}"]
+      else => []
+    }
+  })
+}
+
+// What a square should look like: its color, or else a question mark.
+fn face_of(at: Point, color: Color?, paints: Paints) -> List<Text> {
+  shape = "M{20 * at.x} {20 * at.y}h20v20h-20z"
+  match color {
+    some(known) => ["tiles {shape} {paints[known].hex()}"]
+    none => ["mortar {shape}", "? {20 * at.x + 10} {20 * at.y + 15}"]
+  }
+}
+
+fn ring_of(at: Point, square: Square, paints: Paints) -> List<Text> {
+  :disputed(_, voted) = square else return []
+  ring = "disputed {20 * at.x + 10} {20 * at.y + 10}"
+  color = voted else return [ring]
+  [ring, "voted M{20 * at.x + 10} {20 * at.y + 20}h10v-10z {paints[color].hex()}"]
+}
+
+// The sides that belong to just one of the squares.
+fn outline_of(squares: [Point]) -> List<Text> {
+  sides = squares.map(at => at.times(20)).flat_map(at => {
+    ["M{at.x} {at.y}h20", "M{at.x} {at.y + 20}h20", "M{at.x} {at.y}v20", "M{at.x + 20} {at.y}v20"]
+  })
+
+  sides.filter(side => sides.count(other => other == side) == 1).map(side => "patch {side}")
+}
+
+// The panel shows the whole frame, and has these layers and no other marks, each above the last.
+fn expect_panel(page: Str, caption: Str, frame: Frame, layers: [List<Text>]) {
+  view = panel_of(page, caption)
+  expect attribute(view, "viewBox")
+    == "{20 * frame.left} {20 * frame.top} {20 * frame.width} {20 * frame.height}"
+
+  var marks = marks_in(view)
+  for layer in layers {
+    expect marks.first_items(layer.size).sorted() == layer.sorted()
+    marks.remove_range(0, layer.size)
+  }
+
+  expect marks == []
+}
+
+fn check_picture(restored: Restoration) {
+  page = svg(restored)
+  paints = restored.chart.paints()
+  mended = restored.floor
+  charted = restored.chart.frame()
+  faces = mended.frame.points().flat_map(at => face_of(at, mended.at(at).color(), paints))
+  dots = charted.points()
+    .filter(at => restored.chart.color_at(at) is none and mended.at(at).color() is not none)
+    .map(at => "filled {20 * at.x + 10} {20 * at.y + 10}")
+  rings = mended.frame.points().flat_map(at => ring_of(at, mended.at(at), paints))
+  expect_panel(page, "Mended", mended.frame, [faces, dots, rings])
+
+  patch: List<List<Text>> = [
+    restored.patch.flat_map(at => face_of(at, mended.at(at).color(), paints)),
+    outline_of(restored.patch),
+    restored.patch.flat_map(at => ring_of(at, mended.at(at), paints)),
+  ]
+  expect_panel(page, "Generating patch", grid.frame_around(restored.patch), patch)
+  expect_panel(page, "Symmetries", mended.frame, [faces] + patch)
+
+  original = charted.points().flat_map(at => face_of(at, restored.chart.color_at(at), paints))
+  expect_panel(page, "As charted", charted, [original])
+}
+
+test "every panel has just the squares and marks of the floor" (seed: u32) {
+  (charted, limits) = samples.damaged_floor(seed, longest_side: 10)
+  check_picture(restoration.restore(charted, limits, seed % 3))
+}
+
+test "a tie rings both sides with no color in their corners, and its hole stays unknown" {
+  charted = chart.parse("abxde\nabyde\nab?de\nab?de")
+  restored = restoration.restore(charted, Limits { evidence: 12, mismatches: 2 }, 0)
+  expect marks_in(panel_of(svg(restored), "Mended")).filter(mark => mark.cut(' ').0 != "tiles") == [
+    "mortar M40 40h20v20h-20z",
+    "? 50 55",
+    "mortar M40 60h20v20h-20z",
+    "? 50 75",
+    "disputed 50 10",
+    "disputed 50 30",
+  ]
+
+  expect restored.floor.at(Point { x: 2, y: 2 }) == :tied
+  check_picture(restored)
 }
