@@ -1,5 +1,7 @@
 import ./chart { Chart, Color }
 import ./evidence { Limits }
+import ./group { Group }
+import ./moves { Move, Turn }
 import ./samples
 
 fn svg_of(text: Str, margin: Size = 0) -> Text {
@@ -176,4 +178,70 @@ test "a tie rings both sides with no color in their corners, and its hole stays 
 
   expect restored.floor.at(Point { x: 2, y: 2 }) == :tied
   check_picture(restored)
+}
+
+fn point_in(text: Str) -> Point {
+  [x, y] = text.words().filter_map(word => word.to_int()) else panic("not a point")
+  Point { x, y }
+}
+
+fn line_through(point: Point, along: Point) -> Text {
+  "along {along.x} {along.y} at {along.cross(point)}"
+}
+
+// The axes and centers that a panel draws.
+fn landmarks_in(view: Str) -> List<Text> {
+  view.split('<').filter_map(element => {
+    class = attribute(element, "class")
+    match class {
+      "mirror" | "glide" => {
+        ends = attribute(element, "d").trim_prefix("M").split('L').map(end => point_in(end))
+        step = ends[1].minus(ends[0])
+        "{class} {line_through(ends[0], Point { x: step.x.sign(), y: step.y.sign() })}"
+      }
+      "half-turn" | "quarter-turn" => "{class} {attribute(element, "transform").cut(')').0})"
+      else => none
+    }
+  })
+}
+
+// Works the axes and centers out from the moves. Each lies halfway between a square and its image.
+fn landmarks_of(group: Group, frame: Frame) -> Set<Text> {
+  shifts = Frame { left: -40, top: -40, width: 81, height: 81 }.points()
+  all = shifts
+    .flat_map(shift => group.moves.map(move => Move { turn: move.turn, shift }))
+    .filter(move => group.has(move))
+  middles = frame.corners().map(at => Point { x: 20 * at.x + 10, y: 20 * at.y + 10 })
+  directions = [(0, 1), (1, 0), (1, 1), (1, -1)].map(((x, y)) => Point { x, y })
+  var found = Set<Text>(), is_mirror = Map<Text, Bool>()
+  for move in all {
+    at = Point { x: 10 * move.shift.x + 10, y: 10 * move.shift.y + 10 }
+    if move.turn is :half and grid.frame_around(middles).has(at) {
+      is_quarter = all.any(other => other.turn is :clockwise and other.after(other) == move)
+      found.add("{if is_quarter { "quarter" } else { "half" }}-turn translate({at.x} {at.y})")
+    }
+
+    for along in directions {
+      if move.turn is :upright or move.turn.apply(along) != along { continue }
+      sides = middles.map(middle => along.cross(middle.minus(at)))
+      if sides.any(side => side <= 0) and sides.any(side => side >= 0) {
+        edit mirrors = is_mirror.get_or_insert(line_through(at, along), false)
+        if move.after(move) == Move {} { mirrors = true }
+      }
+    }
+  }
+
+  for line, mirrors in is_mirror {
+    found.add("{if mirrors { "mirror" } else { "glide" }} {line}")
+  }
+
+  found
+}
+
+test "the picture has every axis and center of the group, and no others" {
+  (_, group) = each(samples.catalog())
+  blank = samples.chart_of(Frame { width: 15, height: 14 }, _ => none)
+  unmended = restoration.restore(blank, Limits { evidence: 6, mismatches: 0 }, 0)
+  view = panel_of(svg(Restoration { ..unmended, group }), "Symmetries")
+  expect landmarks_in(view).sorted() == landmarks_of(group, blank.frame()).keys().sorted()
 }
