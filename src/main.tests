@@ -1,5 +1,8 @@
 // These tests run the real main on a simulated machine.
 import server/scenarios { CommandResult, read_file, run_command }
+import ./chart { Color }
+import ./grid { Frame, Point }
+import ./samples
 
 fn with_tool(scene: fn()) {
   scenarios.run(main, autostart: false, files: [("in", "abcabcaxcab?\n")], scene)
@@ -63,5 +66,42 @@ test "the picture is printed or saved, but never over the chart" with scenarios 
     expect run_command("in -o ./in")
       == CommandResult { exit_code: 2, stderr: "mend: --out would overwrite the chart\n" }
     expect read_file("in") == "abcabcaxcab?\n"
+  })
+}
+
+fn letters_of(frame: Frame, color_at: fn(Point) -> Color?) -> Text {
+  frame.points()
+    .map(at => "{Char(color_at(at) else '?')}{if at.x == frame.right() - 1 { "\n" } else { "" }}")
+    .join("")
+}
+
+// The claims end at `restore`, so this covers the way in to it and the ways out.
+test "what is printed and reported is the restored floor" (seed: u32) with scenarios {
+  (charted, limits) = samples.damaged_floor(seed, longest_side: 10)
+  input = letters_of(charted.frame(), at => charted.color_at(at))
+  options = "--evidence {limits.evidence} --mismatches {limits.mismatches} --extend {seed % 3}"
+  restored = restoration.restore(charted, limits, seed % 3)
+  mended = restored.floor
+
+  disagreements = mended.frame.points().filter_map(at => {
+    :disputed(original, voted) = mended.at(at) else return none
+    outcome = voted.map(color => "for {Char(color)}") else "tied"
+    "  Row {at.y + 1}, column {at.x + 1} is {Char(original)}, but the vote is {outcome}"
+  })
+
+  holes = charted.frame().points().filter(at => charted.color_at(at) is none)
+  filled = holes.count(at => mended.at(at).color() is not none)
+  with_tool(() => {
+    printed = run_command("--text {options}", input)
+    expect printed.exit_code == 0
+    expect printed.stdout == letters_of(mended.frame, at => mended.at(at).color())
+    expect printed.stderr.contains("\nFilled {filled} of {holes.size} hole")
+    expect printed.stderr.lines().last_items(disagreements.size + 1).join("\n")
+      == (
+        ["Disagreeing squares: {disagreements.size} (up to {limits.mismatches} allowed)"]
+          + disagreements
+      ).join("\n")
+    expect run_command(options, input)
+      == CommandResult { stdout: picture.svg(restored), stderr: printed.stderr }
   })
 }
