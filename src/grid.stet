@@ -15,13 +15,24 @@ pub fn Point.length_squared(self) -> Int { @dot(self) }
 // This is zero when the two steps are parallel.
 pub fn Point.cross(self, other: Point) -> Int { @x * other.y - @y * other.x }
 
+// In reading order.
+pub spec fn Point.comes_before(self, other: Point) -> Bool {
+  @y < other.y or (@y == other.y and @x < other.x)
+}
+
 // A rectangle of squares.
 pub data Frame { left: Int = 0, top: Int = 0, width: Size, height: Size }
 
 pub fn Frame.right(self) -> Int { @left + @width }
 pub fn Frame.bottom(self) -> Int { @top + @height }
 
+pub spec fn Frame.holds(self, point: Point) -> Bool {
+  @left <= point.x < @left + @width and @top <= point.y < @top + @height
+}
+
 pub fn Frame.has(self, point: Point) -> Bool {
+  claim result == @holds(point)
+
   @left <= point.x < @right() and @top <= point.y < @bottom()
 }
 
@@ -62,9 +73,23 @@ pub fn Frame.index_of(self, point: Point) -> Int? {
 
 // Lists the squares in reading order.
 pub fn Frame.points(self) -> List<Point> {
+  claim every point: Point { result.has(point) == @holds(point) }
+  claim every j in 0..result.size, i in 0..j { result[i].comes_before(result[j]) }
+
   var points = List<Point>()
   for y in @top..@bottom() {
-    for x in @left..@right() { points.push(Point { x, y }) }
+    invariant every point: Point { points.has(point) == (@holds(point) and point.y < y) }
+    invariant every j in 0..points.size, i in 0..j { points[i].comes_before(points[j]) }
+
+    for x in @left..@right() {
+      invariant every point: Point {
+        points.has(point) == (@holds(point) and point.comes_before(Point { x, y }))
+      }
+
+      invariant every j in 0..points.size, i in 0..j { points[i].comes_before(points[j]) }
+
+      points.push(Point { x, y })
+    }
   }
 
   points
