@@ -15,6 +15,22 @@ pub fn Point.length_squared(self) -> Int { @dot(self) }
 // This is zero when the two steps are parallel.
 pub fn Point.cross(self, other: Point) -> Int { @x * other.y - @y * other.x }
 
+// A point for claims, whose numbers can't overflow.
+pub spec data Vector { x: Int, y: Int }
+
+pub spec fn Point.exact(self) -> Vector { Vector { x: @x, y: @y } }
+
+pub spec fn Vector.plus(self, other: Vector) -> Vector {
+  Vector { x: @x + other.x, y: @y + other.y }
+}
+
+pub spec fn Vector.minus(self, other: Vector) -> Vector {
+  Vector { x: @x - other.x, y: @y - other.y }
+}
+
+pub spec fn Vector.times(self, factor: Int) -> Vector { Vector { x: @x * factor, y: @y * factor } }
+pub spec fn Vector.cross(self, other: Vector) -> Int { @x * other.y - @y * other.x }
+
 // In reading order.
 pub spec fn Point.comes_before(self, other: Point) -> Bool {
   @y < other.y or (@y == other.y and @x < other.x)

@@ -1,6 +1,8 @@
 // The repeats of a pattern, and all the steps that they add up to.
-import ./grid { Point }
+import ./grid { Point, Vector }
 import ./moves { Move, Turn }
+
+part proofs/lattice
 
 // A medallion has no repeats, a border has one, and an all-over pattern has two.
 pub data Lattice { repeats: List<Point> = [] } where is_independent(repeats)
@@ -14,6 +16,46 @@ fn is_independent(repeats: [Point]) -> Bool {
   }
 }
 
+// A repeat that the lattice doesn't have counts as no step at all.
+spec fn Lattice.repeat(self, index: Int) -> Vector {
+  (@repeats.get(index) else grid.origin).exact()
+}
+
+// The step made of `counts.x` of the first repeat and `counts.y` of the second.
+spec fn Lattice.sum_of(self, counts: Vector) -> Vector {
+  @repeat(0).times(counts.x).plus(@repeat(1).times(counts.y))
+}
+
+// The two points are a whole number of repeats apart.
+pub spec fn Lattice.links(self, from: Vector, to: Vector) -> Bool {
+  opaque
+  any counts: Vector { @sum_of(counts) == to.minus(from) }
+}
+
+// The turn takes points that are whole repeats apart to others that are.
+pub spec fn Lattice.is_kept_by(self, turn: Turn) -> Bool {
+  opaque
+  every from: Vector, to: Vector {
+    if @links(from, to) { @links(turn.image(from), turn.image(to)) }
+  }
+}
+
+// `part / whole` is at least 0, and less than 1.
+spec fn is_fraction(part: Int, whole: Int) -> Bool { 0 <= part < whole or whole < part <= 0 }
+
+// The point is in the tile at the origin.
+pub spec fn Lattice.is_folded(self, point: Vector) -> Bool {
+  opaque
+  first = @repeat(0)
+  second = @repeat(1)
+  match @repeats.size {
+    0 => true
+    1 => if first.y == 0 { is_fraction(point.x, first.x) } else { is_fraction(point.y, first.y) }
+    else => is_fraction(point.cross(second), first.cross(second))
+      and is_fraction(first.cross(point), first.cross(second))
+  }
+}
+
 // Returns none unless the step goes in a new direction.
 pub fn Lattice.with_repeat(self, step: Point) -> Lattice? {
   repeats = @repeats + [step]
@@ -23,28 +65,60 @@ pub fn Lattice.with_repeat(self, step: Point) -> Lattice? {
 // Takes whole repeats off a point. Two points give the same answer exactly when they are a whole
 // number of repeats apart.
 pub fn Lattice.fold(self, point: Point) -> Point {
+  claim @links(point.exact(), result.exact()) and @is_folded(result.exact())
+
   match @repeats {
     [only] => {
       count = if only.y == 0 { point.x.floor_div(only.x) } else { point.y.floor_div(only.y) }
+      prove if only.y == 0 {
+        is_fraction(point.x - only.x * count, only.x)
+      } else {
+        is_fraction(point.y - only.y * count, only.y)
+      }
+
+      proof folds_along(self, point.exact(), count)
       point.minus(only.times(count))
     }
     [first, second] => {
       area = first.cross(second)
       firsts = point.cross(second).floor_div(area)
       seconds = first.cross(point).floor_div(area)
+      prove is_fraction(point.exact().cross(second.exact()) - area * firsts, area)
+      prove is_fraction(first.exact().cross(point.exact()) - area * seconds, area)
+      proof folds_across(self, point.exact(), firsts, seconds)
       point.minus(first.times(firsts)).minus(second.times(seconds))
     }
-    else => point
+    else => {
+      proof links_by(self, point.exact(), Vector { x: 0, y: 0 })
+      point
+    }
   }
 }
 
-pub fn Lattice.has(self, step: Point) -> Bool { @fold(step) == grid.origin }
+pub fn Lattice.has(self, step: Point) -> Bool {
+  claim result == @links(grid.origin.exact(), step.exact())
+
+  folded = @fold(step)
+  proof origin_is_folded(self)
+  proof folds_alike(self, grid.origin.exact(), step.exact(), grid.origin.exact(), folded.exact())
+  folded == grid.origin
+}
 
 // A pattern can only have a symmetry that takes its repeats to repeats.
-pub fn Lattice.allows(self, turn: Turn) -> Bool { @repeats.all(repeat => @has(turn.apply(repeat))) }
+pub fn Lattice.allows(self, turn: Turn) -> Bool {
+  claim if result { @is_kept_by(turn) } by { repeats_decide(self, turn) }
+
+  @repeats.all(repeat => @has(turn.apply(repeat)))
+}
 
 // Whether the move takes every square to one of its own repeats, as a mirror across stripes does.
 pub fn Lattice.implies(self, move: Move) -> Bool {
+  claim if result {
+    every point: Vector { @links(point, move.image(point)) }
+  } by {
+    three_points_decide(self, move)
+  }
+
   [grid.origin, Point { x: 1, y: 0 }, Point { x: 0, y: 1 }].all(point => {
     @has(move.apply(point).minus(point))
   })

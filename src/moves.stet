@@ -1,5 +1,5 @@
 // The ways to lay a grid of squares over itself.
-import ./grid { Point }
+import ./grid { Point, Vector }
 
 // The eight ways to turn or flip the grid about the square at (0, 0). Each takes (x, y) to
 // (xx * x + xy * y, yx * x + yy * y).
@@ -14,7 +14,24 @@ pub table Turn    | xx: Int | xy: Int | yx: Int | yy: Int {
   flip_rising     | 0       | -1      | -1      | 0
 }
 
+// What each turn means, said without the table.
+pub spec fn Turn.image(self, point: Vector) -> Vector {
+  Vector { x, y } = point
+  match self {
+    :upright => Vector { x, y }
+    :half => Vector { x: -x, y: -y }
+    :clockwise => Vector { x: -y, y: x }
+    :anticlockwise => Vector { x: y, y: -x }
+    :flip_vertical => Vector { x: -x, y }
+    :flip_horizontal => Vector { x, y: -y }
+    :flip_falling => Vector { x: y, y: x }
+    :flip_rising => Vector { x: -y, y: -x }
+  }
+}
+
 pub fn Turn.apply(self, point: Point) -> Point {
+  claim result.exact() == @image(point.exact())
+
   Point { x: @xx * point.x + @xy * point.y, y: @yx * point.x + @yy * point.y }
 }
 
@@ -40,7 +57,13 @@ fn Turn.after(self, first: Turn) -> Turn {
 // A turn and then a shift. Every repeat, mirror, rotation and sliding reflection is one of these.
 pub data Move { turn: Turn = :upright, shift: Point = grid.origin }
 
-pub fn Move.apply(self, point: Point) -> Point { @turn.apply(point).plus(@shift) }
+pub spec fn Move.image(self, point: Vector) -> Vector { @turn.image(point).plus(@shift.exact()) }
+
+pub fn Move.apply(self, point: Point) -> Point {
+  claim result.exact() == @image(point.exact())
+
+  @turn.apply(point).plus(@shift)
+}
 
 // The move that does `first` and then this one.
 pub fn Move.after(self, first: Move) -> Move {
