@@ -37,8 +37,15 @@ pub fn Turn.apply(self, point: Point) -> Point {
 
 pub fn Turn.is_flip(self) -> Bool { @xx * @yy - @xy * @yx < 0 }
 
+// This turn does `first` and then `second`. No two turns take the point (1, 2) to the same place.
+pub spec fn Turn.does_both(self, second: Turn, first: Turn) -> Bool {
+  @image(Vector { x: 1, y: 2 }) == second.image(first.image(Vector { x: 1, y: 2 }))
+}
+
 // The turn that does `first` and then this one.
 fn Turn.after(self, first: Turn) -> Turn {
+  claim result.does_both(self, first)
+
   across = @apply(Point { x: first.xx, y: first.yx })
   down = @apply(Point { x: first.xy, y: first.yy })
   match (across.x, across.y, down.x, down.y) {
@@ -67,6 +74,9 @@ pub fn Move.apply(self, point: Point) -> Point {
 
 // The move that does `first` and then this one.
 pub fn Move.after(self, first: Move) -> Move {
+  claim result.turn.does_both(@turn, first.turn)
+  claim result.shift.exact() == @image(first.shift.exact())
+
   Move { turn: @turn.after(first.turn), shift: @apply(first.shift) }
 }
 
