@@ -31,6 +31,7 @@ spec fn has_product(lattice: Lattice, moves: [Move], second: Move, first: Move) 
 
 // Any of the moves and then `second` makes one of the moves again.
 spec fn is_closed_under(lattice: Lattice, moves: [Move], second: Move) -> Bool {
+  opaque
   every first in moves { has_product(lattice, moves, second, first) }
 }
 

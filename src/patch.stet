@@ -1,6 +1,6 @@
 // The smallest patch from which the symmetries make the whole floor.
 import ./grid { Frame, Point }
-import ./group { Group }
+import ./group { Group, families_are_exact, relates_itself, relatives_alike }
 import ./landmarks
 
 // The seed's position is kept in hundredths of half a square.
@@ -18,18 +18,67 @@ fn seed(group: Group, frame: Frame) -> Point {
   (nearest?.doubled else middle).times(fineness).plus(nudge)
 }
 
+// No two of the squares are related.
+spec fn are_unrelated(group: Group, squares: [Point]) -> Bool {
+  every i in 0..squares.size, j in 0..squares.size {
+    i == j or not group.relates(squares[i], squares[j])
+  }
+}
+
+spec fn generates(group: Group, patch: [Point], point: Point) -> Bool {
+  any source in patch { group.relates(source, point) }
+}
+
+// The patch is inside the frame, and has exactly one square from each family there.
+pub spec fn is_generating_patch(patch: [Point], group: Group, frame: Frame) -> Bool {
+  (every source in patch { frame.holds(source) })
+    and (every point: Point {
+      if frame.holds(point) { generates(group, patch, point) }
+    })
+    and are_unrelated(group, patch)
+}
+
 // Picks one square from each family in the frame: the one nearest to the seed.
 pub fn generating_patch(group: Group, frame: Frame) -> List<Point> {
+  claim is_generating_patch(result, group, frame)
+
   from = seed(group, frame)
   nearest_first =
     frame.points().sorted_by(point => point.times(2 * fineness).minus(from).length_squared())
+  prove every point: Point { nearest_first.has(point) == frame.holds(point) }
   one_of_each_family(group, nearest_first)
 }
 
 fn one_of_each_family(group: Group, points: [Point]) -> List<Point> {
+  claim every source in result { points.has(source) }
+  claim every point in points { generates(group, result, point) }
+  claim are_unrelated(group, result)
+
   var families = Set<Point>(), chosen = List<Point>()
-  for point in points {
-    if families.add(group.family(point)) { chosen.push(point) }
+  for done, point in points {
+    invariant every source in chosen { points.has(source) }
+    invariant every at in 0..done { generates(group, chosen, points[at]) }
+    invariant are_unrelated(group, chosen)
+    invariant every head: Point {
+      families.has(head) == (group.is_head(head) and generates(group, chosen, head))
+    }
+
+    family = group.family(point)
+    proof relates_itself(group, point)
+    prove every source in chosen {
+      group.relates(source, point) == group.relates(source, family)
+        and group.relates(point, source) == group.relates(source, family)
+    } by {
+      relatives_alike(group, point, family, source)
+    }
+
+    prove every head: Point {
+      if group.is_head(head) and group.relates(point, head) { head == family }
+    } by {
+      families_are_exact(group, point, point, family, head)
+    }
+
+    if families.add(family) { chosen.push(point) }
   }
 
   chosen

@@ -137,9 +137,6 @@ proof fn closed_under_all(lattice: Lattice, generators: [Move], moves: List<Move
   }
 
   claim every move in moves { is_closed_under(lattice, moves, move) }
-
-  // This is what `follows_from` asks of the moves.
-  prove every generator in generators { is_closed_under(lattice, moves, generator) }
 }
 
 spec fn move_between(group: Group, from: Point, to: Point) -> Move {
@@ -204,6 +201,20 @@ pub proof fn relates_back(group: Group, from: Point, to: Point) {
 
   if group.relates(from, to) { undone(group, move_between(group, from, to), from, to) }
   if group.relates(to, from) { undone(group, move_between(group, to, from), to, from) }
+}
+
+// Related squares have the same relatives.
+pub proof fn relatives_alike(group: Group, a: Point, b: Point, other: Point) {
+  require group.relates(a, b)
+  claim group.relates(a, other) == group.relates(b, other)
+  claim group.relates(other, a) == group.relates(a, other)
+    and group.relates(other, b) == group.relates(b, other)
+
+  relates_back(group, a, b)
+  relates_back(group, a, other)
+  relates_back(group, b, other)
+  if group.relates(a, other) { relates_through(group, b, a, other) }
+  if group.relates(b, other) { relates_through(group, a, b, other) }
 }
 
 // The image doesn't fold to a point that comes before `least`.
