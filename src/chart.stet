@@ -77,13 +77,13 @@ pub fn parse(text: Str) -> Chart {
 
 pub fn Chart.frame(self) -> Frame { Frame { width: @width, height: @rows.size } }
 
-pub spec fn Chart.shows(self, point: Point, color: Color) -> Bool {
-  0 <= point.y < @rows.size and 0 <= point.x < @width and @rows[point.y][point.x] == color
+pub spec fn Chart.square(self, point: Point) -> Color? {
+  if 0 <= point.y < @rows.size and 0 <= point.x < @width { @rows[point.y][point.x] } else { none }
 }
 
 // Returns none for a square that is missing or off the chart.
 pub fn Chart.color_at(self, point: Point) -> Color? {
-  claim every color: Color { (result == color) == @shows(point, color) }
+  claim result == @square(point)
 
   if @frame().has(point) { @rows[point.y][point.x] } else { none }
 }
@@ -91,7 +91,7 @@ pub fn Chart.color_at(self, point: Point) -> Color? {
 // The list has each surviving square once, and nothing else.
 pub spec fn Chart.is_listed_by(self, survivors: [Survivor]) -> Bool {
   (every survivor: Survivor {
-    survivors.has(survivor) == @shows(survivor.at, survivor.color)
+    survivors.has(survivor) == (@square(survivor.at) == survivor.color)
   }) and every j in 0..survivors.size, i in 0..j { survivors[i].at.comes_before(survivors[j].at) }
 }
 

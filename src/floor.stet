@@ -1,7 +1,7 @@
 // The mended floor: what survived, and what the votes put in the gaps.
 import ./chart { Chart, Color }
 import ./grid { Frame, Point }
-import ./poll { Poll }
+import ./poll { Poll, ballots_for }
 import ./vote { Verdict }
 
 pub type Square =
@@ -32,8 +32,17 @@ fn settle(charted: Color?, verdict: Verdict) -> Square {
 
 // Squares keep the positions that they have on the chart.
 pub type Floor { pub readonly frame: Frame, pub readonly rows: List<List<Square>> }
+  claim @rows.size == @frame.height and every row in @rows { row.size == @frame.width }
 
-pub fn Floor.at(self, point: Point) -> Square { @rows[point.y - @frame.top][point.x - @frame.left] }
+pub spec fn Floor.square(self, point: Point) -> Square {
+  if @frame.holds(point) { @rows[point.y - @frame.top][point.x - @frame.left] } else { :no_votes }
+}
+
+pub fn Floor.at(self, point: Point) -> Square {
+  claim result == @square(point)
+
+  @rows[point.y - @frame.top][point.x - @frame.left]
+}
 
 // The chart with a margin all round, less the outer rows and columns of the margin that no vote
 // reaches. So a border grows only along its length, and a whole medallion doesn't grow at all.
@@ -56,22 +65,28 @@ pub fn extended_frame(chart: Chart, poll: Poll, margin: Size) -> Frame {
 
 // A survivor keeps its color, and is marked exactly when that color didn't win its vote. A hole has
 // a color exactly when that color won.
-pub spec fn is_right(square: Square, charted: Color?, verdict: Verdict) -> Bool {
-  match charted {
-    some(original) =>
-      square.color() == original and (square is :disputed(..)) == (verdict != :winner(original))
-    none => square.color() == if verdict is :winner(color) { color } else { none }
+pub spec fn is_right(square: Square, charted: Color?, ballots: [Color]) -> Bool {
+  match square {
+    :kept(color) => charted == color and vote.wins(ballots, color)
+    :disputed(original, voted) => charted == original
+      and not vote.wins(ballots, original)
+      and if voted is some(color) { vote.wins(ballots, color) } else { vote.has_no_winner(ballots) }
+    :filled(color) => charted is none and vote.wins(ballots, color)
+    :tied => charted is none and not ballots.is_empty() and vote.has_no_winner(ballots)
+    :no_votes => charted is none and ballots.is_empty()
   }
 }
 
 pub fn mend(chart: Chart, poll: Poll, frame: Frame) -> Floor {
   claim result.frame == frame
-  claim every y in frame.top..frame.bottom(), x in frame.left..frame.right() {
-    is_right(
-      result.at(Point { x, y }),
-      chart.color_at(Point { x, y }),
-      poll.verdict_at(Point { x, y }),
-    )
+  claim every point: Point {
+    if frame.holds(point) {
+      is_right(
+        result.square(point),
+        chart.square(point),
+        ballots_for(point, poll.group, poll.voters),
+      )
+    }
   }
 
   rows = List.filled_by(frame.height, row => List.filled_by(frame.width, column => {

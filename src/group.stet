@@ -165,3 +165,11 @@ pub proof fn families_are_exact(group: Group, a: Point, b: Point, head_a: Point,
     relates_back(group, head_a, head_b)
   }
 }
+
+// With no symmetry, each square is a family by itself.
+pub proof fn trivial_relates_nothing(group: Group, from: Point, to: Point) {
+  require group.lattice.repeats.is_empty(), group.moves == [Move {}]
+  claim group.relates(from, to) == (from == to)
+
+  relates_itself(group, from)
+}

@@ -1,11 +1,14 @@
 // The whole job, from a chart to all that is shown about it.
-import ./chart { Chart }
+import ./chart { Chart, Color, Survivor }
 import ./evidence { Limits }
 import ./floor { Floor }
 import ./grid { Point }
 import ./group { Group }
 import ./patch
+import ./poll { ballots_for, disagrees, every_survivor_votes, relatives_share_ballots }
 import ./search { Symmetry }
+
+part proofs/restoration
 
 pub data Restoration {
   chart: Chart,
@@ -16,20 +19,71 @@ pub data Restoration {
   patch: List<Point>,
 }
 
+// Each square is what the vote of all its surviving relatives makes it.
+spec fn Restoration.follows_votes(self, survivors: [Survivor]) -> Bool {
+  every point: Point {
+    if @floor.frame.holds(point) {
+      floor.is_right(
+        @floor.square(point),
+        @chart.square(point),
+        ballots_for(point, @group, survivors),
+      )
+    }
+  }
+}
+
+// What must never happen, said without counting votes: that a fill is invented, that a surviving
+// relative is overlooked, or that two relatives differ and neither is marked.
+spec fn Restoration.is_harmless_at(self, point: Point) -> Bool {
+  square = @floor.square(point)
+  is_invented = square is :filled(color) and every source: Point {
+    not (@group.relates(point, source) and @chart.square(source) == color)
+  }
+
+  not is_invented and every other: Point {
+    if @group.relates(point, other) and @chart.square(other) is some(color) {
+      match square {
+        :no_votes => false
+        :kept(shown) | :filled(shown) => shown == color or @floor.square(other) is :disputed(..)
+        :disputed(..) | :tied => true
+      }
+    }
+  }
+}
+
 pub fn restore(chart: Chart, limits: Limits, margin: Size) -> Restoration {
+  claim identical(result.chart, chart) and result.limits == limits
+
   // Whatever the search finds, every surviving square is on the floor in its own color.
   claim every y in 0..chart.rows.size, x in 0..chart.width {
     result.floor.frame.has(Point { x, y })
       and if chart.rows[y][x] is some(color) { result.floor.at(Point { x, y }).color() == color }
   }
 
+  claim chart.is_listed_by(chart.survivors()) and result.follows_votes(chart.survivors())
+  claim chart.survivors().count(survivor => result.floor.square(survivor.at) is :disputed(..))
+    <= limits.mismatches
+  claim every point: Point {
+    if result.floor.frame.holds(point) { result.is_harmless_at(point) }
+  } by {
+    votes_do_no_harm(result, chart.survivors(), point)
+  }
+
+  claim patch.is_generating_patch(result.patch, result.group, chart.frame())
+
   found = search.discover(chart, limits)
+  mended = floor.mend(chart, found.poll, floor.extended_frame(chart, found.poll, margin))
+  prove every survivor in found.poll.voters {
+    (mended.square(survivor.at) is :disputed(..))
+      == disagrees(survivor, found.poll.group, found.poll.voters)
+  }
+
   Restoration {
     chart,
     limits,
     group: found.poll.group,
     symmetries: found.symmetries,
-    floor: floor.mend(chart, found.poll, floor.extended_frame(chart, found.poll, margin)),
+    floor: mended,
     patch: patch.generating_patch(found.poll.group, chart.frame()),
   }
 }

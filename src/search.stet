@@ -1,11 +1,13 @@
 // Finds the symmetries that the surviving squares support.
-import ./chart { Chart, Survivor }
+import ./chart { Chart, Color, Survivor }
 import ./evidence { Limits, Overlay }
 import ./grid { Frame, Point }
-import ./group { Group }
+import ./group { Group, relates_itself, trivial_relates_nothing }
 import ./lattice { Lattice }
 import ./moves { Move, Turn }
-import ./poll { Poll }
+import ./poll { Poll, ballots_for, disagrees, every_survivor_votes }
+
+part proofs/search
 
 // Why a move is believed: it overlaps this many surviving squares, or the repeats leave no choice.
 pub type Grounds = overlap(Int) | repeats
@@ -20,14 +22,12 @@ spec fn have_evidence(symmetries: [Symmetry], limits: Limits) -> Bool {
   }
 }
 
-spec fn is_trivial(group: Group) -> Bool {
-  group.lattice.repeats.is_empty() and group.moves.size == 1
-}
-
-// Either nothing was accepted, or it all has enough evidence and few enough mismatches.
-spec fn Finding.is_within(self, survivors: [Survivor], limits: Limits) -> Bool {
-  have_evidence(@symmetries, limits)
-    and (is_trivial(@poll.group) or @poll.mismatches(survivors) <= limits.mismatches)
+// All of the survivors voted, every symmetry has enough evidence, and few enough squares disagree.
+pub spec fn Finding.is_within(self, survivors: [Survivor], limits: Limits) -> Bool {
+  @poll.voters == survivors
+    and have_evidence(@symmetries, limits)
+    and survivors.count(survivor => disagrees(survivor, @poll.group, survivors))
+      <= limits.mismatches
 }
 
 // Holds the vote, and returns none if too many surviving squares disagree with it.
@@ -165,6 +165,7 @@ pub fn discover(chart: Chart, limits: Limits) -> Finding {
   survivors = chart.survivors()
   steps = steps_within(chart.frame())
   var found = Finding { poll: Poll(Group(Lattice {}), survivors) }
+  proof nothing_disagrees_at_first(chart, survivors, found.poll.group)
   for _ in 0..2 {
     if not found.add_repeat(steps, survivors, limits) { break }
   }

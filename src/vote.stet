@@ -14,10 +14,14 @@ pub spec fn wins(ballots: [Color], color: Color) -> Bool {
   }
 }
 
+pub spec fn has_no_winner(ballots: [Color]) -> Bool {
+  every color in ballots { not wins(ballots, color) }
+}
+
 pub spec fn is_outcome(verdict: Verdict, ballots: [Color]) -> Bool {
   match verdict {
     :winner(color) => wins(ballots, color)
-    :tied => not ballots.is_empty() and every color in ballots { not wins(ballots, color) }
+    :tied => not ballots.is_empty() and has_no_winner(ballots)
     :no_votes => ballots.is_empty()
   }
 }

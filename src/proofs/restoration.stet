@@ -1,0 +1,26 @@
+// Why a floor that follows the votes does no harm.
+part of restoration
+
+proof fn votes_do_no_harm(restored: Restoration, survivors: [Survivor], point: Point) {
+  require restored.chart.is_listed_by(survivors), restored.follows_votes(survivors)
+  require every survivor in survivors { restored.floor.frame.holds(survivor.at) }
+  require restored.floor.frame.holds(point)
+  claim restored.is_harmless_at(point)
+
+  if restored.floor.square(point) is :filled(color) {
+    every_survivor_votes(restored.chart, survivors, restored.group, point, color)
+  }
+
+  prove every other: Point, color: Color {
+    if restored.group.relates(point, other) and restored.chart.square(other) == color {
+      restored.floor.frame.holds(other)
+        and ballots_for(point, restored.group, survivors).has(color)
+        and ballots_for(point, restored.group, survivors)
+          == ballots_for(other, restored.group, survivors)
+    }
+  } by {
+    prove survivors.has(Survivor { at: other, color })
+    every_survivor_votes(restored.chart, survivors, restored.group, point, color)
+    relatives_share_ballots(restored.group, point, other, survivors)
+  }
+}
