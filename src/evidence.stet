@@ -1,8 +1,11 @@
 // Weighs the evidence for a move, by laying the surviving squares over themselves.
 import ./chart { Color, Survivor }
-import ./grid { Frame, Point }
-import ./lattice { Lattice }
+import ./grid { Frame, Point, Vector, positions_differ }
+import ./group { move_keeps_links }
+import ./lattice { Lattice, folds_alike, links_back, links_itself, links_through }
 import ./moves { Move }
+
+part proofs/evidence
 
 pub type Evidence = Int where it >= 1
 pub type Allowance = Int where it >= 0
@@ -37,6 +40,19 @@ pub fn default_limits(survivors: [Survivor]) -> Limits {
 // A pile is certain if it has at least two squares, and its point has no other pile.
 data Pile { at: Point, color: Color, count: Int, leads: Bool = false, is_certain: Bool }
 
+// The move lays this square on a survivor or on a repeat of one, and not on itself or its own
+// repeat.
+spec fn is_overlapped(at: Point, move: Move, lattice: Lattice, survivors: [Survivor]) -> Bool {
+  opaque
+  image = move.image(at.exact())
+  not lattice.links(at.exact(), image)
+    and any other in survivors { lattice.links(other.at.exact(), image) }
+}
+
+pub spec fn overlap_of(move: Move, lattice: Lattice, survivors: [Survivor]) -> Int {
+  survivors.count(survivor => is_overlapped(survivor.at, move, lattice, survivors))
+}
+
 // A chart that is folded by the repeats found so far, so that a square can be compared with any
 // copy of its partner, even where the partner itself is lost.
 pub type Overlay {
@@ -46,12 +62,36 @@ pub type Overlay {
   leaders: List<Pile?>,  // One for each square of the frame.
   survivors: Size,
   detail: Int,
+  pub readonly squares: ProofOnly<List<Survivor>>,
 }
+  claim are_piles_of(@piles, @lattice, @squares)
+  claim every point: Point {
+    has_leader(@frame, @leaders, point) == has_pile(@piles, point)
+  }
 
-pub fn Overlay.new(survivors: [Survivor], lattice: Lattice) -> Overlay {
+// Returns the piles, tallest first.
+fn piles_of(survivors: [Survivor], lattice: Lattice) -> List<Pile> {
+  claim are_piles_of(result, lattice, survivors)
+
   var counts = Map<(Point, Color), Int>()
-  for survivor in survivors {
-    counts.increment((lattice.fold(survivor.at), survivor.color))
+  for done, survivor in survivors {
+    invariant every _, count in counts { count <= done }
+    invariant every point: Point {
+      (any color: Color { counts.has((point, color)) })
+        == is_occupied(point, lattice, survivors[..done])
+    }
+
+    invariant every move: Move {
+      if lattice.is_kept_by(move.turn) {
+        counts.entry_list().sum(entry => weight(entry.key.0, entry.value, move, lattice, survivors))
+          == survivors[..done].count(each => is_overlapped(each.at, move, lattice, survivors))
+      }
+    }
+
+    folded = lattice.fold(survivor.at)
+    proof folds_only_to(lattice, survivor.at, folded)
+    proof repeats_overlap_alike(lattice, survivor.at, folded, survivors)
+    counts.increment((folded, survivor.color))
   }
 
   var colors_at = Map<Point, Int>()
@@ -61,19 +101,53 @@ pub fn Overlay.new(survivors: [Survivor], lattice: Lattice) -> Overlay {
     Pile { at, color, count, is_certain: count >= 2 and colors_at[at] == 1 }
   })
 
-  piles.sort_by_int(pile => -pile.count)
+  prove every point: Point {
+    has_pile(piles, point) == any color: Color { counts.has((point, color)) }
+  }
 
+  prove every move: Move {
+    overlap_in(piles, move, lattice, survivors) == counts.entry_list()
+      .sum(entry => weight(entry.key.0, entry.value, move, lattice, survivors))
+  }
+
+  prove are_piles_of(piles, lattice, survivors)
+  spec unsorted = piles
+  piles.sort_by_int(pile => -pile.count)
+  proof order_is_ignored(unsorted, piles, lattice, survivors)
+  piles
+}
+
+pub fn Overlay.new(survivors: [Survivor], lattice: Lattice) -> Overlay {
+  claim result.lattice == lattice and result.squares == survivors
+
+  var piles = piles_of(survivors, lattice)
+  spec unled = piles
   frame = grid.frame_around(piles.map(pile => pile.at))
   var leaders = List<Pile?>()
   leaders.grow_to(frame.width * frame.height, none)
-  for edit pile in piles {
+  for done, edit pile in piles {
+    invariant have_same_squares(piles, unled)
+    invariant every point: Point {
+      has_leader(frame, leaders, point) == has_pile(unled[..done], point)
+    }
+
     index = frame.index_of(pile.at) else panic("the frame holds every pile")
+    proof positions_differ(frame, pile.at)
     pile.leads = leaders[index] is none
     if pile.leads { leaders[index] = pile }
   }
 
+  proof leading_is_ignored(unled, piles, lattice, survivors)
   detail = census_of(survivors).detail()
-  Overlay { lattice, piles, frame, leaders, survivors: survivors.size, detail }
+  Overlay {
+    lattice,
+    piles,
+    frame,
+    leaders,
+    survivors: survivors.size,
+    detail,
+    squares: proof_only(survivors),
+  }
 }
 
 pub data Fit {
@@ -90,6 +164,9 @@ pub data Fit {
 // exact number depends on the other symmetries, and takes a poll.
 pub fn Overlay.fit(self, move: Move, limits: Limits) -> Fit? {
   claim if result is some(fit) { fit.overlap >= limits.evidence }
+  claim if result is some(fit) and @lattice.is_kept_by(move.turn) {
+    fit.overlap == overlap_of(move, @lattice, @squares)
+  }
 
   // With no repeats there are many piles and many moves to try, and most moves land too far away.
   if @lattice.repeats.is_empty() {
@@ -98,8 +175,14 @@ pub fn Overlay.fit(self, move: Move, limits: Limits) -> Fit? {
   }
 
   var overlap = 0, clashes = 0, landed = Census {}
-  for pile in @piles {
+  for done, pile in @piles {
+    invariant overlap == overlap_in(@piles[..done], move, @lattice, @squares)
+
     image = @lattice.fold(move.apply(pile.at))
+    prove has_pile(@piles, pile.at)
+    proof overlapped_by_folding(@lattice, move, pile.at, image, @squares)
+    prove is_overlapped(pile.at, move, @lattice, @squares)
+      == (image != pile.at and has_leader(@frame, @leaders, image))
     index = @frame.index_of(image) else continue
     partner = @leaders[index] else continue
     landed.counts[pile.color] += pile.count

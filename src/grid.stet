@@ -82,8 +82,26 @@ pub fn frame_around(points: [Point]) -> Frame {
   Frame { left: low.x, top: low.y, width: high.x - low.x + 1, height: high.y - low.y + 1 }
 }
 
+pub spec fn Frame.position(self, point: Point) -> Int {
+  opaque
+  (point.y - @top) * @width + point.x - @left
+}
+
+pub proof fn positions_differ(frame: Frame, point: Point) {
+  require frame.holds(point)
+  claim every other: Point {
+    if frame.holds(other) and other != point { frame.position(other) != frame.position(point) }
+  }
+}
+
 // Where the square comes in reading order, or none if it's outside.
 pub fn Frame.index_of(self, point: Point) -> Int? {
+  claim if result is some(index) {
+    @holds(point) and index == @position(point)
+  } else {
+    not @holds(point)
+  }
+
   if @has(point) { (point.y - @top) * @width + point.x - @left } else { none }
 }
 

@@ -31,7 +31,7 @@ proof fn product_does_both(
   )
 }
 
-proof fn move_keeps_links(lattice: Lattice, move: Move, from: Vector, to: Vector) {
+pub proof fn move_keeps_links(lattice: Lattice, move: Move, from: Vector, to: Vector) {
   require lattice.is_kept_by(move.turn), lattice.links(from, to)
   claim lattice.links(move.image(from), move.image(to))
 

@@ -1,0 +1,135 @@
+// Why counting piles gives the same overlap as counting squares.
+part of evidence
+
+// A survivor folds onto this point.
+spec fn is_occupied(point: Point, lattice: Lattice, survivors: [Survivor]) -> Bool {
+  lattice.is_folded(point.exact())
+    and any survivor in survivors { lattice.links(survivor.at.exact(), point.exact()) }
+}
+
+spec fn has_pile(piles: [Pile], point: Point) -> Bool {
+  any pile in piles { pile.at == point }
+}
+
+spec fn has_leader(frame: Frame, leaders: [Pile?], point: Point) -> Bool {
+  frame.holds(point) and leaders.get(frame.position(point)) is some(some(_))
+}
+
+// What `count` squares at one point add to a move's overlap.
+spec fn weight(at: Point, count: Int, move: Move, lattice: Lattice, survivors: [Survivor]) -> Int {
+  if is_overlapped(at, move, lattice, survivors) { count } else { 0 }
+}
+
+spec fn overlap_in(piles: [Pile], move: Move, lattice: Lattice, survivors: [Survivor]) -> Int {
+  piles.sum(pile => weight(pile.at, pile.count, move, lattice, survivors))
+}
+
+spec fn are_piles_of(piles: [Pile], lattice: Lattice, survivors: [Survivor]) -> Bool {
+  (every point: Point {
+    has_pile(piles, point) == is_occupied(point, lattice, survivors)
+  })
+    and every move: Move {
+      if lattice.is_kept_by(move.turn) {
+        overlap_in(piles, move, lattice, survivors) == overlap_of(move, lattice, survivors)
+      }
+    }
+}
+
+spec fn have_same_squares(a: [Pile], b: [Pile]) -> Bool {
+  a.size == b.size and every i in 0..a.size { a[i].at == b[i].at and a[i].count == b[i].count }
+}
+
+proof fn order_is_ignored(before: [Pile], after: [Pile], lattice: Lattice, survivors: [Survivor]) {
+  require are_piles_of(before, lattice, survivors), is_permutation(after, before)
+  claim are_piles_of(after, lattice, survivors)
+
+  prove every point: Point { has_pile(after, point) == has_pile(before, point) }
+  prove every move: Move {
+    overlap_in(after, move, lattice, survivors) == overlap_in(before, move, lattice, survivors)
+  } by {
+    permutation_sum(after, before, pile => weight(pile.at, pile.count, move, lattice, survivors))
+  }
+}
+
+proof fn leading_is_ignored(
+  before: [Pile],
+  after: [Pile],
+  lattice: Lattice,
+  survivors: [Survivor],
+) {
+  require are_piles_of(before, lattice, survivors), have_same_squares(after, before)
+  claim are_piles_of(after, lattice, survivors)
+  claim every point: Point { has_pile(after, point) == has_pile(before, point) }
+
+  prove every point: Point { has_pile(after, point) == has_pile(before, point) }
+  prove every move: Move {
+    overlap_in(after, move, lattice, survivors) == overlap_in(before, move, lattice, survivors)
+  }
+}
+
+proof fn folds_only_to(lattice: Lattice, at: Point, folded: Point) {
+  require lattice.links(at.exact(), folded.exact()), lattice.is_folded(folded.exact())
+  claim every point: Point {
+    if lattice.is_folded(point.exact()) and lattice.links(at.exact(), point.exact()) {
+      point == folded
+    }
+  } by {
+    links_itself(lattice, at.exact())
+    folds_alike(lattice, at.exact(), at.exact(), folded.exact(), point.exact())
+  }
+}
+
+// Points that are whole repeats apart are whole repeats from the same points.
+proof fn linked_alike(lattice: Lattice, a: Vector, b: Vector, other: Vector) {
+  require lattice.links(a, b)
+  claim lattice.links(other, a) == lattice.links(other, b)
+  claim lattice.links(a, other) == lattice.links(b, other)
+
+  links_back(lattice, a, b)
+  links_back(lattice, a, other)
+  links_back(lattice, b, other)
+  if lattice.links(other, a) { links_through(lattice, other, a, b) }
+  if lattice.links(other, b) { links_through(lattice, other, b, a) }
+}
+
+proof fn repeats_overlap_alike(lattice: Lattice, a: Point, b: Point, survivors: [Survivor]) {
+  require lattice.links(a.exact(), b.exact())
+  claim every move: Move {
+    if lattice.is_kept_by(move.turn) {
+      is_overlapped(a, move, lattice, survivors) == is_overlapped(b, move, lattice, survivors)
+    }
+  } by {
+    from_a = move.image(a.exact())
+    from_b = move.image(b.exact())
+    move_keeps_links(lattice, move, a.exact(), b.exact())
+    linked_alike(lattice, from_a, from_b, a.exact())
+    linked_alike(lattice, a.exact(), b.exact(), from_b)
+    prove every other in survivors {
+      lattice.links(other.at.exact(), from_a) == lattice.links(other.at.exact(), from_b)
+    } by {
+      linked_alike(lattice, from_a, from_b, other.at.exact())
+    }
+  }
+}
+
+proof fn overlapped_by_folding(
+  lattice: Lattice,
+  move: Move,
+  at: Point,
+  image: Point,
+  survivors: [Survivor],
+) {
+  require lattice.is_folded(at.exact())
+  require lattice.links(move.image(at.exact()), image.exact()), lattice.is_folded(image.exact())
+  claim is_overlapped(at, move, lattice, survivors)
+    == (image != at and is_occupied(image, lattice, survivors))
+
+  moved = move.image(at.exact())
+  links_itself(lattice, at.exact())
+  folds_alike(lattice, at.exact(), moved, at.exact(), image.exact())
+  prove every other in survivors {
+    lattice.links(other.at.exact(), moved) == lattice.links(other.at.exact(), image.exact())
+  } by {
+    linked_alike(lattice, moved, image.exact(), other.at.exact())
+  }
+}
