@@ -69,6 +69,7 @@ pub fn restore(chart: Chart, limits: Limits, margin: Size) -> Restoration {
     votes_do_no_harm(result, chart.survivors(), point)
   }
 
+  claim search.account_for(result.symmetries, result.group, chart.survivors(), limits)
   claim patch.is_generating_patch(result.patch, result.group, chart.frame())
 
   found = search.discover(chart, limits)

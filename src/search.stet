@@ -1,7 +1,7 @@
 // Finds the symmetries that the surviving squares support.
 import ./chart { Chart, Color, Survivor }
 import ./evidence { Limits, Overlay }
-import ./grid { Frame, Point }
+import ./grid { Frame, Point, Vector }
 import ./group { Group, relates_itself, trivial_relates_nothing }
 import ./lattice { Lattice }
 import ./moves { Move, Turn }
@@ -16,16 +16,40 @@ pub data Symmetry { move: Move, grounds: Grounds }
 
 pub data Finding { poll: Poll, symmetries: List<Symmetry> = [] }
 
-spec fn have_evidence(symmetries: [Symmetry], limits: Limits) -> Bool {
-  every symmetry in symmetries {
-    if symmetry.grounds is :overlap(count) { count >= limits.evidence }
+// The grounds are true of the chart, given the repeats that were known, and they are enough.
+spec fn Symmetry.is_grounded(self, known: Lattice, survivors: [Survivor], limits: Limits) -> Bool {
+  opaque
+  match @grounds {
+    :overlap(count) =>
+      count == evidence.overlap_of(@move, known, survivors) and count >= limits.evidence
+    :repeats => every point: Vector { known.links(point, @move.image(point)) }
   }
+}
+
+// The list has just the group's repeats and then its other moves, each with its grounds.
+pub spec fn account_for(
+  symmetries: [Symmetry],
+  group: Group,
+  survivors: [Survivor],
+  limits: Limits,
+) -> Bool {
+  repeats = group.lattice.repeats
+  symmetries.size == repeats.size + group.moves.size - 1
+    and (every at in 0..repeats.size {
+      symmetries[at].move == Move { shift: repeats[at] } and any known: Lattice {
+        known.repeats == repeats[..at] and symmetries[at].is_grounded(known, survivors, limits)
+      }
+    })
+    and every at in repeats.size..symmetries.size {
+      symmetries[at].move == group.moves[at - repeats.size + 1]
+        and symmetries[at].is_grounded(group.lattice, survivors, limits)
+    }
 }
 
 // All of the survivors voted, every symmetry has enough evidence, and few enough squares disagree.
 pub spec fn Finding.is_within(self, survivors: [Survivor], limits: Limits) -> Bool {
   @poll.voters == survivors
-    and have_evidence(@symmetries, limits)
+    and account_for(@symmetries, @poll.group, survivors, limits)
     and survivors.count(survivor => disagrees(survivor, @poll.group, survivors))
       <= limits.mismatches
 }
@@ -47,17 +71,25 @@ fn steps_within(frame: Frame) -> List<Point> {
 
 // Adds the first step that goes in a new direction and fits. Returns false if there is none.
 fn Finding.add_repeat(edit self, steps: [Point], survivors: [Survivor], limits: Limits) -> Bool {
-  claim if (old self).is_within(survivors, limits) { @is_within(survivors, limits) }
+  proved require @is_within(survivors, limits) and @poll.group.moves.size == 1
+  claim @is_within(survivors, limits) and @poll.group.moves.size == 1
 
   overlay = Overlay(survivors, @poll.group.lattice)
   var tried = Set<Point>()
   for step in steps {
+    invariant identical(self, old self)
+
     lattice = overlay.lattice.with_repeat(step) else continue
     if not tried.add(overlay.lattice.fold(step)) { continue }
 
     move = Move { shift: step }
     fit = overlay.fit(move, limits) else continue
+    prove overlay.lattice.is_kept_by(:upright)
+    prove Symmetry { move, grounds: :overlap(fit.overlap) }.is_grounded(
+      overlay.lattice, survivors, limits,
+    )
     @poll = poll_within(Group(lattice), survivors, limits) else continue
+    prove lattice.repeats[..@symmetries.size] == overlay.lattice.repeats
     @symmetries.push(Symmetry { move, grounds: :overlap(fit.overlap) })
     return true
   }
@@ -113,10 +145,19 @@ fn candidates(overlay: Overlay, frame: Frame, limits: Limits) -> List<Move> {
 
 // Returns none unless every one of the moves has grounds of its own.
 fn justify(moves: [Move], overlay: Overlay, limits: Limits) -> List<Symmetry>? {
-  claim if result is some(found) { have_evidence(found, limits) }
+  proved require every move in moves { overlay.lattice.is_kept_by(move.turn) }
+  claim if result is some(found) {
+    found.size == moves.size and every at, symmetry in found {
+      symmetry.move == moves[at] and symmetry.is_grounded(overlay.lattice, overlay.squares, limits)
+    }
+  }
 
   var symmetries = List<Symmetry>()
-  for move in moves {
+  for done, move in moves {
+    invariant symmetries.size == done and every at, symmetry in symmetries {
+      symmetry.move == moves[at] and symmetry.is_grounded(overlay.lattice, overlay.squares, limits)
+    }
+
     if overlay.lattice.implies(move) {
       symmetries.push(Symmetry { move, grounds: :repeats })
     } else {
@@ -145,14 +186,17 @@ fn proposals(singles: [Move]) -> List<List<Move>> {
 
 // Adds each proposal that still fits along with those before it, and with all that they imply.
 fn Finding.add_turns(edit self, frame: Frame, survivors: [Survivor], limits: Limits) {
-  claim if (old self).is_within(survivors, limits) { @is_within(survivors, limits) }
+  proved require @is_within(survivors, limits)
+  claim @is_within(survivors, limits)
 
   overlay = Overlay(survivors, @poll.group.lattice)
   for proposal in proposals(candidates(overlay, frame, limits)) {
+    invariant @is_within(survivors, limits) and @poll.group.lattice == overlay.lattice
+
     if proposal.all(move => @poll.group.has_turn(move.turn)) { continue }
 
     group = @poll.group.with_moves(proposal) else continue
-    added = group.moves.filter(each => not @poll.group.has_turn(each.turn))
+    added = group.moves[@poll.group.moves.size..]
     symmetries = justify(added, overlay, limits) else continue
     @poll = poll_within(group, survivors, limits) else continue
     @symmetries += symmetries
@@ -167,6 +211,8 @@ pub fn discover(chart: Chart, limits: Limits) -> Finding {
   var found = Finding { poll: Poll(Group(Lattice {}), survivors) }
   proof nothing_disagrees_at_first(chart, survivors, found.poll.group)
   for _ in 0..2 {
+    invariant found.is_within(survivors, limits) and found.poll.group.moves.size == 1
+
     if not found.add_repeat(steps, survivors, limits) { break }
   }
 
