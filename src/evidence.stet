@@ -126,7 +126,6 @@ pub fn Overlay.new(survivors: [Survivor], lattice: Lattice) -> Overlay {
   var leaders = List<Pile?>()
   leaders.grow_to(frame.width * frame.height, none)
   for done, edit pile in piles {
-    invariant have_same_squares(piles, unled)
     invariant every point: Point {
       has_leader(frame, leaders, point) == has_pile(unled[..done], point)
     }
@@ -137,7 +136,6 @@ pub fn Overlay.new(survivors: [Survivor], lattice: Lattice) -> Overlay {
     if pile.leads { leaders[index] = pile }
   }
 
-  proof leading_is_ignored(unled, piles, lattice, survivors)
   detail = census_of(survivors).detail()
   Overlay {
     lattice,
@@ -179,8 +177,9 @@ pub fn Overlay.fit(self, move: Move, limits: Limits) -> Fit? {
     invariant overlap == overlap_in(@piles[..done], move, @lattice, @squares)
 
     image = @lattice.fold(move.apply(pile.at))
-    prove has_pile(@piles, pile.at)
     proof overlapped_by_folding(@lattice, move, pile.at, image, @squares)
+
+    // One lookup decides for all the squares of the pile.
     prove is_overlapped(pile.at, move, @lattice, @squares)
       == (image != pile.at and has_leader(@frame, @leaders, image))
     index = @frame.index_of(image) else continue

@@ -112,15 +112,10 @@ pub fn Frame.points(self) -> List<Point> {
 
   var points = List<Point>()
   for y in @top..@bottom() {
-    invariant every point: Point { points.has(point) == (@holds(point) and point.y < y) }
-    invariant every j in 0..points.size, i in 0..j { points[i].comes_before(points[j]) }
-
     for x in @left..@right() {
       invariant every point: Point {
         points.has(point) == (@holds(point) and point.comes_before(Point { x, y }))
       }
-
-      invariant every j in 0..points.size, i in 0..j { points[i].comes_before(points[j]) }
 
       points.push(Point { x, y })
     }

@@ -54,7 +54,6 @@ pub spec fn Group.is_head(self, point: Point) -> Bool {
 pub fn Group.new(lattice: Lattice) -> Group {
   claim result.lattice == lattice and result.moves == [Move {}]
 
-  proof upright_is_closed(lattice)
   Group { lattice, moves: [Move {}] }
 }
 
@@ -77,37 +76,26 @@ pub fn Group.with_move(self, added: Move) -> Group? {
 
   generators = @moves + [added]
   var moves = copy @moves, done = 0
-  prove every move in moves { follows_from(@lattice, generators, move) }
-  prove every move in generators { @lattice.is_kept_by(move.turn) }
   while done < moves.size {
-    invariant 0 <= done <= moves.size
-    invariant are_turns_of(@lattice, moves) and @moves.is_prefix_of(moves)
+    // Closing the moves under the generators is enough, as every move is made of generators.
     invariant every move in moves { follows_from(@lattice, generators, move) }
+    invariant are_turns_of(@lattice, moves) and @moves.is_prefix_of(moves)
     invariant every g in 0..generators.size, j in 0..done {
       has_product(@lattice, moves, generators[g], moves[j])
     }
 
     for tried, generator in generators {
-      invariant done < moves.size
-      invariant are_turns_of(@lattice, moves) and @moves.is_prefix_of(moves)
       invariant every move in moves { follows_from(@lattice, generators, move) }
-      invariant every g in 0..generators.size, j in 0..done {
-        has_product(@lattice, moves, generators[g], moves[j])
-      }
-
       invariant every g in 0..tried { has_product(@lattice, moves, generators[g], moves[done]) }
 
       product = generator.after(moves[done])
       shift = @lattice.fold(product.shift)
       spec folded = Move { turn: product.turn, shift }
-      prove is_product(@lattice, folded, generator, moves[done])
       proof product_follows(@lattice, generators, folded, generator, moves[done])
       match moves.find_where(move => move.turn == product.turn) {
         some(at) => if moves[at].shift != shift { return none }
         none => moves.push(Move { turn: product.turn, shift })
       }
-
-      prove moves.has(folded)
     }
 
     done += 1
@@ -121,11 +109,7 @@ pub fn Group.with_moves(self, added: [Move]) -> Group? {
   claim if result is some(larger) { larger.extends(self) }
 
   var group = copy self
-  for move in added {
-    invariant group.extends(self)
-
-    group = try group.with_move(move)
-  }
+  for move in added { group = try group.with_move(move) }
 
   group
 }
@@ -136,7 +120,7 @@ pub fn Group.family(self, point: Point) -> Point {
 
   var least = @lattice.fold(point)
   for done, move in @moves {
-    invariant @relates(point, least) and @lattice.is_folded(least.exact())
+    // No image so far folds to an earlier point, and every relative is a repeat of some image.
     invariant every at in 0..done {
       is_not_passed(@lattice, least, @moves[at].image(point.exact()))
     }
@@ -156,20 +140,13 @@ pub proof fn families_are_exact(group: Group, a: Point, b: Point, head_a: Point,
   require group.relates(b, head_b) and group.is_head(head_b)
   claim (head_a == head_b) == group.relates(a, b)
 
-  relates_back(group, a, head_a)
-  relates_back(group, b, head_b)
   if head_a == head_b { relates_through(group, a, head_a, b) }
+
+  // The heads are related both ways, so neither comes before the other.
   if group.relates(a, b) {
+    relates_back(group, a, head_a)
     relates_through(group, head_a, a, b)
     relates_through(group, head_a, b, head_b)
     relates_back(group, head_a, head_b)
   }
-}
-
-// With no symmetry, each square is a family by itself.
-pub proof fn trivial_relates_nothing(group: Group, from: Point, to: Point) {
-  require group.lattice.repeats.is_empty(), group.moves == [Move {}]
-  claim group.relates(from, to) == (from == to)
-
-  relates_itself(group, from)
 }

@@ -70,11 +70,6 @@ pub fn Lattice.fold(self, point: Point) -> Point {
   match @repeats {
     [only] => {
       count = if only.y == 0 { point.x.floor_div(only.x) } else { point.y.floor_div(only.y) }
-      prove if only.y == 0 {
-        is_fraction(point.x - only.x * count, only.x)
-      } else {
-        is_fraction(point.y - only.y * count, only.y)
-      }
 
       proof folds_along(self, point.exact(), count)
       point.minus(only.times(count))
@@ -88,10 +83,7 @@ pub fn Lattice.fold(self, point: Point) -> Point {
       proof folds_across(self, point.exact(), firsts, seconds)
       point.minus(first.times(firsts)).minus(second.times(seconds))
     }
-    else => {
-      proof links_by(self, point.exact(), Vector { x: 0, y: 0 })
-      point
-    }
+    else => point
   }
 }
 
@@ -99,7 +91,6 @@ pub fn Lattice.has(self, step: Point) -> Bool {
   claim result == @links(grid.origin.exact(), step.exact())
 
   folded = @fold(step)
-  proof origin_is_folded(self)
   proof folds_alike(self, grid.origin.exact(), step.exact(), grid.origin.exact(), folded.exact())
   folded == grid.origin
 }

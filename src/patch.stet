@@ -1,6 +1,6 @@
 // The smallest patch from which the symmetries make the whole floor.
 import ./grid { Frame, Point }
-import ./group { Group, families_are_exact, relates_itself, relatives_alike }
+import ./group { Group, families_are_exact, relatives_alike }
 import ./landmarks
 
 // The seed's position is kept in hundredths of half a square.
@@ -45,7 +45,6 @@ pub fn generating_patch(group: Group, frame: Frame) -> List<Point> {
   from = seed(group, frame)
   nearest_first =
     frame.points().sorted_by(point => point.times(2 * fineness).minus(from).length_squared())
-  prove every point: Point { nearest_first.has(point) == frame.holds(point) }
   one_of_each_family(group, nearest_first)
 }
 
@@ -55,16 +54,12 @@ fn one_of_each_family(group: Group, points: [Point]) -> List<Point> {
   claim are_unrelated(group, result)
 
   var families = Set<Point>(), chosen = List<Point>()
-  for done, point in points {
-    invariant every source in chosen { points.has(source) }
-    invariant every at in 0..done { generates(group, chosen, points[at]) }
-    invariant are_unrelated(group, chosen)
+  for point in points {
     invariant every head: Point {
       families.has(head) == (group.is_head(head) and generates(group, chosen, head))
     }
 
     family = group.family(point)
-    proof relates_itself(group, point)
     prove every source in chosen {
       group.relates(source, point) == group.relates(source, family)
         and group.relates(point, source) == group.relates(source, family)

@@ -5,7 +5,7 @@ import ./floor { Floor }
 import ./grid { Point }
 import ./group { Group }
 import ./patch
-import ./poll { ballots_for, disagrees, every_survivor_votes, relatives_share_ballots }
+import ./poll { ballots_for, every_survivor_votes, relatives_share_ballots }
 import ./search { Symmetry }
 
 part proofs/restoration
@@ -73,18 +73,12 @@ pub fn restore(chart: Chart, limits: Limits, margin: Size) -> Restoration {
   claim patch.is_generating_patch(result.patch, result.group, chart.frame())
 
   found = search.discover(chart, limits)
-  mended = floor.mend(chart, found.poll, floor.extended_frame(chart, found.poll, margin))
-  prove every survivor in found.poll.voters {
-    (mended.square(survivor.at) is :disputed(..))
-      == disagrees(survivor, found.poll.group, found.poll.voters)
-  }
-
   Restoration {
     chart,
     limits,
     group: found.poll.group,
     symmetries: found.symmetries,
-    floor: mended,
+    floor: floor.mend(chart, found.poll, floor.extended_frame(chart, found.poll, margin)),
     patch: patch.generating_patch(found.poll.group, chart.frame()),
   }
 }

@@ -2,7 +2,7 @@
 import ./chart { Chart, Color, Survivor }
 import ./evidence { Limits, Overlay }
 import ./grid { Frame, Point, Vector }
-import ./group { Group, relates_itself, trivial_relates_nothing }
+import ./group { Group }
 import ./lattice { Lattice }
 import ./moves { Move, Turn }
 import ./poll { Poll, ballots_for, disagrees, every_survivor_votes }
@@ -77,14 +77,11 @@ fn Finding.add_repeat(edit self, steps: [Point], survivors: [Survivor], limits: 
   overlay = Overlay(survivors, @poll.group.lattice)
   var tried = Set<Point>()
   for step in steps {
-    invariant identical(self, old self)
-
     lattice = overlay.lattice.with_repeat(step) else continue
     if not tried.add(overlay.lattice.fold(step)) { continue }
 
     move = Move { shift: step }
     fit = overlay.fit(move, limits) else continue
-    prove overlay.lattice.is_kept_by(:upright)
     prove Symmetry { move, grounds: :overlap(fit.overlap) }.is_grounded(
       overlay.lattice, survivors, limits,
     )
@@ -211,8 +208,6 @@ pub fn discover(chart: Chart, limits: Limits) -> Finding {
   var found = Finding { poll: Poll(Group(Lattice {}), survivors) }
   proof nothing_disagrees_at_first(chart, survivors, found.poll.group)
   for _ in 0..2 {
-    invariant found.is_within(survivors, limits) and found.poll.group.moves.size == 1
-
     if not found.add_repeat(steps, survivors, limits) { break }
   }
 

@@ -35,36 +35,9 @@ spec fn are_piles_of(piles: [Pile], lattice: Lattice, survivors: [Survivor]) -> 
     }
 }
 
-spec fn have_same_squares(a: [Pile], b: [Pile]) -> Bool {
-  a.size == b.size and every i in 0..a.size { a[i].at == b[i].at and a[i].count == b[i].count }
-}
-
 proof fn order_is_ignored(before: [Pile], after: [Pile], lattice: Lattice, survivors: [Survivor]) {
   require are_piles_of(before, lattice, survivors), is_permutation(after, before)
   claim are_piles_of(after, lattice, survivors)
-
-  prove every point: Point { has_pile(after, point) == has_pile(before, point) }
-  prove every move: Move {
-    overlap_in(after, move, lattice, survivors) == overlap_in(before, move, lattice, survivors)
-  } by {
-    permutation_sum(after, before, pile => weight(pile.at, pile.count, move, lattice, survivors))
-  }
-}
-
-proof fn leading_is_ignored(
-  before: [Pile],
-  after: [Pile],
-  lattice: Lattice,
-  survivors: [Survivor],
-) {
-  require are_piles_of(before, lattice, survivors), have_same_squares(after, before)
-  claim are_piles_of(after, lattice, survivors)
-  claim every point: Point { has_pile(after, point) == has_pile(before, point) }
-
-  prove every point: Point { has_pile(after, point) == has_pile(before, point) }
-  prove every move: Move {
-    overlap_in(after, move, lattice, survivors) == overlap_in(before, move, lattice, survivors)
-  }
 }
 
 proof fn folds_only_to(lattice: Lattice, at: Point, folded: Point) {
@@ -74,7 +47,6 @@ proof fn folds_only_to(lattice: Lattice, at: Point, folded: Point) {
       point == folded
     }
   } by {
-    links_itself(lattice, at.exact())
     folds_alike(lattice, at.exact(), at.exact(), folded.exact(), point.exact())
   }
 }
@@ -86,10 +58,7 @@ proof fn linked_alike(lattice: Lattice, a: Vector, b: Vector, other: Vector) {
   claim lattice.links(a, other) == lattice.links(b, other)
 
   links_back(lattice, a, b)
-  links_back(lattice, a, other)
-  links_back(lattice, b, other)
   if lattice.links(other, a) { links_through(lattice, other, a, b) }
-  if lattice.links(other, b) { links_through(lattice, other, b, a) }
 }
 
 proof fn repeats_overlap_alike(lattice: Lattice, a: Point, b: Point, survivors: [Survivor]) {
@@ -125,7 +94,6 @@ proof fn overlapped_by_folding(
     == (image != at and is_occupied(image, lattice, survivors))
 
   moved = move.image(at.exact())
-  links_itself(lattice, at.exact())
   folds_alike(lattice, at.exact(), moved, at.exact(), image.exact())
   prove every other in survivors {
     lattice.links(other.at.exact(), moved) == lattice.links(other.at.exact(), image.exact())

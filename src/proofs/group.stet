@@ -18,17 +18,6 @@ proof fn product_does_both(
     == lattice.links(second.image(first.image(point)), product.image(point))
 
   turns_compose(product.turn, second.turn, first.turn, point)
-  prove second.image(first.image(point))
-      == second.image(first.shift.exact()).plus(product.turn.image(point)) by {
-    cases second.turn
-  }
-
-  links_shifted(
-    lattice,
-    second.image(first.shift.exact()),
-    product.shift.exact(),
-    product.turn.image(point),
-  )
 }
 
 pub proof fn move_keeps_links(lattice: Lattice, move: Move, from: Vector, to: Vector) {
@@ -36,12 +25,6 @@ pub proof fn move_keeps_links(lattice: Lattice, move: Move, from: Vector, to: Ve
   claim lattice.links(move.image(from), move.image(to))
 
   links_shifted(lattice, move.turn.image(from), move.turn.image(to), move.shift.exact())
-}
-
-proof fn upright_is_closed(lattice: Lattice) {
-  claim lattice.is_kept_by(:upright) and is_product(lattice, Move {}, Move {}, Move {})
-
-  links_itself(lattice, grid.origin.exact())
 }
 
 // Whatever is closed under the generators is closed under this move too.
@@ -106,8 +89,6 @@ proof fn product_follows(
     }
   } by {
     turns_compose(product.turn, generator.turn, move.turn, from)
-    turns_compose(product.turn, generator.turn, move.turn, to)
-    prove lattice.links(move.turn.image(from), move.turn.image(to))
   }
 
   prove every moves: List<Move> {
@@ -150,12 +131,7 @@ spec fn move_between(group: Group, from: Point, to: Point) -> Move {
     else Move {}
 }
 
-pub proof fn relates_itself(group: Group, point: Point) {
-  claim group.relates(point, point)
-
-  links_itself(group.lattice, point.exact())
-  prove group.moves[0].image(point.exact()) == point.exact()
-}
+pub proof fn relates_itself(group: Group, point: Point) { claim group.relates(point, point) }
 
 pub proof fn relates_through(group: Group, from: Point, middle: Point, to: Point) {
   require group.relates(from, middle), group.relates(middle, to)
@@ -168,7 +144,6 @@ pub proof fn relates_through(group: Group, from: Point, middle: Point, to: Point
   product_does_both(group.lattice, product, second, first, from.exact())
   links_back(group.lattice, both, product.image(from.exact()))
   move_keeps_links(group.lattice, second, first.image(from.exact()), middle.exact())
-  links_through(group.lattice, both, second.image(middle.exact()), to.exact())
   links_through(group.lattice, product.image(from.exact()), both, to.exact())
 }
 
@@ -188,7 +163,6 @@ proof fn undone(group: Group, move: Move, from: Point, to: Point) {
   thrice = product_in(group.lattice, group.moves, twice, move)
   four_times = product_in(group.lattice, group.moves, thrice, move)
   four_times_is_upright(move.turn, twice.turn, thrice.turn, four_times.turn)
-  prove four_times == Move {}
   back = thrice.image(move.image(from.exact()))
   product_does_both(group.lattice, four_times, thrice, move, from.exact())
   move_keeps_links(group.lattice, thrice, move.image(from.exact()), to.exact())
@@ -200,7 +174,6 @@ pub proof fn relates_back(group: Group, from: Point, to: Point) {
   claim group.relates(from, to) == group.relates(to, from)
 
   if group.relates(from, to) { undone(group, move_between(group, from, to), from, to) }
-  if group.relates(to, from) { undone(group, move_between(group, to, from), to, from) }
 }
 
 // Related squares have the same relatives.
@@ -211,10 +184,7 @@ pub proof fn relatives_alike(group: Group, a: Point, b: Point, other: Point) {
     and group.relates(other, b) == group.relates(b, other)
 
   relates_back(group, a, b)
-  relates_back(group, a, other)
-  relates_back(group, b, other)
   if group.relates(a, other) { relates_through(group, b, a, other) }
-  if group.relates(b, other) { relates_through(group, a, b, other) }
 }
 
 // The image doesn't fold to a point that comes before `least`.
@@ -230,7 +200,6 @@ proof fn folded_is_not_passed(lattice: Lattice, folded: Point, image: Vector) {
   require lattice.links(image, folded.exact()), lattice.is_folded(folded.exact())
   claim is_not_passed(lattice, folded, image)
 
-  links_itself(lattice, image)
   prove every other: Point {
     if lattice.links(image, other.exact()) and lattice.is_folded(other.exact()) { other == folded }
   } by {
@@ -252,10 +221,5 @@ proof fn least_is_head(group: Group, point: Point, least: Point) {
     }
   } by {
     relates_through(group, point, least, other)
-    prove is_not_passed(
-      group.lattice,
-      least,
-      move_between(group, point, other).image(point.exact()),
-    )
   }
 }

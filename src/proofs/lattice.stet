@@ -7,11 +7,7 @@ proof fn links_by(lattice: Lattice, from: Vector, counts: Vector) {
   claim lattice.links(from, from.plus(lattice.sum_of(counts)))
 }
 
-pub proof fn links_itself(lattice: Lattice, point: Vector) {
-  claim lattice.links(point, point)
-
-  links_by(lattice, point, zero())
-}
+pub proof fn links_itself(lattice: Lattice, point: Vector) { claim lattice.links(point, point) }
 
 // Only the step between the points matters, and any multiple of it will do.
 proof fn links_scaled(lattice: Lattice, from: Vector, to: Vector, factor: Int, start: Vector) {
@@ -24,7 +20,6 @@ proof fn links_scaled(lattice: Lattice, from: Vector, to: Vector, factor: Int, s
     }
   } by {
     links_by(lattice, start, counts.times(factor))
-    prove lattice.sum_of(counts.times(factor)) == lattice.sum_of(counts).times(factor)
   }
 }
 
@@ -50,12 +45,6 @@ pub proof fn links_through(lattice: Lattice, from: Vector, middle: Vector, to: V
   } by {
     links_by(lattice, from, first.plus(second))
   }
-}
-
-proof fn origin_is_folded(lattice: Lattice) {
-  claim lattice.is_folded(zero()) and lattice.links(zero(), zero())
-
-  links_itself(lattice, zero())
 }
 
 proof fn fractions_differ_by_less_than_one(first: Int, second: Int, whole: Int, count: Int) {
@@ -137,13 +126,8 @@ pub proof fn folds_alike(
   claim (folded_a == folded_b) == lattice.links(a, b)
 
   links_back(lattice, a, folded_a)
-  links_back(lattice, b, folded_b)
   if folded_a == folded_b { links_through(lattice, a, folded_a, b) }
-  if lattice.links(a, b) {
-    links_through(lattice, folded_a, a, b)
-    links_through(lattice, folded_a, b, folded_b)
-    folded_once(lattice, folded_a, folded_b)
-  }
+  if lattice.links(a, b) { folded_once(lattice, folded_a, folded_b) }
 }
 
 // Whole repeats add up to whole repeats.
@@ -163,19 +147,14 @@ proof fn repeats_decide(lattice: Lattice, turn: Turn) {
   }
 
   if every repeat in lattice.repeats { lattice.links(zero(), turn.image(repeat.exact())) } {
-    links_itself(lattice, zero())
     a = turn.image(lattice.repeat(0))
     b = turn.image(lattice.repeat(1))
-    prove lattice.links(zero(), a) and lattice.links(zero(), b)
     prove every from: Vector, to: Vector, counts: Vector {
       if lattice.sum_of(counts) == to.minus(from) {
         lattice.links(turn.image(from), turn.image(to))
       }
     } by {
       links_sum(lattice, turn.image(from), a, b, counts)
-      prove turn.image(to) == turn.image(from).plus(a.times(counts.x)).plus(b.times(counts.y)) by {
-        cases turn
-      }
     }
   }
 }
@@ -199,11 +178,6 @@ proof fn three_points_decide(lattice: Lattice, move: Move) {
       middle = point.plus(drift(move, 0, 0).times(rest))
       links_scaled(lattice, zero(), drift(move, 0, 0), rest, point)
       links_sum(lattice, middle, drift(move, 1, 0), drift(move, 0, 1), point)
-      prove move.image(point) == middle
-          .plus(drift(move, 1, 0).times(point.x))
-          .plus(drift(move, 0, 1).times(point.y)) by {
-        cases move.turn
-      }
 
       links_through(lattice, point, middle, move.image(point))
     }

@@ -20,7 +20,6 @@ proof fn votes_do_no_harm(restored: Restoration, survivors: [Survivor], point: P
     }
   } by {
     prove survivors.has(Survivor { at: other, color })
-    every_survivor_votes(restored.chart, survivors, restored.group, point, color)
     relatives_share_ballots(restored.group, point, other, survivors)
   }
 }

@@ -11,11 +11,7 @@ proof fn nothing_disagrees_at_first(chart: Chart, survivors: [Survivor], plain: 
       ballots_for(survivor.at, plain, survivors).has(color) == (color == survivor.color)
     } by {
       every_survivor_votes(chart, survivors, plain, survivor.at, color)
-      prove every other: Point { plain.relates(survivor.at, other) == (survivor.at == other) } by {
-        trivial_relates_nothing(plain, survivor.at, other)
-      }
-
-      relates_itself(plain, survivor.at)
+      prove every other: Point { plain.relates(survivor.at, other) == (survivor.at == other) }
     }
   }
 }
