@@ -36,34 +36,54 @@ missing square. Spaces, blank lines and lines that begin with `#` are ignored. A
 | `--evidence N` | the fewest surviving squares that a symmetry has to overlap | 30% of them, and at least 6 |
 | `--mismatches N` | the most surviving squares that may disagree, in all | 1 for each 20 that aren't of the commonest color |
 
-If it finds too little, lower `--evidence` or raise `--mismatches`. If the ringed squares form a
-pattern of their own, they are part of the design: use `--mismatches 0`. It exits with 1 for a
-mistake in the chart, and with 2 for a bad option or a file that it can't read or write.
+If it finds too little, lower `--evidence` or raise `--mismatches`. Each repeat has to fit before
+anything more is looked for, so where a floor repeats only twice, allow two mismatches for each stray
+square: it ties with its one copy, and both count. If the ringed squares form a pattern of their
+own, they are part of the design: use `--mismatches 0`.
+
+It exits with 1 for a mistake in the chart, and with 2 for a bad option or a file that it can't read
+or write.
 
 A repeating floor of 1,000 by 1,000 takes about 3 seconds. One with no repeat is slower: a second
 or two at 100 by 100, and about 20 at 200 by 200.
 
 ## What's proved
 
-These hold for every chart, in every run that finishes. Overflow and indexes are checked as it runs.
+These hold for every chart, in every run that finishes. They are claims on `restore` in
+src/restoration.stet, which takes the chart as it was read, and the two limits, and gives the mended
+floor. Two squares are *related* if whole repeats, perhaps after one of the listed mirrors, rotations
+or sliding reflections, carry one to the other.
 
+- Related squares form families: a square's relatives are all related to each other, and to no
+  square outside the family.
+- Every surviving square votes once on each square of its family, and on no others.
 - Every surviving square is on the mended floor in its own color. It counts as disagreeing exactly
-  when that color didn't win its vote.
-- Each square that is put to the vote counts once, in its own family of related squares. A missing
-  square gets a color exactly when that color has more votes than any other, so a tie or no votes
-  leaves it unknown.
-- Each overlap that is listed for a symmetry is at least `--evidence`. If any symmetry is accepted,
-  the count of squares that disagree is at most `--mismatches`.
+  when that color didn't win its vote. So if two related survivors differ, at least one disagrees.
+- A missing or added square gets a color exactly when that color has more votes than any other, so a
+  tie or no votes leaves it unknown. It never gets a color that none of its relatives has.
+- At most `--mismatches` squares disagree.
+- The symmetries that are listed are just those that the vote uses. Each either overlaps exactly as
+  many surviving squares as is listed, and that's at least `--evidence`, or else it takes every
+  square to one of its own repeats.
+- The generating patch is on the chart, and has exactly one square from each family there.
+
+The proofs say that what's accepted is within the limits. They don't say that anything is found, as
+"No symmetry found" would meet them all. Overflow and indexes are checked as it runs.
 
 ## What's only tested
 
-- Which squares are related, that every survivor is put to the vote, how overlaps and mismatches are
-  counted, which symmetries follow from the repeats alone, that the repeats are the shortest that
-  fit, and that the patch has exactly one square from each family. These are compared with a slow
-  model on small random charts.
+- That the repeats are the shortest that fit, and that no more mirrors, rotations or sliding
+  reflections would fit, alone or together. Also the rules in NOTES.md that refuse plain ground and
+  recurring differences, and how far the margin reaches. These are compared with a slow model, on
+  random charts of up to 5 by 5 and damaged designs of up to 9 by 9.
 - That the symmetries are found and named correctly. Damaged floors of all 12 wallpaper groups, 7
   frieze groups and 6 point groups that fit a square grid are mended, and compared with their designs.
-- Reading the chart, and writing the floor and its marks as SVG, as letters and in the report.
+- The picture. On damaged designs of up to 10 by 10, each panel is read back, and its squares, dots,
+  rings, question marks and patch outline are compared with the floor. The axes and centers are
+  compared with each of those 25 groups. Nothing checks how a viewer shows the SVG.
+- Reading the chart and the options, and writing the letters and the report's holes and
+  disagreements, by running the command on such designs. The default limits, the paints and the rest
+  of the report have only examples.
 
 Nothing can show that a symmetry which fits the remains was the maker's. With half of a small floor
 gone, a chance one is sometimes accepted, so read the report's overlaps.
