@@ -75,7 +75,13 @@ pub fn parse(text: Str) -> Chart {
   Chart { width: first.size, rows, legend }
 }
 
-pub fn Chart.frame(self) -> Frame { Frame { width: @width, height: @rows.size } }
+pub fn Chart.frame(self) -> Frame {
+  claim every point: Point {
+    result.holds(point) == (0 <= point.y < @rows.size and 0 <= point.x < @width)
+  }
+
+  Frame { width: @width, height: @rows.size }
+}
 
 pub spec fn Chart.square(self, point: Point) -> Color? {
   if 0 <= point.y < @rows.size and 0 <= point.x < @width { @rows[point.y][point.x] } else { none }

@@ -27,12 +27,15 @@ pub proof fn move_keeps_links(lattice: Lattice, move: Move, from: Vector, to: Ve
   links_shifted(lattice, move.turn.image(from), move.turn.image(to), move.shift.exact())
 }
 
+// A list of any length, which `every moves: List<Move>` wouldn't cover.
+spec data AnyMoves { moves: List<Move> }
+
 // Whatever is closed under the generators is closed under this move too.
 spec fn follows_from(lattice: Lattice, generators: [Move], move: Move) -> Bool {
   opaque
-  lattice.is_kept_by(move.turn) and every moves: List<Move> {
-    if every generator in generators { is_closed_under(lattice, moves, generator) } {
-      is_closed_under(lattice, moves, move)
+  lattice.is_kept_by(move.turn) and every all: AnyMoves {
+    if every generator in generators { is_closed_under(lattice, all.moves, generator) } {
+      is_closed_under(lattice, all.moves, move)
     }
   }
 }
@@ -91,13 +94,14 @@ proof fn product_follows(
     turns_compose(product.turn, generator.turn, move.turn, from)
   }
 
-  prove every moves: List<Move> {
-    if is_closed_under(lattice, moves, generator) and is_closed_under(lattice, moves, move) {
-      is_closed_under(lattice, moves, product)
+  prove every all: AnyMoves {
+    if is_closed_under(lattice, all.moves, generator)
+        and is_closed_under(lattice, all.moves, move) {
+      is_closed_under(lattice, all.moves, product)
     }
   } by {
-    prove every first in moves { has_product(lattice, moves, product, first) } by {
-      middle = product_in(lattice, moves, move, first)
+    prove every first in all.moves { has_product(lattice, all.moves, product, first) } by {
+      middle = product_in(lattice, all.moves, move, first)
       products_regroup(
         lattice,
         first,
@@ -105,7 +109,7 @@ proof fn product_follows(
         generator,
         middle,
         product,
-        product_in(lattice, moves, generator, middle),
+        product_in(lattice, all.moves, generator, middle),
       )
     }
   }
@@ -118,6 +122,10 @@ proof fn closed_under_all(lattice: Lattice, generators: [Move], moves: List<Move
   }
 
   claim every move in moves { is_closed_under(lattice, moves, move) }
+
+  // This is what `follows_from` asks of the moves.
+  all = AnyMoves { moves }
+  prove every generator in generators { is_closed_under(lattice, all.moves, generator) }
 }
 
 spec fn move_between(group: Group, from: Point, to: Point) -> Move {

@@ -31,4 +31,11 @@ pub proof fn relatives_share_ballots(group: Group, a: Point, b: Point, survivors
   } by {
     relatives_alike(group, a, b, survivor.at)
   }
+
+  // Without this step the search takes many seconds.
+  filter_same(
+    survivors,
+    survivor => group.relates(a, survivor.at),
+    survivor => group.relates(b, survivor.at),
+  )
 }
