@@ -112,13 +112,7 @@ pub fn Frame.points(self) -> List<Point> {
 
   var points = List<Point>()
   for y in @top..@bottom() {
-    for x in @left..@right() {
-      invariant every point: Point {
-        points.has(point) == (@holds(point) and point.comes_before(Point { x, y }))
-      }
-
-      points.push(Point { x, y })
-    }
+    for x in @left..@right() { points.push(Point { x, y }) }
   }
 
   points

@@ -85,7 +85,6 @@ pub fn Group.with_move(self, added: Move) -> Group? {
     }
 
     for tried, generator in generators {
-      invariant every move in moves { follows_from(@lattice, generators, move) }
       invariant every g in 0..tried { has_product(@lattice, moves, generators[g], moves[done]) }
 
       product = generator.after(moves[done])

@@ -67,6 +67,7 @@ fn one_of_each_family(group: Group, points: [Point]) -> List<Point> {
       relatives_alike(group, point, family, source)
     }
 
+    // A family has only one head, so adding this one accounts for all of it.
     prove every head: Point {
       if group.is_head(head) and group.relates(point, head) { head == family }
     } by {

@@ -72,7 +72,6 @@ proof fn products_regroup(
   links_back(lattice, c.image(b.image(start)), cb.image(start))
   move_keeps_links(lattice, c, b.image(start), ba.shift.exact())
   links_through(lattice, cb.image(start), c.image(b.image(start)), c.image(ba.shift.exact()))
-  links_through(lattice, cb.image(start), c.image(ba.shift.exact()), cba.shift.exact())
 }
 
 proof fn product_follows(
@@ -122,10 +121,6 @@ proof fn closed_under_all(lattice: Lattice, generators: [Move], moves: List<Move
   }
 
   claim every move in moves { is_closed_under(lattice, moves, move) }
-
-  // This is what `follows_from` asks of the moves.
-  all = AnyMoves { moves }
-  prove every generator in generators { is_closed_under(lattice, all.moves, generator) }
 }
 
 spec fn move_between(group: Group, from: Point, to: Point) -> Move {
