@@ -28,6 +28,11 @@ expect_text err 'no such file or folder'
 expect_exit 0 "$PROGRAM" --help
 expect_text out usage
 
+# The chart is never saved over, even when it comes by standard input.
+cp in chart
+expect_exit 2 "$PROGRAM" -o chart < chart
+cmp in chart
+
 # Each example makes well-formed XML, and is recognized for what it is.
 examples=$(dirname "$0")/../examples
 expect_example() {
