@@ -28,10 +28,29 @@ expect_text err 'no such file or folder'
 expect_exit 0 "$PROGRAM" --help
 expect_text out usage
 
-# The chart is never saved over, even when it comes by standard input.
+# However the chart is reached, and whatever -o calls it, it's never saved over. Another file is,
+# even if it reads the same.
 cp in chart
-expect_exit 2 "$PROGRAM" -o chart < chart
-cmp in chart
+ln -s chart soft
+ln chart hard
+ln -s . here
+names='chart ./chart soft hard here/chart'
+by_name() { "$PROGRAM" "$1" -o "$2"; }
+by_input() { "$PROGRAM" -o "$2" < "$1"; }
+by_device() { "$PROGRAM" /dev/stdin -o "$2" < "$1"; }
+for way in by_name by_input by_device; do
+  for from in $names; do
+    for to in $names; do
+      expect_exit 2 "$way" "$from" "$to"
+      expect_text err 'would overwrite the chart'
+      cmp in "$to"
+    done
+
+    cp in twin
+    expect_exit 0 "$way" "$from" twin
+    expect_text twin '<svg'
+  done
+done
 
 # Each example makes well-formed XML, and is recognized for what it is.
 examples=$(dirname "$0")/../examples
