@@ -50,4 +50,6 @@
 - The margin loses any outer rows and columns that no vote reaches, so a border grows only along its
   length. The chart itself is never trimmed. `--extend` has no upper limit.
 - A chart with no symmetry isn't an error: it's drawn as it is, and the exit code is 0.
-- Rows have to be of equal length, and a letter can be given only one paint. `-o` can't name the chart.
+- Rows have to be of equal length, and a letter can be given only one paint.
+- `-o` can't name the chart's file, even if that's read as standard input. A chart that comes through
+  a pipe has no file to compare.

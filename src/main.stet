@@ -22,14 +22,28 @@ Options is cli.Cli { chart as "CHART", out as "-o --out" }
 
 type OverwritesChart {}
 
-fn run(options: Options) {
-  if options.chart is some(from)
-      and options.out is some(to)
-      and io.is_same_file(from.path(), to.path()) {
+// Reads the chart, unless it's the file that the result would be saved over.
+fn read_chart(options: Options) -> List<u8> {
+  if options.chart is some(from) {
+    if options.out is some(to) and io.is_same_file(from.path(), to.path()) {
+      fail OverwritesChart {}
+    }
+
+    return io.reader(from.path()).read_all()
+  }
+
+  redirected = io.open_stdin() else return io.read_stdin()
+  if options.out is some(to)
+      and io.stat(to.path()) is some(saved)
+      and saved.is_same_file(redirected.stat()) {
     fail OverwritesChart {}
   }
 
-  charted = chart.parse(io.reader_or_stdin(options.chart?.path()).read_all().utf8_lossy())
+  redirected.read_all()
+}
+
+fn run(options: Options) {
+  charted = chart.parse(read_chart(options).utf8_lossy())
   defaults = evidence.default_limits(charted.survivors())
   limits = Limits {
     evidence: options.evidence else defaults.evidence,
