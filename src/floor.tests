@@ -50,3 +50,9 @@ test "a mirror extends a medallion as far as its other side" {
 test "the chart itself is never trimmed" {
   expect mended("???\n?a?", group_of([]), margin: 3).letters() == "???\n?a?\n"
 }
+
+test "a margin costs nothing where no vote can reach" {
+  mirrored = group_of([], [move_of(:flip_vertical, 4, 0)])
+  expect mended("abcb", mirrored, margin: 1_000_000_000).letters() == "abcba\n"
+  expect mended("ab", group_of([(2, 0)]), margin: 50_000).letters() == "ab".repeat(50_001) + "\n"
+}
