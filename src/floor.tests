@@ -1,5 +1,5 @@
 import ./group { Group }
-import ./samples { group_of, move_of }
+import ./samples { chart_of, group_of, move_of }
 
 fn mended(text: Str, group: Group, margin: Size = 0) -> Floor {
   charted = chart.parse(text)
@@ -55,4 +55,35 @@ test "a margin costs nothing where no vote can reach" {
   mirrored = group_of([], [move_of(:flip_vertical, 4, 0)])
   expect mended("abcb", mirrored, margin: 1_000_000_000).letters() == "abcba\n"
   expect mended("ab", group_of([(2, 0)]), margin: 50_000).letters() == "ab".repeat(50_001) + "\n"
+}
+
+// A small chart, well away from the middle of the catalog's groups, so that they carry it far.
+const corner = chart_of(Frame { width: 3, height: 2 }, _ => 'a')
+
+// The chart and every square of the margin that has a vote, found by asking them all.
+fn slow_frame(poll: Poll, margin: Size) -> Frame {
+  all = Frame { left: -margin, top: -margin, width: 3 + 2 * margin, height: 2 + 2 * margin }
+  grid.frame_around(all.points().filter(point => poll.verdict_at(point) is not :no_votes))
+}
+
+test "every kind of pattern extends just as far as its votes" {
+  margin = each(0, 1, 20, 21, 30)
+  for (_, group) in samples.catalog() {
+    poll = Poll(group, corner.survivors())
+    expect extended_frame(corner, poll, margin) == slow_frame(poll, margin)
+  }
+}
+
+// Asking every square of these margins would go far past a test's limit of steps.
+test "no medallion or straight border is slow to extend" {
+  for (_, group) in samples.catalog() {
+    poll = Poll(group, corner.survivors())
+    near = slow_frame(poll, 30)
+    match group.lattice.repeats {
+      [] => expect extended_frame(corner, poll, 1_000_000_000) == near
+      [step] if step.y == 0 => expect extended_frame(corner, poll, 5_000).height == near.height
+      [step] if step.x == 0 => expect extended_frame(corner, poll, 5_000).width == near.width
+      else => {}
+    }
+  }
 }
