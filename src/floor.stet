@@ -1,6 +1,7 @@
 // The mended floor: what survived, and what the votes put in the gaps.
 import ./chart { Chart, Color }
 import ./grid { Frame, Point }
+import ./group { Group }
 import ./poll { Poll, ballots_for }
 import ./vote { Verdict }
 
@@ -44,6 +45,27 @@ pub fn Floor.at(self, point: Point) -> Square {
   @rows[point.y - @frame.top][point.x - @frame.left]
 }
 
+// The first and last squares of the margin that any vote could reach. The turns carry the chart
+// only so far, and past that it spreads across or down only if it repeats that way.
+fn reach_of(group: Group, charted: Frame, margin: Size) -> (Point, Point) {
+  turned = grid.frame_around(
+    group.moves.flat_map(move => charted.corners().map(corner => move.apply(corner)))
+  )
+  var first = Point { x: -margin, y: -margin }
+  var last = Point { x: charted.width + margin - 1, y: charted.height + margin - 1 }
+  if group.lattice.repeats.all(step => step.x == 0) {
+    first.x = max(first.x, turned.left)
+    last.x = min(last.x, turned.right() - 1)
+  }
+
+  if group.lattice.repeats.all(step => step.y == 0) {
+    first.y = max(first.y, turned.top)
+    last.y = min(last.y, turned.bottom() - 1)
+  }
+
+  (first, last)
+}
+
 // The chart with a margin all round, less the outer rows and columns of the margin that no vote
 // reaches. So a border grows only along its length, and a whole medallion doesn't grow at all.
 pub fn extended_frame(chart: Chart, poll: Poll, margin: Size) -> Frame {
@@ -51,9 +73,10 @@ pub fn extended_frame(chart: Chart, poll: Poll, margin: Size) -> Frame {
   claim result.top <= 0 and result.bottom() >= chart.rows.size
 
   charted = chart.frame()
+  (first, last) = reach_of(poll.group, charted, margin)
   var low = grid.origin, high = Point { x: charted.width - 1, y: charted.height - 1 }
-  for y in -margin..charted.height + margin {
-    for x in -margin..charted.width + margin {
+  for y in first.y..=last.y {
+    for x in first.x..=last.x {
       if poll.verdict_at(Point { x, y }) is :no_votes { continue }
       low = Point { x: min(low.x, x), y: min(low.y, y) }
       high = Point { x: max(high.x, x), y: max(high.y, y) }
