@@ -107,3 +107,14 @@ test "nor is it given a second repeat that is nearly right" {
     + "ce".repeat(4)
   expect repeats_in(chart, Limits { evidence: 24, mismatches: 4 }) == [(2, 0)]
 }
+
+test "a repeat is found whichever end of the chart is the better kept" {
+  rows = ["abc".repeat(6), "def".repeat(6), "abc" + "?".repeat(15), "def" + "?".repeat(15)]
+  expect repeats_in(rows.join("\n")) == [(3, 0), (0, 2)]
+  expect repeats_in(rows.reversed().join("\n")) == [(3, 0), (0, -2)]
+}
+
+test "a plain floor repeats, whichever corner its one stray square is in" {
+  expect repeats_in("xaaaaa\naaaaaa\naaa?aa\naaaaaa") == [(1, 0), (0, 1)]
+  expect repeats_in("aaaaaa\naa?aaa\naaaaaa\naaaaax") == [(-1, 0), (0, -1)]
+}
