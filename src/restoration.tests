@@ -121,10 +121,16 @@ fn model_overlap(chart: Chart, move: Move, repeats: [Point], limits: Limits) -> 
   if overlap >= limits.evidence and has_detail { overlap } else { none }
 }
 
+// Every step from one square of the chart to another.
+fn model_steps(chart: Chart) -> List<Point> {
+  corner = Point { x: chart.width - 1, y: chart.rows.size - 1 }
+  grid.frame_around([corner, corner.times(-1)]).points().filter(step => step != grid.origin)
+}
+
 // The squared length of the shortest step that fits, after the repeats that are known.
 fn model_shortest(chart: Chart, known: [Point], limits: Limits) -> Int? {
-  Frame { left: 1 - chart.width, width: 2 * chart.width - 1, height: chart.rows.size }.points()
-    .filter(step => (step.y > 0 or step.x > 0) and known.all(repeat => repeat.cross(step) != 0))
+  model_steps(chart)
+    .filter(step => known.all(repeat => repeat.cross(step) != 0))
     .filter(step => model_overlap(chart, Move { shift: step }, known, limits) is not none)
     .filter(step => model_mismatches(chart, known + [step], []) <= limits.mismatches)
     .map(step => step.x * step.x + step.y * step.y)
@@ -265,6 +271,12 @@ test "damaged designs match a slow model" (seed: u32) {
   check_against_model(chart, limits)
 }
 
+test "unevenly ruined floors match a slow model" (seed: u32) {
+  set_time_limit(120s)
+  (chart, limits) = samples.ruined_floor(seed)
+  check_against_model(chart, limits)
+}
+
 test "symmetries that need each other match the model" {
   text = each(
     "abccba\ndeffed\ndeffed\nxbccba",
@@ -273,4 +285,14 @@ test "symmetries that need each other match the model" {
   )
 
   check_against_model(chart.parse(text), Limits { evidence: 7, mismatches: each(0..=4) })
+}
+
+test "a floor has the same repeats when it's charted from the opposite corner" (seed: u32) {
+  (chart, limits) = samples.ruined_floor(seed)
+  far = Point { x: chart.width - 1, y: chart.rows.size - 1 }
+  opposite = chart_of(chart.frame(), point => chart.color_at(far.minus(point)))
+  ours = restore(chart, limits, 0).group.lattice.repeats
+  theirs = restore(opposite, limits, 0).group.lattice.repeats
+  expect ours.all(step => are_repeats(grid.origin, step, theirs))
+  expect theirs.all(step => are_repeats(grid.origin, step, ours))
 }

@@ -123,3 +123,27 @@ pub fn damaged_floor(seed: u32, longest_side: Size) -> (Chart, Limits) {
   evidence = 1 + chart.survivors().size * (2 + rng.below(5)) / 10
   (chart, Limits { evidence, mismatches: max(0, strays.size + rng.below(4) - 1) })
 }
+
+// A floor of small tiles, each of which is whole, half gone or nearly gone. So the evidence for a
+// step is uneven, and depends on which way it goes and on which repeats are already known.
+pub fn ruined_floor(seed: u32) -> (Chart, Limits) {
+  var rng = random.new(seed), colors = Map<Point, Color>(), tenths_lost = Map<Point, Int>()
+  tile = Point { x: 1 + rng.below(3), y: 1 + rng.below(3) }
+  slide = rng.below(2) * rng.below(tile.x)
+  lattice = group_of([(tile.x, 0), (slide, tile.y)]).lattice
+  frame = Frame { width: 4 + rng.below(7), height: 1 + rng.below(7) }
+  strays = List.filled_by(rng.below(2), _ => random_square(frame, edit rng))
+  chart = chart_of(frame, point => {
+    place = Point { x: point.x / tile.x, y: point.y / tile.y }
+    if strays.has(point) {
+      'X'
+    } else if rng.below(10) < tenths_lost.get_or_insert(place, [0, 5, 9, 9][rng.below(4)]) {
+      none
+    } else {
+      colors.get_or_insert(lattice.fold(point), u8(97 + rng.below(6)))
+    }
+  })
+
+  evidence = 1 + chart.survivors().size * (3 + rng.below(3)) / 10
+  (chart, Limits { evidence, mismatches: strays.size })
+}
