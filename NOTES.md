@@ -41,7 +41,9 @@
 - Plain ground isn't evidence by itself. Apart from their commonest color, the squares that land on
   survivors have to number at least half of what that much evidence would hold on average.
 - Of two repeats of equal length, the one nearer to horizontal is tried first, and then the one that
-  goes right. The other symmetries are tried in order of how many squares agree with them, first
+  goes right. A repeat's overlap can differ by which way it goes, so where down or right has too
+  little, the reverse is tried, and the report then says "up" or "left".
+- The other symmetries are tried in order of how many squares agree with them, first
   alone and then together, since a second mirror can break the ties that one alone makes.
 - A symmetry is accepted along with all that it implies, or not at all. It's refused if it implies a
   repeat that wasn't accepted, as two parallel mirrors do.

@@ -158,18 +158,23 @@ pub data Fit {
   clashes: Int,
 }
 
-// Returns none if the move has too little evidence, or is sure to leave too many mismatches. Their
-// exact number depends on the other symmetries, and takes a poll.
-pub fn Overlay.fit(self, move: Move, limits: Limits) -> Fit? {
-  claim if result is some(fit) { fit.overlap >= limits.evidence }
-  claim if result is some(fit) and @lattice.is_kept_by(move.turn) {
+pub type Weight =
+  | fits(Fit)
+  | too_little    // The move hasn't enough evidence, though its reverse may have.
+  | contradicted  // The squares that meet differ too much, and so they do for its reverse.
+
+// A move that fits may still leave too many mismatches. Their exact number depends on the other
+// symmetries, and takes a poll.
+pub fn Overlay.weigh(self, move: Move, limits: Limits) -> Weight {
+  claim if result is :fits(fit) { fit.overlap >= limits.evidence }
+  claim if result is :fits(fit) and @lattice.is_kept_by(move.turn) {
     fit.overlap == overlap_of(move, @lattice, @squares)
   }
 
   // With no repeats there are many piles and many moves to try, and most moves land too far away.
   if @lattice.repeats.is_empty() {
     image = grid.frame_around(@frame.corners().map(corner => move.apply(corner)))
-    if @frame.shared_area(image) < limits.evidence { return none }
+    if @frame.shared_area(image) < limits.evidence { return :too_little }
   }
 
   var overlap = 0, clashes = 0, landed = Census {}
@@ -188,18 +193,18 @@ pub fn Overlay.fit(self, move: Move, limits: Limits) -> Fit? {
     if image != pile.at { overlap += pile.count }
     if pile.leads and pile.color != partner.color {
       // A difference that recurs in every repeat is the design and not damage, however small it is.
-      if pile.is_certain and partner.is_certain { return none }
+      if pile.is_certain and partner.is_certain { return :contradicted }
 
       clashes += min(pile.count, partner.count)
-      if clashes.ceil_div(2) > limits.mismatches { return none }
+      if clashes.ceil_div(2) > limits.mismatches { return :contradicted }
     }
   }
 
-  if overlap < limits.evidence { return none }
+  if overlap < limits.evidence { return :too_little }
 
   // Plain ground matches itself anywhere, so the move has to take in some detail too: at least half
   // of what that much evidence would hold on average.
-  if 2 * landed.detail() * @survivors < limits.evidence * @detail { return none }
+  if 2 * landed.detail() * @survivors < limits.evidence * @detail { return :too_little }
 
-  Fit { overlap, clashes }
+  :fits(Fit { overlap, clashes })
 }

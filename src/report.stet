@@ -11,13 +11,8 @@ fn squares(count: Int) -> Text { count.with_noun("square", "squares") }
 
 fn describe_step(step: Point) -> Text {
   sideways = if step.x < 0 { "{-step.x} left" } else { "{step.x} right" }
-  if step.y == 0 {
-    sideways
-  } else if step.x == 0 {
-    "{step.y} down"
-  } else {
-    "{sideways}, {step.y} down"
-  }
+  upright = if step.y < 0 { "{-step.y} up" } else { "{step.y} down" }
+  if step.y == 0 { sideways } else if step.x == 0 { upright } else { "{sideways}, {upright}" }
 }
 
 table describe_slant(slant: Slant) -> Str {

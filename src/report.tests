@@ -38,3 +38,8 @@ test "says what to try when nothing is found" {
     "  Try a lower --evidence, or a higher --mismatches",
   ]
 }
+
+test "says which way a repeat goes" {
+  steps = [Point { x: -3, y: 0 }, Point { x: 0, y: -2 }, Point { x: 1, y: -4 }]
+  expect steps.map(step => describe_step(step)) == ["3 left", "2 up", "1 right, 4 up"]
+}

@@ -76,19 +76,24 @@ fn Finding.add_repeat(edit self, steps: [Point], survivors: [Survivor], limits: 
 
   overlay = Overlay(survivors, @poll.group.lattice)
   var tried = Set<Point>()
-  for step in steps {
-    lattice = overlay.lattice.with_repeat(step) else continue
-    if not tried.add(overlay.lattice.fold(step)) { continue }
+  for forward in steps {
+    // More squares can land on survivors one way than the other, so either may have the evidence.
+    for step in [forward, forward.times(-1)] {
+      lattice = overlay.lattice.with_repeat(step) else break
+      if not tried.add(overlay.lattice.fold(step)) { continue }
 
-    move = Move { shift: step }
-    fit = overlay.fit(move, limits) else continue
-    prove Symmetry { move, grounds: :overlap(fit.overlap) }.is_grounded(
-      overlay.lattice, survivors, limits,
-    )
-    @poll = poll_within(Group(lattice), survivors, limits) else continue
-    prove lattice.repeats[..@symmetries.size] == overlay.lattice.repeats
-    @symmetries.push(Symmetry { move, grounds: :overlap(fit.overlap) })
-    return true
+      move = Move { shift: step }
+      weight = overlay.weigh(move, limits)
+      if weight is :contradicted { break }
+      :fits(fit) = weight else continue
+      prove Symmetry { move, grounds: :overlap(fit.overlap) }.is_grounded(
+        overlay.lattice, survivors, limits,
+      )
+      @poll = poll_within(Group(lattice), survivors, limits) else break
+      prove lattice.repeats[..@symmetries.size] == overlay.lattice.repeats
+      @symmetries.push(Symmetry { move, grounds: :overlap(fit.overlap) })
+      return true
+    }
   }
 
   false
@@ -131,7 +136,7 @@ fn candidates(overlay: Overlay, frame: Frame, limits: Limits) -> List<Move> {
     for move in moves_with(turn, frame, overlay.lattice) {
       if overlay.lattice.implies(move) {
         implied.push(move)
-      } else if overlay.fit(move, limits) is some(fit) {
+      } else if overlay.weigh(move, limits) is :fits(fit) {
         scored.push((move, fit.overlap - 2 * fit.clashes))
       }
     }
@@ -158,7 +163,7 @@ fn justify(moves: [Move], overlay: Overlay, limits: Limits) -> List<Symmetry>? {
     if overlay.lattice.implies(move) {
       symmetries.push(Symmetry { move, grounds: :repeats })
     } else {
-      fit = try overlay.fit(move, limits)
+      :fits(fit) = overlay.weigh(move, limits) else return none
       symmetries.push(Symmetry { move, grounds: :overlap(fit.overlap) })
     }
   }
