@@ -118,3 +118,15 @@ test "a plain floor repeats, whichever corner its one stray square is in" {
   expect repeats_in("xaaaaa\naaaaaa\naaa?aa\naaaaaa") == [(1, 0), (0, 1)]
   expect repeats_in("aaaaaa\naa?aaa\naaaaaa\naaaaax") == [(-1, 0), (0, -1)]
 }
+
+test "a long repeat gives way to a shorter one that it lends the evidence for" {
+  expect repeats_in("abc???abc???abcabc") == [(3, 0)]
+
+  found = found_in("abc???".repeat(3) + "abcab?\n" + "def???".repeat(3) + "defde?")
+  expect found.poll.verdict_at(Point { x: 5, y: 0 }) == :winner('c')
+}
+
+test "a slanting repeat gives way to a shorter one that follows from it" {
+  chart = "ab??ab??ab??\ncd??cd??cd??\n??ab??ab??ab\n??cd??cd??cd\n????????abab\n????????cdcd"
+  expect repeats_in(chart).sorted() == [(0, 2), (2, 0)]
+}
