@@ -127,14 +127,38 @@ fn model_steps(chart: Chart) -> List<Point> {
   grid.frame_around([corner, corner.times(-1)]).points().filter(step => step != grid.origin)
 }
 
-// The squared length of the shortest step that fits, after the repeats that are known.
+// One or two of the steps that all the others are made of, or none if there aren't any such.
+fn model_basis(steps: [Point]) -> List<Point>? {
+  var choices = steps.map(step => List.filled(1, step))
+  for a in steps {
+    choices += steps.filter(b => a.cross(b) != 0).map(b => List.filled(1, a) + [b])
+  }
+
+  choices.push([])
+  choices.first_where(basis => steps.all(step => are_repeats(grid.origin, step, basis)))
+}
+
+// The squared length of the shortest step that fits and isn't yet a repeat, in any direction.
 fn model_shortest(chart: Chart, known: [Point], limits: Limits) -> Int? {
   model_steps(chart)
-    .filter(step => known.all(repeat => repeat.cross(step) != 0))
-    .filter(step => model_overlap(chart, Move { shift: step }, known, limits) is not none)
-    .filter(step => model_mismatches(chart, known + [step], []) <= limits.mismatches)
-    .map(step => step.x * step.x + step.y * step.y)
+    .filter(step => not are_repeats(grid.origin, step, known))
+    .filter(step => {
+      model_basis(known + [step]) is some(repeats)
+        and model_overlap(chart, Move { shift: step }, known, limits) is not none
+        and model_mismatches(chart, repeats, []) <= limits.mismatches
+    })
+    .map(step => step.dot(step))
     .min()
+}
+
+// Whether a shorter step could stand for one of the repeats, and make just the same ones.
+fn model_can_shorten(chart: Chart, repeats: [Point]) -> Bool {
+  [a, b] = repeats else return false
+  model_steps(chart).filter(step => are_repeats(grid.origin, step, repeats)).any(step => {
+    [(a, b), (b, a)].any(((long, kept)) => {
+      step.dot(step) < long.dot(long) and step.cross(kept).abs() == long.cross(kept).abs()
+    })
+  })
 }
 
 fn model_implies(move: Move, repeats: [Point]) -> Bool {
@@ -211,7 +235,10 @@ fn model_can_grow(
 fn check_against_model(chart: Chart, limits: Limits) {
   restored = restore(chart, limits, 1)
   moves = restored.symmetries.map(symmetry => symmetry.move)
-  repeats = moves.filter(move => move.turn is :upright).map(move => move.shift)
+  steps = moves.filter(move => move.turn is :upright).map(move => move.shift)
+  repeats = restored.group.lattice.repeats
+  expect repeats.all(repeat => steps.has(repeat))
+  expect steps.all(step => are_repeats(grid.origin, step, repeats))
   turns = moves.filter(move => move.turn is not :upright)
 
   for point in restored.floor.frame.points() {
@@ -226,7 +253,11 @@ fn check_against_model(chart: Chart, limits: Limits) {
   expect restored.floor.frame == grid.frame_around(reached)
   expect model_mismatches(chart, repeats, turns) <= limits.mismatches
   for at, symmetry in restored.symmetries {
-    known = repeats.first_items(at)
+    known = model_basis(steps.first_items(at)) else panic("the steps so far have a basis")
+    if at < steps.size and known.size < 2 {
+      expect model_shortest(chart, known, limits) == steps[at].dot(steps[at])
+    }
+
     match symmetry.grounds {
       :overlap(overlap) => expect model_overlap(chart, symmetry.move, known, limits) == overlap
       :repeats => expect restored.floor.frame.points()
@@ -234,11 +265,8 @@ fn check_against_model(chart: Chart, limits: Limits) {
     }
   }
 
-  for at in 0..=min(repeats.size, 1) {
-    expect model_shortest(chart, repeats[..at], limits)
-      == repeats.get(at).map(step => step.dot(step))
-  }
-
+  expect model_shortest(chart, repeats, limits) is none
+  expect not model_can_shorten(chart, repeats)
   expect model_closure(turns, repeats) == turns
   expect not model_can_grow(chart, repeats, turns, model_grounded(chart, repeats, limits), limits)
 
@@ -295,4 +323,23 @@ test "a floor has the same repeats when it's charted from the opposite corner" (
   theirs = restore(opposite, limits, 0).group.lattice.repeats
   expect ours.all(step => are_repeats(grid.origin, step, theirs))
   expect theirs.all(step => are_repeats(grid.origin, step, ours))
+}
+
+type TileSide = Int where 2 <= it <= 4
+
+// This doesn't go by the search's rules. No two squares of the tile are alike, so only its own
+// repeats can fit, and if what was found holds a whole tile, there's evidence for them all.
+test "no tile is taken for a larger one" (width: TileSide, height: TileSide, seed: u32) {
+  var rng = random.new(seed), is_lost = Map<(Int, Int), Bool>()
+  chart = chart_of(Frame { width: 5 * width, height: 5 * height }, at => {
+    if is_lost.get_or_insert((at.x / width, at.y / height), rng.below(3) > 0) { return none }
+    u8(97 + at.y % height * width + at.x % width)
+  })
+
+  survivors = chart.survivors()
+  lattice = restore(chart, evidence.default_limits(survivors), 0).group.lattice
+  [a, b] = lattice.repeats else return
+  if Set.of(survivors.map(survivor => lattice.fold(survivor.at))).size == a.cross(b).abs() {
+    expect [a.dot(a), b.dot(b)].sorted() == [width * width, height * height].sorted()
+  }
 }
