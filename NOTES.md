@@ -43,6 +43,8 @@
 - Of two repeats of equal length, the one nearer to horizontal is tried first, and then the one that
   goes right. A repeat's overlap can differ by which way it goes, so where down or right has too
   little, the reverse is tried, and the report then says "up" or "left".
+- Each time a repeat is accepted, all the steps are tried again with its help. A shorter one that now
+  fits takes the place of a repeat that it accounts for, and the report lists both, in the order found.
 - The other symmetries are tried in order of how many squares agree with them, first
   alone and then together, since a second mirror can break the ties that one alone makes.
 - A symmetry is accepted along with all that it implies, or not at all. It's refused if it implies a

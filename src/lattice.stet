@@ -62,6 +62,46 @@ pub fn Lattice.with_repeat(self, step: Point) -> Lattice? {
   if is_independent(repeats) { Lattice { repeats } } else { none }
 }
 
+// Each repeat is one of the steps, and each step is made of whole repeats.
+pub spec fn Lattice.is_made_of(self, steps: [Point]) -> Bool {
+  opaque
+  (every repeat in @repeats { steps.has(repeat) })
+    and every step in steps { @links(grid.origin.exact(), step.exact()) }
+}
+
+// This has the step and the other's repeats, and needs nothing else.
+pub spec fn Lattice.joins(self, other: Lattice, step: Point) -> Bool {
+  @is_made_of(other.repeats + [step])
+}
+
+// The step takes the place of a repeat, if that's still a repeat afterward and the step is either
+// new or shorter.
+fn Lattice.replacing(self, at: Int, step: Point) -> Lattice? {
+  claim if result is some(finer) { finer.joins(self, step) } by {
+    if result is some(finer) { has_own_repeats(finer) }
+  }
+
+  replaced = try @repeats.get(at)
+  var repeats = copy @repeats
+  repeats[at] = step
+  if not is_independent(repeats) { return none }
+
+  finer = Lattice { repeats }
+  is_better = not @has(step) or step.length_squared() < replaced.length_squared()
+  if is_better and finer.has(replaced) { finer } else { none }
+}
+
+// Takes in a step, as a repeat in a new direction or in place of one, and loses no repeat by it.
+// Returns none if it would gain nothing, or would bring in a repeat that isn't either of them, as
+// a step of 4 does with a repeat of 6.
+pub fn Lattice.improved_by(self, step: Point) -> Lattice? {
+  claim if result is some(finer) { finer.joins(self, step) } by {
+    if result is some(finer) { has_own_repeats(finer) }
+  }
+
+  @with_repeat(step) else @replacing(0, step) else @replacing(1, step)
+}
+
 // Takes whole repeats off a point. Two points give the same answer exactly when they are a whole
 // number of repeats apart.
 pub fn Lattice.fold(self, point: Point) -> Point {

@@ -46,3 +46,14 @@ test "stripes imply a mirror across them, and none along them" {
   expect stripes.implies(Move { turn: :flip_vertical })
   expect not stripes.implies(Move { turn: :flip_horizontal })
 }
+
+test "a step improves the repeats if it's new or shorter, and keeps them all" {
+  expect lattice_of([(6, 0)]).improved_by(Point { x: 0, y: 1 }) == lattice_of([(6, 0), (0, 1)])
+  expect lattice_of([(6, 0)]).improved_by(Point { x: -2, y: 0 }) == lattice_of([(-2, 0)])
+  expect lattice_of([(6, 0)]).improved_by(Point { x: each(0, 4, 6, -6, 12), y: 0 }) is none
+
+  slanted = lattice_of([(2, 0), (2, 2)])
+  expect slanted.improved_by(Point { x: 0, y: 2 }) == lattice_of([(2, 0), (0, 2)])
+  expect slanted.improved_by(Point { x: 1, y: 0 }) == lattice_of([(1, 0), (2, 2)])
+  expect slanted.improved_by(Point { x: -2, y: 2 }) is none
+}

@@ -43,3 +43,11 @@ test "says which way a repeat goes" {
   steps = [Point { x: -3, y: 0 }, Point { x: 0, y: -2 }, Point { x: 1, y: -4 }]
   expect steps.map(step => describe_step(step)) == ["3 left", "2 up", "1 right, 4 up"]
 }
+
+test "a repeat that gave way is listed, as the shorter one's evidence rests on it" {
+  expect summary_of("abc???abc???abcabc", 6, 0).lines()[1..4] == [
+    "  Repeat, 6 right: overlaps 6 squares",
+    "  Repeat, 3 right: overlaps 12 squares",
+    "Generating patch: 3 squares",
+  ]
+}

@@ -3,7 +3,7 @@ import ./chart { Chart, Color, Survivor }
 import ./evidence { Limits, Overlay }
 import ./grid { Frame, Point, Vector }
 import ./group { Group }
-import ./lattice { Lattice }
+import ./lattice { Lattice, joining_keeps_steps }
 import ./moves { Move, Turn }
 import ./poll { Poll, ballots_for, disagrees, every_survivor_votes }
 
@@ -26,6 +26,25 @@ spec fn Symmetry.is_grounded(self, known: Lattice, survivors: [Survivor], limits
   }
 }
 
+spec fn shifts_of(symmetries: [Symmetry]) -> [Point] {
+  symmetries.map(symmetry => symmetry.move.shift)
+}
+
+// These are the steps that make the lattice, each with its grounds, given those before it.
+spec fn are_repeats_of(
+  listed: [Symmetry],
+  lattice: Lattice,
+  survivors: [Survivor],
+  limits: Limits,
+) -> Bool {
+  opaque
+  lattice.is_made_of(shifts_of(listed)) and every at, symmetry in listed {
+    symmetry.move.turn is :upright and any known: Lattice {
+      known.is_made_of(shifts_of(listed[..at])) and symmetry.is_grounded(known, survivors, limits)
+    }
+  }
+}
+
 // The list has just the group's repeats and then its other moves, each with its grounds.
 pub spec fn account_for(
   symmetries: [Symmetry],
@@ -33,15 +52,11 @@ pub spec fn account_for(
   survivors: [Survivor],
   limits: Limits,
 ) -> Bool {
-  repeats = group.lattice.repeats
-  symmetries.size == repeats.size + group.moves.size - 1
-    and (every at in 0..repeats.size {
-      symmetries[at].move == Move { shift: repeats[at] } and any known: Lattice {
-        known.repeats == repeats[..at] and symmetries[at].is_grounded(known, survivors, limits)
-      }
-    })
-    and every at in repeats.size..symmetries.size {
-      symmetries[at].move == group.moves[at - repeats.size + 1]
+  repeats = symmetries.size - group.moves.size + 1
+  repeats >= 0
+    and are_repeats_of(symmetries[..repeats], group.lattice, survivors, limits)
+    and every at in repeats..symmetries.size {
+      symmetries[at].move == group.moves[at - repeats + 1]
         and symmetries[at].is_grounded(group.lattice, survivors, limits)
     }
 }
@@ -69,29 +84,41 @@ fn steps_within(frame: Frame) -> List<Point> {
     .sorted_by(step => (step.length_squared(), step.y, -step.x))
 }
 
-// Adds the first step that goes in a new direction and fits. Returns false if there is none.
+// Takes in the first step that improves the repeats and fits. Returns false if there is none.
 fn Finding.add_repeat(edit self, steps: [Point], survivors: [Survivor], limits: Limits) -> Bool {
   proved require @is_within(survivors, limits) and @poll.group.moves.size == 1
   claim @is_within(survivors, limits) and @poll.group.moves.size == 1
 
   overlay = Overlay(survivors, @poll.group.lattice)
+  known = overlay.lattice
   var tried = Set<Point>()
   for forward in steps {
+    // Between two repeats, whatever a longer step would add, a shorter one adds too.
+    if known.repeats is [a, b]
+        and forward.length_squared() > max(a.length_squared(), b.length_squared()) {
+      break
+    }
+
     // More squares can land on survivors one way than the other, so either may have the evidence.
     for step in [forward, forward.times(-1)] {
-      lattice = overlay.lattice.with_repeat(step) else break
-      if not tried.add(overlay.lattice.fold(step)) { continue }
+      lattice = known.improved_by(step) else break
+      if not tried.add(known.fold(step)) { continue }
 
       move = Move { shift: step }
-      weight = overlay.weigh(move, limits)
-      if weight is :contradicted { break }
-      :fits(fit) = weight else continue
-      prove Symmetry { move, grounds: :overlap(fit.overlap) }.is_grounded(
-        overlay.lattice, survivors, limits,
-      )
+      grounds: Grounds = if known.implies(move) {
+        :repeats
+      } else {
+        match overlay.weigh(move, limits) {
+          :fits(fit) => :overlap(fit.overlap)
+          :too_little => continue
+          :contradicted => break
+        }
+      }
+
+      symmetry = Symmetry { move, grounds }
+      proof one_more_repeat(@symmetries, known, symmetry, lattice, survivors, limits)
       @poll = poll_within(Group(lattice), survivors, limits) else break
-      prove lattice.repeats[..@symmetries.size] == overlay.lattice.repeats
-      @symmetries.push(Symmetry { move, grounds: :overlap(fit.overlap) })
+      @symmetries.push(symmetry)
       return true
     }
   }
@@ -212,9 +239,9 @@ pub fn discover(chart: Chart, limits: Limits) -> Finding {
   steps = steps_within(chart.frame())
   var found = Finding { poll: Poll(Group(Lattice {}), survivors) }
   proof nothing_disagrees_at_first(chart, survivors, found.poll.group)
-  for _ in 0..2 {
-    if not found.add_repeat(steps, survivors, limits) { break }
-  }
+
+  // Each repeat lends evidence to the other steps, so a shorter one may fit only after a longer.
+  while found.add_repeat(steps, survivors, limits) {}
 
   found.add_turns(chart.frame(), survivors, limits)
   found

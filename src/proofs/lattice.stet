@@ -141,6 +141,29 @@ proof fn links_sum(lattice: Lattice, from: Vector, a: Vector, b: Vector, counts:
   links_through(lattice, from, middle, middle.plus(b.times(counts.y)))
 }
 
+proof fn has_own_repeats(lattice: Lattice) {
+  claim every repeat in lattice.repeats { lattice.links(zero(), repeat.exact()) }
+
+  links_by(lattice, zero(), Vector { x: 1, y: 0 })
+  links_by(lattice, zero(), Vector { x: 0, y: 1 })
+}
+
+// A lattice that has another's repeats has all the steps that those were made of.
+pub proof fn joining_keeps_steps(known: Lattice, steps: [Point], step: Point, finer: Lattice) {
+  require known.is_made_of(steps), finer.joins(known, step)
+  claim finer.is_made_of(steps + [step])
+
+  links_itself(finer, zero())
+  prove finer.links(zero(), known.repeat(0)) and finer.links(zero(), known.repeat(1))
+  prove every earlier in steps { finer.links(zero(), earlier.exact()) } by {
+    prove every counts: Vector {
+      if known.sum_of(counts) == earlier.exact() { finer.links(zero(), earlier.exact()) }
+    } by {
+      links_sum(finer, zero(), known.repeat(0), known.repeat(1), counts)
+    }
+  }
+}
+
 proof fn repeats_decide(lattice: Lattice, turn: Turn) {
   claim if every repeat in lattice.repeats { lattice.links(zero(), turn.image(repeat.exact())) } {
     lattice.is_kept_by(turn)
