@@ -153,8 +153,6 @@ pub proof fn joining_keeps_steps(known: Lattice, steps: [Point], step: Point, fi
   require known.is_made_of(steps), finer.joins(known, step)
   claim finer.is_made_of(steps + [step])
 
-  links_itself(finer, zero())
-  prove finer.links(zero(), known.repeat(0)) and finer.links(zero(), known.repeat(1))
   prove every earlier in steps { finer.links(zero(), earlier.exact()) } by {
     prove every counts: Vector {
       if known.sum_of(counts) == earlier.exact() { finer.links(zero(), earlier.exact()) }

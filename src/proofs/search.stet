@@ -29,6 +29,4 @@ proof fn one_more_repeat(
   claim are_repeats_of(listed + [added], finer, survivors, limits)
 
   joining_keeps_steps(known, shifts_of(listed), added.move.shift, finer)
-  prove shifts_of(listed + [added]) == shifts_of(listed) + [added.move.shift]
-  prove every at in 0..=listed.size { (listed + [added])[..at] == listed[..at] }
 }
