@@ -36,6 +36,9 @@ missing square. Spaces, blank lines and lines that begin with `#` are ignored. A
 | `--evidence N` | the fewest surviving squares that a symmetry has to overlap | 30% of them, and at least 6 |
 | `--mismatches N` | the most surviving squares that may disagree, in all | 1 for each 20 that aren't of the commonest color |
 
+The report lists the symmetries in the order found. Where holes hide a short repeat, a longer one
+may come first, and lend it the evidence. The picture's heading has just the final repeats.
+
 If it finds too little, lower `--evidence` or raise `--mismatches`. Each repeat has to fit before
 anything more is looked for, so where a floor repeats only twice, allow two mismatches for each stray
 square: it ties with its one copy, and both count. If the ringed squares form a pattern of their
@@ -44,8 +47,9 @@ own, they are part of the design: use `--mismatches 0`.
 It exits with 1 for a mistake in the chart, and with 2 for a bad option or a file that it can't read
 or write.
 
-A repeating floor of 1,000 by 1,000 takes about 3 seconds. One with no repeat is slower: a second
-or two at 100 by 100, and about 20 at 200 by 200.
+A floor of 1,000 by 1,000 takes about 3 seconds if its tile is 20 squares wide, and a minute and a
+half if it's 200. One where no repeat fits is slower: a second or two at 100 by 100, about 20 at 200
+by 200, and over a minute at 300 by 300.
 
 ## What's proved
 
@@ -64,8 +68,10 @@ or sliding reflections, carry one to the other.
 - At most `--mismatches` squares disagree.
 - The symmetries that are listed are just those that the vote uses. Each either overlaps exactly as
   many surviving squares as is listed, and that's at least `--evidence`, or else it takes every
-  square to one of its own repeats.
-- The generating patch is on the chart, and has exactly one square from each family there.
+  square to one of its own repeats. A square overlaps if it lands on another survivor, or on a place
+  that the repeats listed earlier carry one to.
+- The generating patch is on the chart, and has exactly one square from each family there. That
+  may be a square that disagrees, which is then ringed.
 
 The proofs say that what's accepted is within the limits. They don't say that anything is found, as
 "No symmetry found" would meet them all. Overflow and indexes are checked as it runs.
@@ -75,7 +81,7 @@ The proofs say that what's accepted is within the limits. They don't say that an
 - That the repeats are the shortest that fit, and that no more mirrors, rotations or sliding
   reflections would fit, alone or together. Also the rules in NOTES.md that refuse plain ground and
   recurring differences, and how far the margin reaches. These are compared with a slow model, on
-  random charts of up to 5 by 5 and damaged designs of up to 9 by 9.
+  random charts of up to 5 by 5 and damaged designs of up to 10 squares a side.
 - That the symmetries are found and named correctly. Damaged floors of all 12 wallpaper groups, 7
   frieze groups and 6 point groups that fit a square grid are mended, and compared with their designs.
 - The picture. On damaged designs of up to 10 by 10, each panel is read back, and its squares, dots,
@@ -84,6 +90,8 @@ The proofs say that what's accepted is within the limits. They don't say that an
 - Reading the chart and the options, and writing the letters and the report's holes and
   disagreements, by running the command on such designs. The default limits, the paints and the rest
   of the report have only examples.
+- That `-o` never replaces the chart's file, whether that's named, linked or given as standard input.
 
-Nothing can show that a symmetry which fits the remains was the maker's. With half of a small floor
-gone, a chance one is sometimes accepted, so read the report's overlaps.
+Nothing can show that a symmetry which fits the remains was the maker's. On a small floor, a chance
+one is sometimes accepted even with little damage, and a border's stripes can pass for a mirror of
+the whole border. So read the report's overlaps, and look at the axes.
