@@ -1,34 +1,5 @@
 # Notes
 
-## Open questions
-
-- **Should a mirror that only a border's stripes support be accepted?** Here it is, if they are 30%
-  of the squares and of two colors. An undamaged border with the rows `kkkk`, `aaaa`, `kkkk`, `rbww`,
-  `rrwb` and `wrrw`, each five times over, is called p11g and gains a reflected copy of its motif
-  above the stripes, with no square marked. `--evidence 61` refuses it. Asking for evidence from the
-  motif itself would stop that, but would also refuse some true mirrors where little is left.
-- **How much evidence is enough, and how many mismatches are allowed?** SPEC.md gives no numbers, so
-  both are options. By default a symmetry has to overlap 30% of the surviving squares, and at
-  least 6. One square may disagree for each 20 survivors, rounded up, that aren't of the commonest
-  color.
-- **Is a mismatch a pair of squares, or a square?** Here it's an original square that its relatives
-  outvote or tie with, so the allowance is also the most squares that can be marked as disagreeing.
-- **Should a short repeat that nearly fits beat a longer one that fits exactly?** Here it does, as
-  SPEC.md asks for the shortest that fits. If every fourth star has a different center, the first
-  repeat may be one star long, and those centers are then marked as disagreeing, and outvoted where
-  they are lost. `--mismatches 0` finds the longer repeat. In the same way, the sides of a thin frame
-  around a large floor can be outvoted, and their holes filled with the floor's pattern.
-- **Should a repeat be accepted if it only fits with the help of a later symmetry?** Here it isn't,
-  as SPEC.md has the repeats found first, and trying every pair of them would be slow. A floor of
-  two tiles each way with one stray square needs `--mismatches 2`, because the first repeat alone
-  makes a tie, though only one square disagrees in the end. By default, a small one is called
-  a medallion.
-- **Should the generating patch avoid squares that disagree?** Here it's chosen by position alone, so
-  it can hold a wrong stone, ringed and with the vote in its corner. README.md's `abcabcaxcab?` gives
-  the patch `cax`. A sound copy could stand in for it, but the patch might then be in pieces.
-- **How large a floor has to be quick?** Every step and center is tried in turn, so a medallion of
-  300 by 300 takes over a minute, and doubling its side takes about 16 times as long.
-
 ## Rules that must always hold
 
 1. A square that survived keeps its color, even when all of its copies say otherwise.
@@ -45,6 +16,8 @@
 
 ## Other rules
 
+- A mismatch is a square, and not a pair: an original square that its relatives outvote or tie with.
+- The default evidence and the default allowance are both rounded up.
 - Once a repeat is known, a further symmetry is refused, whatever the allowance, if it matches up two
   different colors that have each survived in at least two repeats, with none against them.
 - A symmetry's overlap is the surviving squares that it lays on another survivor, or on a known

@@ -51,6 +51,13 @@ A floor of 1,000 by 1,000 takes about 3 seconds if its tile is 20 squares wide, 
 half if it's 200. One where no repeat fits is slower: a second or two at 100 by 100, about 20 at 200
 by 200, and over a minute at 300 by 300.
 
+## Limits
+
+- The sides of a thin frame can be outvoted by the floor inside it, and their holes filled with the
+  floor's pattern.
+- The generating patch is chosen by position alone, so it can hold a wrong stone, ringed and with the
+  vote in its corner. `abcabcaxcab?` gives the patch `cax`.
+
 ## What's proved
 
 These hold for every chart, in every run that finishes. They are claims on `restore` in
