@@ -51,3 +51,8 @@ test "a repeat that gave way is listed, as the shorter one's evidence rests on i
     "Generating patch: 3 squares",
   ]
 }
+
+test "a count of a thousand or more is in plain digits" {
+  expect summary_of("abc".repeat(4) + "?".repeat(1200), 6, 0).lines()[3]
+    == "Filled 1200 of 1200 holes"
+}
