@@ -69,6 +69,30 @@ test "the picture is printed or saved, but never over the chart" with scenarios 
   })
 }
 
+fn has_grouped_digits(text: Str) -> Bool {
+  for at in 2..text.size {
+    if text[at - 2].is_digit() and text[at - 1] == ',' and text[at].is_digit() { return true }
+  }
+
+  false
+}
+
+// Between them, these charts take every count past a thousand.
+test "no number is written with commas" with scenarios {
+  (input, options) = each(
+    ("a".repeat(1200) + "?".repeat(1200), "--evidence 5000"),
+    ("aaabc".repeat(520) + "?".repeat(1200), "--evidence 1100 --mismatches 1100"),
+    ("a\n" + "a".repeat(1200), ""),
+  )
+
+  with_tool(() => {
+    printed = run_command(options, input)
+    expect not has_grouped_digits(printed.stderr)
+    expect not has_grouped_digits(printed.stdout)
+    expect printed.stderr.contains("1200")
+  })
+}
+
 fn letters_of(frame: Frame, color_at: fn(Point) -> Color?) -> Text {
   frame.points()
     .map(at => "{Char(color_at(at) else '?')}{if at.x == frame.right() - 1 { "\n" } else { "" }}")
