@@ -39,6 +39,7 @@
 - The margin loses any outer rows and columns that no vote reaches, so a border grows only along its
   length, unless a symmetry carries it past its own edge. The chart itself is never trimmed.
   `--extend` has no upper limit.
+- Every number is written in plain digits, with no commas: in the report, the picture and errors.
 - A chart with no symmetry isn't an error: it's drawn as it is, and the exit code is 0.
 - Rows have to be of equal length, and a letter can be given only one paint.
 - `-o` can't name the chart's file, even if that's read as standard input. A chart that comes through

@@ -1,6 +1,7 @@
 // The restorer's chart of what remains of a floor.
 import ./grid { Frame, Point }
 import ./palette { Paint }
+import ./wording
 
 // The letter that stands for a color.
 pub type Color = u8 where it is 'A'..='Z' | 'a'..='z'
@@ -22,7 +23,8 @@ pub fn Problem.message(self) -> Text {
   match self {
     :no_squares => "the chart has no squares"
     :bad_square(line, found) => "line {line}: '{found}' isn't a letter from A to Z or a '?'"
-    :ragged_row(line, squares, expected) => "line {line}: this row has {squares.with_noun("square", "squares")}, but the first has {expected}"
+    :ragged_row(line, squares, expected) =>
+      "line {line}: this row has {wording.squares(squares)}, but the first has {expected}"
     :bad_legend(line) => "line {line}: expected a letter and its paint, as in r = #b23a30"
     :repeated_legend(line, color) => "line {line}: {Char(color)} already has a paint"
   }

@@ -6,8 +6,7 @@ import ./landmarks { Slant }
 import ./moves { Move }
 import ./naming
 import ./restoration { Restoration }
-
-fn squares(count: Int) -> Text { count.with_noun("square", "squares") }
+import ./wording { counted, squares }
 
 fn describe_step(step: Point) -> Text {
   sideways = if step.x < 0 { "{-step.x} left" } else { "{step.x} right" }
@@ -49,7 +48,7 @@ fn holes(restored: Restoration) -> Text {
   filled = count_charted(restored, square => square is :filled(_))
   tied = count_charted(restored, square => square is :tied)
   unvoted = count_charted(restored, square => square is :no_votes)
-  line = "Filled {filled} of {(filled + tied + unvoted).with_noun("hole", "holes")}"
+  line = "Filled {filled} of {counted(filled + tied + unvoted, "hole", "holes")}"
   if tied + unvoted == 0 { line } else { "{line} ({tied} tied, {unvoted} with no votes)" }
 }
 
@@ -72,7 +71,7 @@ fn disagreements(restored: Restoration) -> List<Text> {
 // The main points, in one line.
 pub fn headline(restored: Restoration) -> Text {
   repeats = restored.group.lattice.repeats.map(step => "Repeats {describe_step(step)}")
-  disputed = disagreements(restored).size.with_noun("square disagrees", "squares disagree")
+  disputed = counted(disagreements(restored).size, "square disagrees", "squares disagree")
   (repeats + ["Patch of {squares(restored.patch.size)}", holes(restored), disputed]).join(" · ")
 }
 
