@@ -129,3 +129,81 @@ test "what is printed and reported is the restored floor" (seed: u32) with scena
       == CommandResult { stdout: picture.svg(restored), stderr: printed.stderr }
   })
 }
+
+// The command mends the chart just so, and its report has these words.
+fn expect_mended(chart: Str, options: Str, mended: Str, reported: Str) {
+  with_tool(() => {
+    printed = run_command("--text {options}", chart)
+    expect printed.exit_code == 0
+    expect printed.stdout == "{mended}\n"
+    expect printed.stderr.contains(reported)
+  })
+}
+
+test "a border with stripes on one side gains no rows" with scenarios {
+  chart = """
+    kkkkkkkkkkkkkkkkkkkk
+    aaaaaaaaaaaaaaaaaaaa
+    kkkkkkkkkkkkkkkkkkkk
+    rbwwrbwwrbwwrbwwrbww
+    rrwbrrwbrrwbrrwbrrwb
+    wrrwwrrwwrrwwrrwwrrw
+    """
+  mended = """
+    kkkkkkkkkkkkkkkkkkkkkkkkkkkk
+    aaaaaaaaaaaaaaaaaaaaaaaaaaaa
+    kkkkkkkkkkkkkkkkkkkkkkkkkkkk
+    rbwwrbwwrbwwrbwwrbwwrbwwrbww
+    rrwbrrwbrrwbrrwbrrwbrrwbrrwb
+    wrrwwrrwwrrwwrrwwrrwwrrwwrrw
+    """
+  expect_mended(chart, "", mended, "Border")
+}
+
+test "nor does a damaged one with stripes on both" with scenarios {
+  chart = """
+    kkkkkkkkkkkkkkkkkkkkkkkk
+    aaaaakaaaaaaaaaaaaaaaaaa
+    kkkkkkkkkkkkkkkkkkkkkkkk
+    rbwwrrbwr?wwrrbwrbwwrrbw
+    rrwbwbbwrr??wbbwrrwbwbbw
+    wrrwbwrrwrrwbwrrwrrwbwrr
+    kkkkkkkkkkkkkkkkkkkkkkkk
+    aaaaaaaaaaaaaaaaaaaa?aaa
+    kkkkkkkkkkkkkkkkkkkkkkkk
+    """
+  mended = """
+    kkkkkkkkkkkkkkkkkkkkkkkkkkkk
+    aaaaaaakaaaaaaaaaaaaaaaaaaaa
+    kkkkkkkkkkkkkkkkkkkkkkkkkkkk
+    bwrbwwrrbwrbwwrrbwrbwwrrbwrb
+    bwrrwbwbbwrrwbwbbwrrwbwbbwrr
+    rrwrrwbwrrwrrwbwrrwrrwbwrrwr
+    kkkkkkkkkkkkkkkkkkkkkkkkkkkk
+    aaaaaaaaaaaaaaaaaaaaaaaaaaaa
+    kkkkkkkkkkkkkkkkkkkkkkkkkkkk
+    """
+  expect_mended(chart, "--extend 2", mended, "Border")
+}
+
+test "a motif on a mirror's axis lets the stripes restore a lost one" with scenarios {
+  chart = """
+    kkkkkkkkkkkkkkkk
+    aaaaaaaaaaaaaaaa
+    bbbbbbbbbbbbbbbb
+    rwwtrwwtrwwtrwwt
+    bbbbbbbbbbbbbbbb
+    aaaaaaaaaaaaaaaa
+    ????????????????
+    """
+  mended = """
+    kkkkkkkkkkkkkkkk
+    aaaaaaaaaaaaaaaa
+    bbbbbbbbbbbbbbbb
+    rwwtrwwtrwwtrwwt
+    bbbbbbbbbbbbbbbb
+    aaaaaaaaaaaaaaaa
+    kkkkkkkkkkkkkkkk
+    """
+  expect_mended(chart, "--extend 0", mended, "Mirror")
+}

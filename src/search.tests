@@ -130,3 +130,22 @@ test "a slanting repeat gives way to a shorter one that follows from it" {
   chart = "ab??ab??ab??\ncd??cd??cd??\n??ab??ab??ab\n??cd??cd??cd\n????????abab\n????????cdcd"
   expect repeats_in(chart).sorted() == [(0, 2), (2, 0)]
 }
+
+const edging = ["k", "a", "k"].map(color => color.repeat(20) + "\n").join("")
+const braid = ["rbww", "rrwb", "wrrw"].map(row => row.repeat(5) + "\n").join("")
+
+test "a border's stripes don't reflect it" {
+  expect repeats_in(edging + braid) == [(4, 0)]
+  expect turns_in(edging + braid) == []
+}
+
+test "stripes on both sides don't make a border repeat across" {
+  expect repeats_in(edging + braid + edging) == [(4, 0)]
+  expect turns_in(edging + braid + edging) == []
+}
+
+test "nor do stripes that run down the chart" {
+  chart = "kakrrwkak\nkakbrrkak\nkakwwrkak\nkakwbwkak\n".repeat(5)
+  expect repeats_in(chart) == [(0, 4)]
+  expect turns_in(chart) == []
+}
