@@ -102,6 +102,16 @@ fn model_certain(chart: Chart, point: Point, repeats: [Point]) -> Color? {
   }
 }
 
+// Whether one of the squares that land is in a line that isn't a stripe, if there's such a line.
+fn model_passes_stripes(all: [Survivor], landed: [Survivor], line_of: fn(Point) -> Int) -> Bool {
+  motif = all.filter(survivor => {
+    line = all.filter(other => line_of(other.at) == line_of(survivor.at))
+    10 * detail_of(line.map(other => other.color)) > line.size
+  })
+
+  motif.is_empty() or landed.any(survivor => motif.has(survivor))
+}
+
 // The move's overlap, or none if that isn't enough evidence, or the repeats contradict it.
 fn model_overlap(chart: Chart, move: Move, repeats: [Point], limits: Limits) -> Int? {
   all = chart.survivors()
@@ -118,7 +128,11 @@ fn model_overlap(chart: Chart, move: Move, repeats: [Point], limits: Limits) -> 
   detail = detail_of(landed.map(survivor => survivor.color))
   has_detail =
     2 * detail * all.size >= limits.evidence * detail_of(all.map(survivor => survivor.color))
-  if overlap >= limits.evidence and has_detail { overlap } else { none }
+  if overlap < limits.evidence or not has_detail { return none }
+
+  has_motif =
+    model_passes_stripes(all, landed, at => at.y) and model_passes_stripes(all, landed, at => at.x)
+  if has_motif { overlap } else { none }
 }
 
 // Every step from one square of the chart to another.
@@ -303,6 +317,29 @@ test "unevenly ruined floors match a slow model" (seed: u32) {
   set_time_limit(120s)
   (chart, limits) = samples.ruined_floor(seed)
   check_against_model(chart, limits)
+}
+
+test "striped borders match a slow model" (seed: u32, is_upright: Bool) {
+  set_time_limit(120s)
+  var rng = random.new(seed)
+  motif = List.filled_by(1 + rng.below(2), _ => ["ab", "ba", "abb", "kab"][rng.below(4)])
+  chart = samples.striped_border(motif, 6 + rng.below(5), is_upright, edit rng)
+  check_against_model(chart, Limits { evidence: 4 + rng.below(12), mismatches: rng.below(2) })
+}
+
+// This doesn't go by the search's rules. No two squares of the motif's tile are alike, so nothing
+// but the border's own repeat can carry it anywhere.
+test "no border grows sideways by its stripes" (seed: u32, is_upright: Bool) {
+  var rng = random.new(seed)
+  motif = ["ABCD", "EFGH", "IJKL"]
+  chart = samples.striped_border(motif[rng.below(2)..], 32, is_upright, edit rng)
+  restored = restore(chart, evidence.default_limits(chart.survivors()), 3)
+  expect naming.name(restored.group) == "Border, p1"
+  if is_upright {
+    expect restored.floor.frame.width == chart.width
+  } else {
+    expect restored.floor.frame.height == chart.rows.size
+  }
 }
 
 test "symmetries that need each other match the model" {

@@ -147,3 +147,21 @@ pub fn ruined_floor(seed: u32) -> (Chart, Limits) {
   evidence = 1 + chart.survivors().size * (3 + rng.below(3)) / 10
   (chart, Limits { evidence, mismatches: strays.size })
 }
+
+// A border whose motif has these rows, over and over, with up to three stripes on each side. It has
+// lost up to a fifth of its squares.
+pub fn striped_border(motif: [Str], length: Size, is_upright: Bool, edit rng: random.Rng) -> Chart {
+  stripes = ["k", "a", "k"]
+  rows = stripes.first_items(rng.below(4)) + motif + stripes.first_items(rng.below(4))
+  tenths_lost = rng.below(3)
+  frame = if is_upright {
+    Frame { width: rows.size, height: length }
+  } else {
+    Frame { width: length, height: rows.size }
+  }
+
+  chart_of(frame, point => {
+    (along, row) = if is_upright { (point.y, rows[point.x]) } else { (point.x, rows[point.y]) }
+    if rng.below(10) < tenths_lost { none } else { Color(row[along % row.size]) }
+  })
+}
