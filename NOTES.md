@@ -13,6 +13,7 @@
    to spare.
 7. No more mirrors, rotations or sliding reflections would fit along with those that were accepted,
    whether alone or together.
+8. Where a chart has more than stripes, no symmetry is accepted on its stripes alone.
 
 ## Other rules
 
@@ -25,6 +26,9 @@
 - A symmetry that takes every square to one of its own repeats needs no evidence of its own.
 - Plain ground isn't evidence by itself. Apart from their commonest color, the squares that land on
   survivors have to number at least half of what that much evidence would hold on average.
+- Rows and columns are judged for stripes apart, and a symmetry has to pass for both, even where
+  every row is a stripe and only some columns are. For this, a square that lands on itself counts,
+  and so does one that lands on another color. Overlaps still count the stripes.
 - Of two repeats of equal length, the one nearer to horizontal is tried first, and then the one that
   goes right. A repeat's overlap can differ by which way it goes, so where down or right has too
   little, the reverse is tried, and the report then says "up" or "left".

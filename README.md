@@ -51,8 +51,20 @@ A floor of 1,000 by 1,000 takes about 3 seconds if its tile is 20 squares wide, 
 half if it's 200. One where no repeat fits is slower: a second or two at 100 by 100, about 20 at 200
 by 200, and over a minute at 300 by 300.
 
+## Stripes
+
+A row is a *stripe* if at least nine in ten of its survivors have one color. If any row with
+survivors isn't a stripe, then every symmetry, repeats included, has to lay a survivor of such a row
+on a survivor, or on a known repeat of one. The same goes for columns. So a border's stripes can't
+reflect it, or make it repeat sideways, by themselves.
+
 ## Limits
 
+- Stripes are only known along rows and columns, and not on the slant. One with more than a tenth of
+  its survivors stray, or a band of two colors in turn, counts as motif and can still pass for a
+  symmetry. A motif so sparse that its rows are nine tenths ground counts as stripes.
+- One square of the motif that lands on a survivor is enough, even if it lands on itself. And a true
+  mirror is refused if all that it would lay the motif on is lost.
 - The sides of a thin frame can be outvoted by the floor inside it, and their holes filled with the
   floor's pattern.
 - The generating patch is chosen by position alone, so it can hold a wrong stone, ringed and with the
@@ -77,6 +89,8 @@ or sliding reflections, carry one to the other.
   many surviving squares as is listed, and that's at least `--evidence`, or else it takes every
   square to one of its own repeats. A square overlaps if it lands on another survivor, or on a place
   that the repeats listed earlier carry one to.
+- If any row with survivors isn't a stripe, each listed symmetry lays a survivor of such a row on a
+  survivor, which may be itself, or on a repeat of one. The same goes for columns.
 - The generating patch is on the chart, and has exactly one square from each family there. That
   may be a square that disagrees, which is then ringed.
 
@@ -100,5 +114,5 @@ The proofs say that what's accepted is within the limits. They don't say that an
 - That `-o` never replaces the chart's file, whether that's named, linked or given as standard input.
 
 Nothing can show that a symmetry which fits the remains was the maker's. On a small floor, a chance
-one is sometimes accepted even with little damage, and a border's stripes can pass for a mirror of
-the whole border. So read the report's overlaps, and look at the axes.
+one is sometimes accepted even with little damage. So read the report's overlaps, and look at the
+axes.

@@ -4,6 +4,7 @@ import ./grid { Frame, Point, Vector, positions_differ }
 import ./group { move_keeps_links }
 import ./lattice { Lattice, folds_alike, links_back, links_itself, links_through }
 import ./moves { Move }
+import ./stripes { Lines, is_in_stripe, is_motif }
 
 part proofs/evidence
 
@@ -53,6 +54,24 @@ pub spec fn overlap_of(move: Move, lattice: Lattice, survivors: [Survivor]) -> I
   survivors.count(survivor => is_overlapped(survivor.at, move, lattice, survivors))
 }
 
+// The move lays this square on a survivor or on a repeat of one, which may be the square itself.
+spec fn lands(at: Point, move: Move, lattice: Lattice, survivors: [Survivor]) -> Bool {
+  opaque
+  any other in survivors { lattice.links(other.at.exact(), move.image(at.exact())) }
+}
+
+// If any row isn't a stripe, the move lands a survivor of such a row. So it does for columns.
+pub spec fn goes_beyond_stripes(move: Move, lattice: Lattice, survivors: [Survivor]) -> Bool {
+  opaque
+  every lines: Lines {
+    (every survivor in survivors { is_in_stripe(survivor.at, lines, survivors) })
+      or any survivor in survivors {
+        not is_in_stripe(survivor.at, lines, survivors)
+          and lands(survivor.at, move, lattice, survivors)
+      }
+  }
+}
+
 // A chart that is folded by the repeats found so far, so that a square can be compared with any
 // copy of its partner, even where the partner itself is lost.
 pub type Overlay {
@@ -62,9 +81,12 @@ pub type Overlay {
   leaders: List<Pile?>,  // One for each square of the frame.
   survivors: Size,
   detail: Int,
+  row_motif: List<Survivor>,
+  column_motif: List<Survivor>,
   pub readonly squares: ProofOnly<List<Survivor>>,
 }
   claim are_piles_of(@piles, @lattice, @squares)
+  claim is_motif(@row_motif, :rows, @squares) and is_motif(@column_motif, :columns, @squares)
   claim every point: Point {
     has_leader(@frame, @leaders, point) == has_pile(@piles, point)
   }
@@ -144,8 +166,26 @@ pub fn Overlay.new(survivors: [Survivor], lattice: Lattice) -> Overlay {
     leaders,
     survivors: survivors.size,
     detail,
+    row_motif: stripes.motif(:rows, survivors),
+    column_motif: stripes.motif(:columns, survivors),
     squares: proof_only(survivors),
   }
+}
+
+// Whether the move lays any of the motif on a survivor, or else there's no motif to lay.
+fn Overlay.carries(self, motif: [Survivor], move: Move) -> Bool {
+  claim result
+    == (motif.is_empty() or any survivor in motif { lands(survivor.at, move, @lattice, @squares) })
+
+  for done, survivor in motif {
+    invariant every at in 0..done { not lands(motif[at].at, move, @lattice, @squares) }
+
+    image = @lattice.fold(move.apply(survivor.at))
+    proof lands_by_folding(@lattice, move, survivor.at, image, @squares)
+    if @frame.index_of(image) is some(index) and @leaders[index] is not none { return true }
+  }
+
+  motif.is_empty()
 }
 
 pub data Fit {
@@ -167,6 +207,7 @@ pub type Weight =
 // symmetries, and takes a poll.
 pub fn Overlay.weigh(self, move: Move, limits: Limits) -> Weight {
   claim if result is :fits(fit) { fit.overlap >= limits.evidence }
+  claim if result is :fits(_) { goes_beyond_stripes(move, @lattice, @squares) }
   claim if result is :fits(fit) and @lattice.is_kept_by(move.turn) {
     fit.overlap == overlap_of(move, @lattice, @squares)
   }
@@ -205,6 +246,8 @@ pub fn Overlay.weigh(self, move: Move, limits: Limits) -> Weight {
   // Plain ground matches itself anywhere, so the move has to take in some detail too: at least half
   // of what that much evidence would hold on average.
   if 2 * landed.detail() * @survivors < limits.evidence * @detail { return :too_little }
+
+  if not (@carries(@row_motif, move) and @carries(@column_motif, move)) { return :too_little }
 
   :fits(Fit { overlap, clashes })
 }

@@ -20,8 +20,9 @@ pub data Finding { poll: Poll, symmetries: List<Symmetry> = [] }
 spec fn Symmetry.is_grounded(self, known: Lattice, survivors: [Survivor], limits: Limits) -> Bool {
   opaque
   match @grounds {
-    :overlap(count) =>
-      count == evidence.overlap_of(@move, known, survivors) and count >= limits.evidence
+    :overlap(count) => count == evidence.overlap_of(@move, known, survivors)
+      and count >= limits.evidence
+      and evidence.goes_beyond_stripes(@move, known, survivors)
     :repeats => every point: Vector { known.links(point, @move.image(point)) }
   }
 }

@@ -101,3 +101,21 @@ proof fn overlapped_by_folding(
     linked_alike(lattice, moved, image.exact(), other.at.exact())
   }
 }
+
+proof fn lands_by_folding(
+  lattice: Lattice,
+  move: Move,
+  at: Point,
+  image: Point,
+  survivors: [Survivor],
+) {
+  require lattice.links(move.image(at.exact()), image.exact()), lattice.is_folded(image.exact())
+  claim lands(at, move, lattice, survivors) == is_occupied(image, lattice, survivors)
+
+  moved = move.image(at.exact())
+  prove every other in survivors {
+    lattice.links(other.at.exact(), moved) == lattice.links(other.at.exact(), image.exact())
+  } by {
+    linked_alike(lattice, moved, image.exact(), other.at.exact())
+  }
+}
