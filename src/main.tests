@@ -207,3 +207,96 @@ test "a motif on a mirror's axis lets the stripes restore a lost one" with scena
     """
   expect_mended(chart, "--extend 0", mended, "Mirror")
 }
+
+// A border of tiles that differ only in their sixth square.
+fn border_of(sixths: Str) -> Text { sixths.char_list().map(sixth => "abcde{sixth}gh").join("") }
+
+test "a detail in every third tile is kept if it survived three times" with scenarios {
+  chart = "abc?efgh" + border_of("fxff?ffxffx")
+  expect_mended(chart, "--extend 0", border_of("ffxffxffxffx"), "Disagreeing squares: 0 (")
+}
+
+test "and outvoted if it survived only twice" with scenarios {
+  chart = border_of("ffxff?ffx")
+  expect_mended(chart, "--extend 0", border_of("ffxfffffx"), "Disagreeing squares: 2 (")
+}
+
+test "tile centers that alternate are kept, and a stray stone is ringed" with scenarios {
+  chart = """
+    ?bcdeabcdeabcdeabcde
+    fghijfghijfghijfghij
+    klXmnkl?mnklXmnklYmn
+    opqrsopqrsopqrsopqrs
+    tuvwztuvwztuvwztuvwz
+    abcdeabcdeabcdeabcde
+    fghijfghijfghijfghij
+    kl?mnklXmnklYmnklXmn
+    opqrsopqrsopqrsopqrs
+    tuvwztuvwztuvwztuvwz
+    abcdeabcdeabcdeabcde
+    fghijfghijfghijfghij
+    klXmnklYmnkl?mnkl?mn
+    opqrsopqrsopqrsopqrs
+    tuvwztuvwatuvwztuvwz
+    abcdeabcdeabcdeabcde
+    fghijfghijfghijfghij
+    klYmnklXmnklYmnklXmn
+    opqrsopqrsopqrsopqrs
+    tuvwztuvwztuvwztuvwz
+    """
+  mended = """
+    abcdeabcdeabcdeabcde
+    fghijfghijfghijfghij
+    klXmnklYmnklXmnklYmn
+    opqrsopqrsopqrsopqrs
+    tuvwztuvwztuvwztuvwz
+    abcdeabcdeabcdeabcde
+    fghijfghijfghijfghij
+    klYmnklXmnklYmnklXmn
+    opqrsopqrsopqrsopqrs
+    tuvwztuvwztuvwztuvwz
+    abcdeabcdeabcdeabcde
+    fghijfghijfghijfghij
+    klXmnklYmnklXmnklYmn
+    opqrsopqrsopqrsopqrs
+    tuvwztuvwatuvwztuvwz
+    abcdeabcdeabcdeabcde
+    fghijfghijfghijfghij
+    klYmnklXmnklYmnklXmn
+    opqrsopqrsopqrsopqrs
+    tuvwztuvwztuvwztuvwz
+    """
+  expect_mended(chart, "--extend 0", mended, "Disagreeing squares: 1 (")
+}
+
+test "a detail is kept whatever the allowance" with scenarios {
+  chart = """
+    abcabcabcabcabc
+    dXedoedXedoedXe
+    fghfghfghfghfgh
+    abcabcabcabcabc
+    doed?edoedoedoe
+    fghfghfghfghfgh
+    abcabcabcabcabc
+    dXedoed?edoedXe
+    fghfghfghfghfgh
+    abcabcabcabcabc
+    doedoedoedoedoe
+    fghfghfghfghfgh
+    """
+  mended = """
+    abcabcabcabcabc
+    dXedoedXedoedXe
+    fghfghfghfghfgh
+    abcabcabcabcabc
+    doedoedoedoedoe
+    fghfghfghfghfgh
+    abcabcabcabcabc
+    dXedoedXedoedXe
+    fghfghfghfghfgh
+    abcabcabcabcabc
+    doedoedoedoedoe
+    fghfghfghfghfgh
+    """
+  expect_mended(chart, "--extend 0 --mismatches 10", mended, "Disagreeing squares: 0 (")
+}

@@ -149,3 +149,40 @@ test "nor do stripes that run down the chart" {
   expect repeats_in(chart) == [(0, 4)]
   expect turns_in(chart) == []
 }
+
+fn steps_listed(found: Finding) -> List<(Int, Int)> {
+  found.symmetries
+    .filter(symmetry => symmetry.move.turn is :upright)
+    .map(symmetry => (symmetry.move.shift.x, symmetry.move.shift.y))
+}
+
+// Tiles of three by three that differ only in their centers, which are given row by row.
+fn tiled(centers: [Str]) -> Text {
+  centers
+    .map(row => {
+      middle = row.char_list().map(center => "d{center}e").join("")
+      "{"abc".repeat(row.size)}\n{middle}\n{"fgh".repeat(row.size)}\n"
+    })
+    .join("")
+}
+
+test "a detail recurs in up to every fourth tile, and no wider" {
+  (spacing, repeat) = each((2, 6), (3, 9), (4, 12), (5, 3))
+  centers = ("X" + "o".repeat(spacing - 1)).repeat(3)
+  expect repeats_in(tiled([centers]), Limits { evidence: 20, mismatches: 3 }) == [(repeat, 0)]
+}
+
+test "a repeat that was given up isn't listed" {
+  chart = tiled(["XoXoX", "o?ooo", "Xo?oX", "ooooo"])
+  expect steps_listed(found_in(chart, Limits { evidence: 54, mismatches: 10 })) == [(6, 0), (0, 6)]
+}
+
+test "three strays in one row of an all-over floor are no detail" {
+  expect repeats_in(tiled(["XoXoXo"] + List.filled(5, "oooooo"))) == [(3, 0), (0, 3)]
+}
+
+test "a mirror can't outvote a detail, though a stray spoils the place it lands on" {
+  limits = Limits { evidence: 20, mismatches: 4 }
+  expect turns_in("kabcxba".repeat(3) + "kab?xbakab?yba", limits) == []
+  expect turns_in("kabcxba".repeat(2) + "kab?xba".repeat(2) + "kab?yba", limits).size == 1
+}
