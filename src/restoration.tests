@@ -88,6 +88,21 @@ fn model_mismatches(chart: Chart, repeats: [Point], turns: [Move]) -> Int {
     .count(survivor => model_square(chart, survivor.at, repeats, turns) is :disputed(..))
 }
 
+// The squares that survived at least three times, all in one color, at one place in every tile, or
+// in every second, third or fourth.
+fn model_details(chart: Chart, tile: [Point]) -> List<Survivor> {
+  all = chart.survivors()
+  all.filter(survivor => [1, 2, 3, 4].any(spacing => {
+    spaced = tile.map(step => Point { x: step.x * spacing, y: step.y * spacing })
+    copies = all.filter(other => are_repeats(survivor.at, other.at, spaced))
+    copies.size >= 3 and copies.all(other => other.color == survivor.color)
+  }))
+}
+
+fn model_keeps(chart: Chart, details: [Survivor], repeats: [Point], turns: [Move]) -> Bool {
+  details.all(detail => model_square(chart, detail.at, repeats, turns) is :kept(_))
+}
+
 fn detail_of(colors: [Color]) -> Int {
   colors.size - (colors.map(color => colors.count(other => other == color)).max() else 0)
 }
@@ -266,6 +281,7 @@ fn check_against_model(chart: Chart, limits: Limits) {
 
   expect restored.floor.frame == grid.frame_around(reached)
   expect model_mismatches(chart, repeats, turns) <= limits.mismatches
+  expect model_keeps(chart, model_details(chart, repeats), repeats, turns)
   for at, symmetry in restored.symmetries {
     known = model_basis(steps.first_items(at)) else panic("the steps so far have a basis")
     if at < steps.size and known.size < 2 {
@@ -317,6 +333,49 @@ test "unevenly ruined floors match a slow model" (seed: u32) {
   set_time_limit(120s)
   (chart, limits) = samples.ruined_floor(seed)
   check_against_model(chart, limits)
+}
+
+test "floors with details match a slow model" (seed: u32) {
+  set_time_limit(120s)
+  (chart, limits) = samples.detailed_floor(seed)
+  check_against_model(chart, limits)
+}
+
+type Spacing = Int where 2 <= it <= 4
+
+// This doesn't go by the search's rules. The tiles differ only in their centers, which start over
+// after `spacing` tiles. Three whole copies of that survive, and a fourth has a stray stone.
+test "a floor whose centers recur is mended to its design" (
+  spacing: Spacing,
+  is_border: Bool,
+  is_lax: Bool,
+  seed: u32,
+) {
+  var rng = random.new(seed), centers = Map<(Int, Int), Color>()
+  block = 3 * spacing
+  frame = Frame { width: 4 * block, height: if is_border { 3 } else { 3 * block } }
+  whole = chart_of(frame, at => {
+    if at.x % 3 != 1 or at.y % 3 != 1 { return u8(97 + at.y % 3 * 3 + at.x % 3) }
+    centers.get_or_insert((at.x % block, at.y % block), if rng.below(3) == 0 { 'X' } else { 'Y' })
+  })
+
+  stray = Point { x: 3 * block + rng.below(block), y: rng.below(frame.height) }
+  chart = chart_of(frame, at => {
+    if at == stray { return 'Z' }
+    is_sheltered = at.x < 3 * block and at.y < block
+    if is_sheltered or rng.below(4) > 0 { whole.color_at(at) } else { none }
+  })
+
+  defaults = evidence.default_limits(chart.survivors())
+  limits = if is_lax {
+    Limits { ..defaults, mismatches: 4 * defaults.mismatches }
+  } else {
+    defaults
+  }
+
+  mended = restore(chart, limits, 0).floor
+  expect frame.points().filter(at => mended.at(at) is :disputed(..)) == [stray]
+  expect frame.points().filter(at => mended.at(at).color() != whole.color_at(at)) == [stray]
 }
 
 test "striped borders match a slow model" (seed: u32, is_upright: Bool) {

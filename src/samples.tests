@@ -165,3 +165,31 @@ pub fn striped_border(motif: [Str], length: Size, is_upright: Bool, edit rng: ra
     if rng.below(10) < tenths_lost { none } else { Color(row[along % row.size]) }
   })
 }
+
+// A floor of small tiles with an X in every second to fifth one, some holes and perhaps a stray. The
+// allowance is often enough to outvote them all.
+pub fn detailed_floor(seed: u32) -> (Chart, Limits) {
+  var rng = random.new(seed)
+  tile = Point { x: 1 + rng.below(2), y: 1 + rng.below(2) }
+  spacing = 2 + rng.below(4)
+  lattice = group_of([(spacing * tile.x, 0), (rng.below(2) * tile.x, (1 + rng.below(2)) * tile.y)])
+    .lattice
+  height = 1 + rng.below(6)
+  frame = Frame { width: 5 + rng.below(4 + 12 / height), height }
+  strays = List.filled_by(rng.below(2), _ => random_square(frame, edit rng))
+  tenths_lost = rng.below(4)
+  chart = chart_of(frame, point => {
+    if strays.has(point) {
+      'Z'
+    } else if rng.below(10) < tenths_lost {
+      none
+    } else if lattice.has(point) {
+      'X'
+    } else {
+      u8(97 + point.y % tile.y * tile.x + point.x % tile.x)
+    }
+  })
+
+  survivors = chart.survivors().size
+  (chart, Limits { evidence: 1 + survivors * 3 / 10, mismatches: rng.below(2 + survivors / 3) })
+}
