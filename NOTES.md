@@ -8,12 +8,13 @@
    or a tie, it stays unknown.
 4. No symmetry is accepted on less evidence than was asked for, and all of them together leave no
    more squares disagreeing than were allowed.
-5. The repeats are the shortest that fit.
+5. The repeats are the shortest that fit, and keep the recurring details.
 6. The generating patch has one square from each family of related squares on the chart, and none
    to spare.
 7. No more mirrors, rotations or sliding reflections would fit along with those that were accepted,
    whether alone or together.
 8. Where a chart has more than stripes, no symmetry is accepted on its stripes alone.
+9. No square of a recurring detail is ever outvoted or marked as disagreeing, whatever the allowance.
 
 ## Other rules
 
@@ -21,6 +22,13 @@
 - The default evidence and the default allowance are both rounded up.
 - Once a repeat is known, a further symmetry is refused, whatever the allowance, if it matches up two
   different colors that have each survived in at least two repeats, with none against them.
+- Details are judged by the tile that the search ends with, so three strays in one row of an all-over
+  floor are no detail. If it loses one, the search starts again. The details of every tile that was
+  given up are kept, along with those of the final one.
+- When the search starts again, two repeats are better than one, and of two pairs, the better is the
+  one whose longer repeat is shorter. Among equals, the first found stays. Once some repeat keeps the
+  details, no first repeat is tried that's more than four times the old tile's shorter side.
+- By itself, the first repeat of a pair may leave a detail tied or outvoted, if the second mends that.
 - A symmetry's overlap is the surviving squares that it lays on another survivor, or on a known
   repeat of one. A square that lands on itself, or on its own repeat, isn't counted.
 - A symmetry that takes every square to one of its own repeats needs no evidence of its own.

@@ -42,7 +42,7 @@ may come first, and lend it the evidence. The picture's heading has just the fin
 If it finds too little, lower `--evidence` or raise `--mismatches`. Each repeat has to fit before
 anything more is looked for, so where a floor repeats only twice, allow two mismatches for each stray
 square: it ties with its one copy, and both count. If the ringed squares form a pattern of their
-own, they are part of the design: use `--mismatches 0`.
+own, they may be part of the design (see Limits): lower `--mismatches`.
 
 It exits with 1 for a mistake in the chart, and with 2 for a bad option or a file that it can't read
 or write.
@@ -50,6 +50,14 @@ or write.
 A floor of 1,000 by 1,000 takes about 3 seconds if its tile is 20 squares wide, and a minute and a
 half if it's 200. One where no repeat fits is slower: a second or two at 100 by 100, about 20 at 200
 by 200, and over a minute at 300 by 300.
+
+## Details that recur
+
+Look at one place in every tile, or in every second, third or fourth (both ways, on an all-over
+floor). If it has survived there at least three times, always in the same color, it's a *recurring
+detail*. No symmetry may leave a square of one disagreeing, whatever `--mismatches` allows. So where
+tile centers alternate, the repeat of one tile is given up for the shortest repeats that keep them,
+and isn't listed. Stray stones are still outvoted and ringed.
 
 ## Stripes
 
@@ -60,6 +68,12 @@ reflect it, or make it repeat sideways, by themselves.
 
 ## Limits
 
+- A detail is outvoted like a stray if it survived only twice, comes at wider spacing, or has a stray
+  among its copies. So is one in every second tile across and every third down. Its holes are then
+  filled wrongly, which is common on a floor of only four or five tiles a side. And three strays of
+  one color can pass for a detail.
+- The longer repeats need their evidence as always, and can't leave a stray tied with a square of a
+  detail. So a floor that holds them only about twice may be called a border, or get no repeat.
 - Stripes are only known along rows and columns, and not on the slant. One with more than a tenth of
   its survivors stray, or a band of two colors in turn, counts as motif and can still pass for a
   symmetry. A motif so sparse that its rows are nine tenths ground counts as stripes.
@@ -85,6 +99,7 @@ or sliding reflections, carry one to the other.
 - A missing or added square gets a color exactly when that color has more votes than any other, so a
   tie or no votes leaves it unknown. It never gets a color that none of its relatives has.
 - At most `--mismatches` squares disagree.
+- No square of a recurring detail disagrees, where a tile is what the final repeats make.
 - The symmetries that are listed are just those that the vote uses. Each either overlaps exactly as
   many surviving squares as is listed, and that's at least `--evidence`, or else it takes every
   square to one of its own repeats. A square overlaps if it lands on another survivor, or on a place
@@ -102,7 +117,10 @@ The proofs say that what's accepted is within the limits. They don't say that an
 - That the repeats are the shortest that fit, and that no more mirrors, rotations or sliding
   reflections would fit, alone or together. Also the rules in NOTES.md that refuse plain ground and
   recurring differences, and how far the margin reaches. These are compared with a slow model, on
-  random charts of up to 5 by 5 and damaged designs of up to 10 squares a side.
+  random charts of up to 5 by 5 and damaged designs of up to 20 by 10.
+- That the details of a shorter tile are kept once its repeats are given up, and that nothing is
+  given up without need. These are compared with the model too, and with floors whose centers start
+  over every two to four tiles. The choice among pairs of longer repeats has only examples.
 - That the symmetries are found and named correctly. Damaged floors of all 12 wallpaper groups, 7
   frieze groups and 6 point groups that fit a square grid are mended, and compared with their designs.
 - The picture. On damaged designs of up to 10 by 10, each panel is read back, and its squares, dots,

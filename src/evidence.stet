@@ -2,7 +2,7 @@
 import ./chart { Color, Survivor }
 import ./grid { Frame, Point, Vector, positions_differ }
 import ./group { move_keeps_links }
-import ./lattice { Lattice, folds_alike, links_back, links_itself, links_through }
+import ./lattice { Lattice, folds_alike, linked_alike, links_itself }
 import ./moves { Move }
 import ./stripes { Lines, is_in_stripe, is_motif }
 

@@ -32,6 +32,12 @@ pub spec fn Lattice.links(self, from: Vector, to: Vector) -> Bool {
   any counts: Vector { @sum_of(counts) == to.minus(from) }
 }
 
+// The same, counting only every `spacing`th repeat, in each direction.
+pub spec fn Lattice.links_every(self, spacing: Int, from: Vector, to: Vector) -> Bool {
+  opaque
+  any counts: Vector { @sum_of(counts.times(spacing)) == to.minus(from) }
+}
+
 // The turn takes points that are whole repeats apart to others that are.
 pub spec fn Lattice.is_kept_by(self, turn: Turn) -> Bool {
   opaque
@@ -60,6 +66,18 @@ pub spec fn Lattice.is_folded(self, point: Vector) -> Bool {
 pub fn Lattice.with_repeat(self, step: Point) -> Lattice? {
   repeats = @repeats + [step]
   if is_independent(repeats) { Lattice { repeats } } else { none }
+}
+
+// Keeps every `spacing`th repeat, in each direction.
+pub fn Lattice.spaced(self, spacing: Int) -> Lattice {
+  require spacing >= 1
+  claim every from: Vector, to: Vector {
+    result.links(from, to) == @links_every(spacing, from, to)
+  } by {
+    spaced_links(self, spacing, result, from, to)
+  }
+
+  Lattice { repeats: @repeats.map(repeat => repeat.times(spacing)) }
 }
 
 // Each repeat is one of the steps, and each step is made of whole repeats.

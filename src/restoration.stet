@@ -1,9 +1,11 @@
 // The whole job, from a chart to all that is shown about it.
 import ./chart { Chart, Color, Survivor }
+import ./details { recurs }
 import ./evidence { Limits }
 import ./floor { Floor }
 import ./grid { Point }
 import ./group { Group }
+import ./lattice { Lattice }
 import ./patch
 import ./poll { ballots_for, every_survivor_votes, relatives_share_ballots }
 import ./search { Symmetry }
@@ -15,6 +17,7 @@ pub data Restoration {
   limits: Limits,
   group: Group,
   symmetries: List<Symmetry>,
+  tiles: List<Lattice>,  // The repeats whose details are kept, whether given up or final.
   floor: Floor,
   patch: List<Point>,
 }
@@ -69,6 +72,14 @@ pub fn restore(chart: Chart, limits: Limits, margin: Size) -> Restoration {
     votes_do_no_harm(result, chart.survivors(), point)
   }
 
+  // No square of a recurring detail is outvoted or marked.
+  claim result.tiles.has(result.group.lattice)
+  claim every survivor in chart.survivors(), tile in result.tiles {
+    if recurs(survivor.at, tile, chart.survivors()) {
+      result.floor.square(survivor.at) == :kept(survivor.color)
+    }
+  }
+
   claim search.account_for(result.symmetries, result.group, chart.survivors(), limits)
   claim patch.is_generating_patch(result.patch, result.group, chart.frame())
 
@@ -78,6 +89,7 @@ pub fn restore(chart: Chart, limits: Limits, margin: Size) -> Restoration {
     limits,
     group: found.poll.group,
     symmetries: found.symmetries,
+    tiles: found.tiles,
     floor: floor.mend(chart, found.poll, floor.extended_frame(chart, found.poll, margin)),
     patch: patch.generating_patch(found.poll.group, chart.frame()),
   }

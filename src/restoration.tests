@@ -99,8 +99,19 @@ fn model_details(chart: Chart, tile: [Point]) -> List<Survivor> {
   }))
 }
 
-fn model_keeps(chart: Chart, details: [Survivor], repeats: [Point], turns: [Move]) -> Bool {
-  details.all(detail => model_square(chart, detail.at, repeats, turns) is :kept(_))
+fn model_keeps(chart: Chart, kept: [Survivor], repeats: [Point], turns: [Move]) -> Bool {
+  kept.all(detail => model_square(chart, detail.at, repeats, turns) is :kept(_))
+}
+
+fn model_fits(
+  chart: Chart,
+  kept: [Survivor],
+  repeats: [Point],
+  turns: [Move],
+  limits: Limits,
+) -> Bool {
+  model_mismatches(chart, repeats, turns) <= limits.mismatches
+    and model_keeps(chart, kept, repeats, turns)
 }
 
 fn detail_of(colors: [Color]) -> Int {
@@ -168,13 +179,13 @@ fn model_basis(steps: [Point]) -> List<Point>? {
 }
 
 // The squared length of the shortest step that fits and isn't yet a repeat, in any direction.
-fn model_shortest(chart: Chart, known: [Point], limits: Limits) -> Int? {
+fn model_shortest(chart: Chart, known: [Point], kept: [Survivor], limits: Limits) -> Int? {
   model_steps(chart)
     .filter(step => not are_repeats(grid.origin, step, known))
     .filter(step => {
       model_basis(known + [step]) is some(repeats)
         and model_overlap(chart, Move { shift: step }, known, limits) is not none
-        and model_mismatches(chart, repeats, []) <= limits.mismatches
+        and model_fits(chart, kept, repeats, [], limits)
     })
     .map(step => step.dot(step))
     .min()
@@ -247,6 +258,7 @@ fn model_outvoted(chart: Chart, repeats: [Point], turns: [Move]) -> Int {
 // Whether any number of the grounded moves can be added to `turns`, within the allowance.
 fn model_can_grow(
   chart: Chart,
+  kept: [Survivor],
   repeats: [Point],
   turns: [Move],
   grounded: [Move],
@@ -256,8 +268,8 @@ fn model_can_grow(
     larger = model_closure(turns + [move], repeats) else return false
     larger.all(implied => model_has(grounded, implied, repeats))
       and model_outvoted(chart, repeats, larger) <= limits.mismatches
-      and (model_mismatches(chart, repeats, larger) <= limits.mismatches
-        or model_can_grow(chart, repeats, larger, grounded, limits))
+      and (model_fits(chart, kept, repeats, larger, limits)
+        or model_can_grow(chart, kept, repeats, larger, grounded, limits))
   })
 }
 
@@ -282,10 +294,30 @@ fn check_against_model(chart: Chart, limits: Limits) {
   expect restored.floor.frame == grid.frame_around(reached)
   expect model_mismatches(chart, repeats, turns) <= limits.mismatches
   expect model_keeps(chart, model_details(chart, repeats), repeats, turns)
+
+  // The first tile is what fits if no detail is heeded, and it's given up only for one that it
+  // loses.
+  tiles = restored.tiles.map(tile => tile.repeats)
+  kept = Set.of(tiles.flat_map(tile => model_details(chart, tile))).keys()
+  is_given_up = repeats != tiles[0]
+  heeded = if is_given_up { kept } else { [] }
+  expect model_keeps(chart, kept, repeats, turns)
+  expect tiles.all(tile => model_mismatches(chart, tile, []) <= limits.mismatches)
+  if is_given_up {
+    expect model_shortest(chart, tiles[0], [], limits) is none
+    expect not model_keeps(chart, kept, tiles[0], [])
+
+    // A first repeat that keeps the details is passed over only for a better pair.
+    if repeats.size < 2 and model_shortest(chart, [], kept, limits) is some(shortest) {
+      expect repeats.any(repeat => repeat.dot(repeat) <= shortest)
+    }
+  }
+
   for at, symmetry in restored.symmetries {
     known = model_basis(steps.first_items(at)) else panic("the steps so far have a basis")
-    if at < steps.size and known.size < 2 {
-      expect model_shortest(chart, known, limits) == steps[at].dot(steps[at])
+
+    if at < steps.size and known.size < 2 and not (is_given_up and at == 0) {
+      expect model_shortest(chart, known, heeded, limits) == steps[at].dot(steps[at])
     }
 
     match symmetry.grounds {
@@ -295,10 +327,11 @@ fn check_against_model(chart: Chart, limits: Limits) {
     }
   }
 
-  expect model_shortest(chart, repeats, limits) is none
+  expect model_shortest(chart, repeats, heeded, limits) is none
   expect not model_can_shorten(chart, repeats)
   expect model_closure(turns, repeats) == turns
-  expect not model_can_grow(chart, repeats, turns, model_grounded(chart, repeats, limits), limits)
+  grounded = model_grounded(chart, repeats, limits)
+  expect not model_can_grow(chart, kept, repeats, turns, grounded, limits)
 
   for point in chart.frame().points() {
     expect restored.patch.count(source => are_related(source, point, repeats, turns)) == 1

@@ -166,14 +166,14 @@ pub fn striped_border(motif: [Str], length: Size, is_upright: Bool, edit rng: ra
   })
 }
 
-// A floor of small tiles with an X in every second to fifth one, some holes and perhaps a stray. The
-// allowance is often enough to outvote them all.
+// A floor of small tiles with an X in every second to fifth one, some holes and perhaps a stray.
+// The allowance is often enough to outvote them all.
 pub fn detailed_floor(seed: u32) -> (Chart, Limits) {
   var rng = random.new(seed)
   tile = Point { x: 1 + rng.below(2), y: 1 + rng.below(2) }
   spacing = 2 + rng.below(4)
-  lattice = group_of([(spacing * tile.x, 0), (rng.below(2) * tile.x, (1 + rng.below(2)) * tile.y)])
-    .lattice
+  lattice =
+    group_of([(spacing * tile.x, 0), (rng.below(2) * tile.x, (1 + rng.below(2)) * tile.y)]).lattice
   height = 1 + rng.below(6)
   frame = Frame { width: 5 + rng.below(4 + 12 / height), height }
   strays = List.filled_by(rng.below(2), _ => random_square(frame, edit rng))

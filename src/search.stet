@@ -1,5 +1,6 @@
 // Finds the symmetries that the surviving squares support.
 import ./chart { Chart, Color, Survivor }
+import ./details { recurs }
 import ./evidence { Limits, Overlay }
 import ./grid { Frame, Point, Vector }
 import ./group { Group }
@@ -14,7 +15,13 @@ pub type Grounds = overlap(Int) | repeats
 
 pub data Symmetry { move: Move, grounds: Grounds }
 
-pub data Finding { poll: Poll, symmetries: List<Symmetry> = [] }
+pub data Finding {
+  poll: Poll,
+  symmetries: List<Symmetry> = [],
+
+  // The repeats whose details are kept: those that were given up for them, and the final ones.
+  tiles: List<Lattice> = [],
+}
 
 // The grounds are true of the chart, given the repeats that were known, and they are enough.
 spec fn Symmetry.is_grounded(self, known: Lattice, survivors: [Survivor], limits: Limits) -> Bool {
@@ -70,6 +77,11 @@ pub spec fn Finding.is_within(self, survivors: [Survivor], limits: Limits) -> Bo
       <= limits.mismatches
 }
 
+// None of these squares disagrees.
+spec fn Finding.keeps(self, squares: [Survivor]) -> Bool {
+  every square in squares { not disagrees(square, @poll.group, @poll.voters) }
+}
+
 // Holds the vote, and returns none if too many surviving squares disagree with it.
 fn poll_within(group: Group, survivors: [Survivor], limits: Limits) -> Poll? {
   poll = Poll(group, survivors)
@@ -85,15 +97,21 @@ fn steps_within(frame: Frame) -> List<Point> {
     .sorted_by(step => (step.length_squared(), step.y, -step.x))
 }
 
-// Takes in the first step that improves the repeats and fits. Returns false if there is none.
-fn Finding.add_repeat(edit self, steps: [Point], survivors: [Survivor], limits: Limits) -> Bool {
+// Takes in the first step that improves the repeats and fits, and returns its position.
+fn Finding.add_repeat(
+  edit self,
+  steps: [Point],
+  survivors: [Survivor],
+  kept: [Survivor],
+  limits: Limits,
+) -> Int? {
   proved require @is_within(survivors, limits) and @poll.group.moves.size == 1
   claim @is_within(survivors, limits) and @poll.group.moves.size == 1
 
   overlay = Overlay(survivors, @poll.group.lattice)
   known = overlay.lattice
   var tried = Set<Point>()
-  for forward in steps {
+  for at, forward in steps {
     // Between two repeats, whatever a longer step would add, a shorter one adds too.
     if known.repeats is [a, b]
         and forward.length_squared() > max(a.length_squared(), b.length_squared()) {
@@ -118,13 +136,93 @@ fn Finding.add_repeat(edit self, steps: [Point], survivors: [Survivor], limits: 
 
       symmetry = Symmetry { move, grounds }
       proof one_more_repeat(@symmetries, known, symmetry, lattice, survivors, limits)
-      @poll = poll_within(Group(lattice), survivors, limits) else break
+      poll = poll_within(Group(lattice), survivors, limits) else break
+
+      // Along a first repeat, a detail may tie with a stray that the second would outvote. So that
+      // one is refused only if it sets details against each other.
+      disputed = if known.repeats.is_empty() {
+        Poll(poll.group, kept).mismatches(kept)
+      } else {
+        poll.mismatches(kept)
+      }
+
+      if disputed > 0 { break }
+
+      @poll = poll
       @symmetries.push(symmetry)
-      return true
+      return at
     }
   }
 
-  false
+  none
+}
+
+// Each repeat lends evidence to the other steps, so a shorter one may fit only after a longer.
+fn Finding.add_repeats(
+  edit self,
+  steps: [Point],
+  survivors: [Survivor],
+  kept: [Survivor],
+  limits: Limits,
+) {
+  proved require @is_within(survivors, limits) and @poll.group.moves.size == 1
+  claim @is_within(survivors, limits) and @poll.group.moves.size == 1
+
+  while @add_repeat(steps, survivors, kept, limits) is not none {}
+}
+
+// The squared lengths of the repeats, shortest first.
+fn lengths_of(lattice: Lattice) -> List<Int> {
+  lattice.repeats.map(repeat => repeat.length_squared()).sorted()
+}
+
+// Two repeats are better than one, and then it goes by the longer.
+fn is_better(ours: Lattice, theirs: Lattice) -> Bool {
+  match (lengths_of(ours), lengths_of(theirs)) {
+    ([_, our_longer], [_, their_longer]) => our_longer < their_longer
+    else => ours.repeats.size > theirs.repeats.size
+  }
+}
+
+// Whether to start again from this step, in the hope of better repeats than `best`. The details
+// come back within four tiles, so they are no reason to start from further than that.
+fn is_worth_trying(first: Point, best: Lattice, tile: Lattice) -> Bool {
+  length = first.length_squared()
+  match (lengths_of(best), lengths_of(tile)) {
+    ([], _) => true
+    ([_], [shorter, _]) => length <= 16 * shorter
+    ([_, longer], [shorter, _]) => length <= 16 * shorter and length < longer
+    else => false
+  }
+}
+
+// Finds the shortest repeats that keep these squares, where the tile's own didn't. A first repeat
+// can fit by itself and leave room for no second, or only a long one, so each is tried in turn.
+fn Finding.with_longer_repeats(
+  self,
+  tile: Lattice,
+  steps: [Point],
+  survivors: [Survivor],
+  kept: [Survivor],
+  limits: Limits,
+) -> Finding {
+  proved require @is_within(survivors, limits) and @poll.group.moves.size == 1
+  claim result.is_within(survivors, limits) and result.poll.group.moves.size == 1
+
+  var best = copy self, firsts = steps
+  loop {
+    var tried = copy self
+    at = tried.add_repeat(firsts, survivors, kept, limits) else return best
+    tried.add_repeats(steps, survivors, kept, limits)
+    if tried.poll.mismatches(kept) == 0
+        and is_better(tried.poll.group.lattice, best.poll.group.lattice) {
+      best = tried
+    }
+
+    later = firsts[at + 1..]
+    firsts =
+      later[..later.partition_point(first => is_worth_trying(first, best.poll.group.lattice, tile))]
+  }
 }
 
 // Every move with this turn that lays part of the chart over itself, apart from those that differ
@@ -215,35 +313,63 @@ fn proposals(singles: [Move]) -> List<List<Move>> {
 }
 
 // Adds each proposal that still fits along with those before it, and with all that they imply.
-fn Finding.add_turns(edit self, frame: Frame, survivors: [Survivor], limits: Limits) {
-  proved require @is_within(survivors, limits)
-  claim @is_within(survivors, limits)
+fn Finding.add_turns(
+  edit self,
+  frame: Frame,
+  survivors: [Survivor],
+  kept: [Survivor],
+  limits: Limits,
+) {
+  proved require @is_within(survivors, limits) and @keeps(kept)
+  claim @is_within(survivors, limits) and @keeps(kept)
+  claim @poll.group.lattice == old @poll.group.lattice
 
   overlay = Overlay(survivors, @poll.group.lattice)
   for proposal in proposals(candidates(overlay, frame, limits)) {
     invariant @is_within(survivors, limits) and @poll.group.lattice == overlay.lattice
+    invariant @keeps(kept)
 
     if proposal.all(move => @poll.group.has_turn(move.turn)) { continue }
 
     group = @poll.group.with_moves(proposal) else continue
     added = group.moves[@poll.group.moves.size..]
     symmetries = justify(added, overlay, limits) else continue
-    @poll = poll_within(group, survivors, limits) else continue
+    poll = poll_within(group, survivors, limits) else continue
+    if poll.mismatches(kept) > 0 { continue }
+
+    @poll = poll
     @symmetries += symmetries
   }
 }
 
 pub fn discover(chart: Chart, limits: Limits) -> Finding {
   claim result.is_within(chart.survivors(), limits)
+  claim result.tiles.has(result.poll.group.lattice)
+  claim every survivor in chart.survivors(), tile in result.tiles {
+    if recurs(survivor.at, tile, chart.survivors()) {
+      not disagrees(survivor, result.poll.group, chart.survivors())
+    }
+  }
 
   survivors = chart.survivors()
   steps = steps_within(chart.frame())
-  var found = Finding { poll: Poll(Group(Lattice {}), survivors) }
-  proof nothing_disagrees_at_first(chart, survivors, found.poll.group)
+  plain = Finding { poll: Poll(Group(Lattice {}), survivors) }
+  proof nothing_disagrees_at_first(chart, survivors, plain.poll.group)
 
-  // Each repeat lends evidence to the other steps, so a shorter one may fit only after a longer.
-  while found.add_repeat(steps, survivors, limits) {}
+  // It takes a tile to tell a detail from a stray, so the first search heeds no details.
+  var found = copy plain, tiles = List<Lattice>()
+  found.add_repeats(steps, survivors, [], limits)
 
-  found.add_turns(chart.frame(), survivors, limits)
-  found
+  // Longer repeats make a larger tile, which can have details of its own.
+  loop {
+    tile = found.poll.group.lattice
+    tiles.push_unique(tile)
+    kept = details.recurring(tiles, survivors)
+    if found.poll.mismatches(kept) == 0 {
+      found.add_turns(chart.frame(), survivors, kept, limits)
+      return Finding { ..found, tiles }
+    }
+
+    found = plain.with_longer_repeats(tile, steps, survivors, kept, limits)
+  }
 }

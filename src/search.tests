@@ -177,6 +177,27 @@ test "a repeat that was given up isn't listed" {
   expect steps_listed(found_in(chart, Limits { evidence: 54, mismatches: 10 })) == [(6, 0), (0, 6)]
 }
 
+test "a first repeat that keeps the details is given up if no second goes with it" {
+  chart = tiled(["X?X?X?", "oo?ooo", "X?????", "?oo??o", "?o???o"])
+  expect steps_listed(found_in(chart, Limits { evidence: 76, mismatches: 10 })) == [(0, 6), (6, 0)]
+}
+
+test "or if its second is longer than both of another pair" {
+  chart = tiled(["XooXoo", "ooXooX", "?XooXo", "X?oXoo"])
+  expect steps_listed(found_in(chart, Limits { evidence: 65, mismatches: 10 })) == [(-3, 3), (6, 3)]
+}
+
+test "a stray that ties with a detail along the first repeat is outvoted with the second" {
+  chart = tiled(["XooXoo", "oooooo", "oooooo", "XooXoo", "oooooo", "oooooo"])
+  expect repeats_in("Z" + chart[1..]) == [(9, 0), (0, 9)]
+}
+
+test "longer repeats still need their evidence" {
+  chart = tiled(["XooXooXoo"])
+  expect repeats_in(chart, Limits { evidence: 54, mismatches: 3 }) == [(9, 0)]
+  expect repeats_in(chart, Limits { evidence: 55, mismatches: 3 }) == []
+}
+
 test "three strays in one row of an all-over floor are no detail" {
   expect repeats_in(tiled(["XoXoXo"] + List.filled(5, "oooooo"))) == [(3, 0), (0, 3)]
 }

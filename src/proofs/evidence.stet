@@ -51,16 +51,6 @@ proof fn folds_only_to(lattice: Lattice, at: Point, folded: Point) {
   }
 }
 
-// Points that are whole repeats apart are whole repeats from the same points.
-proof fn linked_alike(lattice: Lattice, a: Vector, b: Vector, other: Vector) {
-  require lattice.links(a, b)
-  claim lattice.links(other, a) == lattice.links(other, b)
-  claim lattice.links(a, other) == lattice.links(b, other)
-
-  links_back(lattice, a, b)
-  if lattice.links(other, a) { links_through(lattice, other, a, b) }
-}
-
 proof fn repeats_overlap_alike(lattice: Lattice, a: Point, b: Point, survivors: [Survivor]) {
   require lattice.links(a.exact(), b.exact())
   claim every move: Move {

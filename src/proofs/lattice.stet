@@ -47,6 +47,16 @@ pub proof fn links_through(lattice: Lattice, from: Vector, middle: Vector, to: V
   }
 }
 
+// Points that are whole repeats apart are whole repeats from the same points.
+pub proof fn linked_alike(lattice: Lattice, a: Vector, b: Vector, other: Vector) {
+  require lattice.links(a, b)
+  claim lattice.links(other, a) == lattice.links(other, b)
+  claim lattice.links(a, other) == lattice.links(b, other)
+
+  links_back(lattice, a, b)
+  if lattice.links(other, a) { links_through(lattice, other, a, b) }
+}
+
 proof fn fractions_differ_by_less_than_one(first: Int, second: Int, whole: Int, count: Int) {
   claim if is_fraction(first, whole)
       and is_fraction(second, whole)
@@ -202,5 +212,15 @@ proof fn three_points_decide(lattice: Lattice, move: Move) {
 
       links_through(lattice, point, middle, move.image(point))
     }
+  }
+}
+
+proof fn spaced_links(lattice: Lattice, spacing: Int, spaced: Lattice, from: Vector, to: Vector) {
+  require spaced.repeat(0) == lattice.repeat(0).times(spacing)
+  require spaced.repeat(1) == lattice.repeat(1).times(spacing)
+  claim spaced.links(from, to) == lattice.links_every(spacing, from, to)
+
+  prove every counts: Vector {
+    spaced.sum_of(counts) == lattice.sum_of(counts.times(spacing))
   }
 }
