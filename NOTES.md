@@ -25,6 +25,8 @@
 - Details are judged by the tile that the search ends with, so three strays in one row of an all-over
   floor are no detail. If it loses one, the search starts again. The details of every tile that was
   given up are kept, along with those of the final one.
+- If the repeats that were found leave squares disagreeing, and twice the allowance would lead on to a
+  finer tile that loses a detail, then that tile's details are kept too.
 - When the search starts again, two repeats are better than one, and of two pairs, the better is the
   one whose longer repeat is shorter. Among equals, the first found stays. Once some repeat keeps the
   details, no first repeat is tried that's more than four times the old tile's shorter side.

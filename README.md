@@ -72,6 +72,8 @@ reflect it, or make it repeat sideways, by themselves.
   among its copies. So is one in every second tile across and every third down. Its holes are then
   filled wrongly, which is common on a floor of only four or five tiles a side. And three strays of
   one color can pass for a detail.
+- A tile is known only by repeats that fit, or nearly do. So a small floor, about 1 in 100 of those
+  tried with four or five tiles a side, can have a detail ringed because its tile was never found.
 - The longer repeats need their evidence as always, and can't leave a stray tied with a square of a
   detail. So a floor that holds them only about twice may be called a border, or get no repeat.
 - Stripes are only known along rows and columns, and not on the slant. One with more than a tenth of

@@ -302,7 +302,8 @@ fn check_against_model(chart: Chart, limits: Limits) {
   is_given_up = repeats != tiles[0]
   heeded = if is_given_up { kept } else { [] }
   expect model_keeps(chart, kept, repeats, turns)
-  expect tiles.all(tile => model_mismatches(chart, tile, []) <= limits.mismatches)
+  expect tiles.all(tile => model_mismatches(chart, tile, []) <= 2 * limits.mismatches)
+  expect model_mismatches(chart, tiles[0], []) <= limits.mismatches
   if is_given_up {
     expect model_shortest(chart, tiles[0], [], limits) is none
     expect not model_keeps(chart, kept, tiles[0], [])

@@ -171,6 +171,23 @@ fn Finding.add_repeats(
   while @add_repeat(steps, survivors, kept, limits) is not none {}
 }
 
+// Details can use up so much of the allowance that the search stops short of the tile that they
+// recur in, with some of them already outvoted. So this goes on with twice the allowance, and
+// returns the tile that it comes to, if that loses a detail and not just more strays.
+fn Finding.near_tile(self, steps: [Point], survivors: [Survivor], limits: Limits) -> Lattice? {
+  proved require @is_within(survivors, limits) and @poll.group.moves.size == 1
+
+  if @poll.mismatches(survivors) == 0 { return none }
+
+  lax = Limits { ..limits, mismatches: 2 * min(limits.mismatches, survivors.size) }
+  var finer = copy self
+  finer.add_repeats(steps, survivors, [], lax)
+  tile = finer.poll.group.lattice
+  if tile == @poll.group.lattice { return none }
+
+  if finer.poll.mismatches(details.recurring([tile], survivors)) > 0 { tile } else { none }
+}
+
 // The squared lengths of the repeats, shortest first.
 fn lengths_of(lattice: Lattice) -> List<Int> {
   lattice.repeats.map(repeat => repeat.length_squared()).sorted()
@@ -357,19 +374,20 @@ pub fn discover(chart: Chart, limits: Limits) -> Finding {
   proof nothing_disagrees_at_first(chart, survivors, plain.poll.group)
 
   // It takes a tile to tell a detail from a stray, so the first search heeds no details.
-  var found = copy plain, tiles = List<Lattice>()
+  var found = copy plain
   found.add_repeats(steps, survivors, [], limits)
+  var tiles: List<Lattice> = [found.poll.group.lattice]
+  if found.near_tile(steps, survivors, limits) is some(tile) { tiles.push(tile) }
 
   // Longer repeats make a larger tile, which can have details of its own.
   loop {
-    tile = found.poll.group.lattice
-    tiles.push_unique(tile)
     kept = details.recurring(tiles, survivors)
     if found.poll.mismatches(kept) == 0 {
       found.add_turns(chart.frame(), survivors, kept, limits)
       return Finding { ..found, tiles }
     }
 
-    found = plain.with_longer_repeats(tile, steps, survivors, kept, limits)
+    found = plain.with_longer_repeats(tiles[tiles.size - 1], steps, survivors, kept, limits)
+    tiles.push_unique(found.poll.group.lattice)
   }
 }

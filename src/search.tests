@@ -198,6 +198,16 @@ test "longer repeats still need their evidence" {
   expect repeats_in(chart, Limits { evidence: 55, mismatches: 3 }) == []
 }
 
+test "details are kept where the allowance runs out before their tile is reached" {
+  centers = each(["?oXo", "o?oX", "X?Xo", "oX?X"], ["XoXoX", "o?oXo", "Xo??X", "?XoXo"])
+  expect repeats_in(tiled(centers)) == [(3, 3), (-3, 3)]
+}
+
+test "but a tile that only strays keep from fitting changes nothing" {
+  chart = "acaacaacaaZaacaaca\nbabbabbabbabbabbab\nacaacaacaacaacacca\nbabbabbabbabbabbaa"
+  expect repeats_in(chart) == [(-3, 2)]
+}
+
 test "three strays in one row of an all-over floor are no detail" {
   expect repeats_in(tiled(["XoXoXo"] + List.filled(5, "oooooo"))) == [(3, 0), (0, 3)]
 }

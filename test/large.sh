@@ -1,6 +1,6 @@
 #!/bin/sh
-# Mends two large floors, and compares each with its design: one of a million squares that repeats,
-# and a medallion, whose search takes far longer for its size.
+# Mends large floors, and compares each with its design: two of a million squares that repeat, and a
+# medallion, whose search takes far longer for its size.
 set -eu
 
 python3 - <<'END'
@@ -8,8 +8,8 @@ import random
 
 rng = random.Random(1)
 
-def write(name, side, family, is_lost):
-    colors = {}
+def write(name, side, family, is_lost, colors=()):
+    colors = dict(colors)
     with open(f"{name}.whole", "w") as whole, open(f"{name}.chart", "w") as chart:
         for y in range(side):
             row = [colors.setdefault(family(x, y), rng.choice("abcd")) for x in range(side)]
@@ -18,6 +18,13 @@ def write(name, side, family, is_lost):
 
 write("tiled", 1000, lambda x, y: (x % 20, y % 17), lambda x, y: rng.random() < 0.3)
 write(
+    "centered",
+    1000,
+    lambda x, y: (x // 20 + y // 20) % 2 if x % 20 == y % 20 == 9 else (x % 20, y % 20),
+    lambda x, y: rng.random() < 0.3,
+    colors={0: "X", 1: "Y"},
+)
+write(
     "medallion",
     100,
     lambda x, y: frozenset((abs(2 * x - 99), abs(2 * y - 99))),
@@ -25,7 +32,7 @@ write(
 )
 END
 
-for name in tiled medallion; do
+for name in tiled centered medallion; do
   "$PROGRAM" "$name.chart" --text --extend 0 -o "$name.mended"
   cmp "$name.whole" "$name.mended"
 done
