@@ -30,7 +30,8 @@
 - When the search starts again, two repeats are better than one, and of two pairs, the better is the
   one whose longer repeat is shorter. Among equals, the first found stays. Once some repeat keeps the
   details, no first repeat is tried that's more than four times the old tile's shorter side.
-- By itself, the first repeat of a pair may leave a detail tied or outvoted, if the second mends that.
+- By itself, the first repeat of a pair may leave a detail tied or outvoted, if the second mends that
+  and the first is at most four times the old tile's longer side.
 - A symmetry's overlap is the surviving squares that it lays on another survivor, or on a known
   repeat of one. A square that lands on itself, or on its own repeat, isn't counted.
 - A symmetry that takes every square to one of its own repeats needs no evidence of its own.

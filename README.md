@@ -49,7 +49,9 @@ or write.
 
 A floor of 1,000 by 1,000 takes about 3 seconds if its tile is 20 squares wide, and a minute and a
 half if it's 200. One where no repeat fits is slower: a second or two at 100 by 100, about 20 at 200
-by 200, and over a minute at 300 by 300.
+by 200, and over a minute at 300 by 300. Giving up repeats for a detail takes more searches: about 6
+seconds in all for that first floor if its centers alternate, and 20 if every fourth differs. It's
+slower still with a very low `--evidence`, where many steps fit by chance.
 
 ## Details that recur
 

@@ -201,15 +201,18 @@ fn is_better(ours: Lattice, theirs: Lattice) -> Bool {
   }
 }
 
-// Whether to start again from this step, in the hope of better repeats than `best`. The details
-// come back within four tiles, so they are no reason to start from further than that.
+// A detail comes back within four tiles, so it seldom calls for a longer step than that.
+fn is_within_four(step: Point, repeat: Point) -> Bool {
+  step.length_squared() <= repeat.times(4).length_squared()
+}
+
+// Whether to start again from this step, in the hope of better repeats than `best`.
 fn is_worth_trying(first: Point, best: Lattice, tile: Lattice) -> Bool {
-  length = first.length_squared()
-  match (lengths_of(best), lengths_of(tile)) {
-    ([], _) => true
-    ([_], [shorter, _]) => length <= 16 * shorter
-    ([_, longer], [shorter, _]) => length <= 16 * shorter and length < longer
-    else => false
+  is_near = tile.repeats.size == 2 and tile.repeats.all(repeat => is_within_four(first, repeat))
+  match lengths_of(best) {
+    [] => true
+    [_, longer] => is_near and first.length_squared() < longer
+    else => is_near
   }
 }
 
@@ -230,7 +233,14 @@ fn Finding.with_longer_repeats(
   loop {
     var tried = copy self
     at = tried.add_repeat(firsts, survivors, kept, limits) else return best
-    tried.add_repeats(steps, survivors, kept, limits)
+
+    // Long steps often fit by chance, and it would be slow to seek a second that mends each of
+    // them.
+    is_near = tile.repeats.any(repeat => is_within_four(firsts[at], repeat))
+    if is_near or tried.poll.mismatches(kept) == 0 {
+      tried.add_repeats(steps, survivors, kept, limits)
+    }
+
     if tried.poll.mismatches(kept) == 0
         and is_better(tried.poll.group.lattice, best.poll.group.lattice) {
       best = tried
