@@ -1,7 +1,7 @@
 // Finds the details that recur from tile to tile, which are the design and not damage.
 import ./chart { Color, Survivor }
 import ./grid { Point, Vector }
-import ./lattice { Lattice, folds_alike, linked_alike, links_itself }
+import ./lattice { Lattice, folds_alike, linked_alike }
 
 part proofs/details
 

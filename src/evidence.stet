@@ -177,9 +177,7 @@ fn Overlay.carries(self, motif: [Survivor], move: Move) -> Bool {
   claim result
     == (motif.is_empty() or any survivor in motif { lands(survivor.at, move, @lattice, @squares) })
 
-  for done, survivor in motif {
-    invariant every at in 0..done { not lands(motif[at].at, move, @lattice, @squares) }
-
+  for survivor in motif {
     image = @lattice.fold(move.apply(survivor.at))
     proof lands_by_folding(@lattice, move, survivor.at, image, @squares)
     if @frame.index_of(image) is some(index) and @leaders[index] is not none { return true }

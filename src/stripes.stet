@@ -41,10 +41,6 @@ fn is_stripe(line: [Survivor]) -> Bool {
     colors.push_unique(survivor.color)
   }
 
-  prove every color: Color {
-    colors.has(color) or line.count(survivor => survivor.color == color) == 0
-  }
-
   colors.any(color => 10 * line.count(survivor => survivor.color == color) >= 9 * line.size)
 }
 
@@ -67,10 +63,6 @@ pub fn motif(lines: Lines, survivors: [Survivor]) -> List<Survivor> {
         == (survivors.has(survivor)
           and not _rest.has(lines.number_of(survivor.at))
           and not is_in_stripe(survivor.at, lines, survivors))
-    }
-
-    prove every survivor: Survivor {
-      line.has(survivor) == (survivors.has(survivor) and lines.number_of(survivor.at) == number)
     }
 
     prove every at: Point {

@@ -13,7 +13,6 @@ proof fn only_own_place_links(lattice: Lattice, at: Point, own: Point) {
       (place == own) == lattice.links(place.exact(), at.exact())
     }
   } by {
-    links_itself(lattice, place.exact())
     folds_alike(lattice, place.exact(), at.exact(), place.exact(), own.exact())
   }
 }
@@ -40,10 +39,4 @@ proof fn recurs_by_folding(
   } by {
     linked_alike(spaced, at.exact(), place.exact(), other.at.exact())
   }
-
-  filter_same(
-    survivors,
-    other => tile.links_every(spacing, at.exact(), other.at.exact()),
-    other => spaced.links(place.exact(), other.at.exact()),
-  )
 }
