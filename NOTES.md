@@ -1,5 +1,13 @@
 # Notes
 
+## Open questions
+
+- **Once a tile is given up, do all of its details still have to be kept?** Here they do, as no square
+  of a detail may ever be marked. So longer repeats are refused if a stray would tie with its only
+  copy, and that copy recurs in the shorter tile. Of floors six to nine tiles a side, with a detail
+  in every fourth, a quarter lost and two strays, about 1 in 4 is then not found to be all-over.
+  Judging by the longer repeats alone would accept them, and ring the sound copy with the stray.
+
 ## Rules that must always hold
 
 1. A square that survived keeps its color, even when all of its copies say otherwise.

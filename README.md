@@ -70,10 +70,10 @@ reflect it, or make it repeat sideways, by themselves.
 
 ## Limits
 
-- A detail is outvoted like a stray if it survived only twice, comes at wider spacing, or has a stray
-  among its copies. So is one in every second tile across and every third down. Its holes are then
-  filled wrongly, which is common on a floor of only four or five tiles a side. And three strays of
-  one color can pass for a detail.
+- A detail can be outvoted like a stray if it survived only twice, comes at wider spacing, or has a
+  stray among its copies. So can one in every second tile across and every third down. Its holes are
+  then filled wrongly, which is common on a floor of only four or five tiles a side. And three strays
+  of one color can pass for a detail.
 - A tile is known only by repeats that fit, or nearly do. So a small floor, about 1 in 100 of those
   tried with four or five tiles a side, can have a detail ringed because its tile was never found.
 - The longer repeats need their evidence as always, and can't leave a stray tied with a square of a
