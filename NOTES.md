@@ -2,13 +2,11 @@
 
 ## Open questions
 
-- **Once a tile is given up, do all of its details still have to be kept?** Here they do, as no square
-  of a detail may ever be marked. So longer repeats are refused if a stray would tie with its only
-  copy, and that copy recurs in the shorter tile. Of floors six to nine tiles a side, with a detail
-  in every fourth, a quarter lost and two strays, about 1 in 4 is then not found to be all-over.
-  Judging by the longer repeats alone would accept them, and ring the sound copy with the stray.
+None.
 
 ## Rules that must always hold
+
+Rules 1 to 9 hold in each part. A chart with no part lines is one part.
 
 1. A square that survived keeps its color, even when all of its copies say otherwise.
 2. Every surviving square that disagrees with its copies is marked.
@@ -17,12 +15,15 @@
 4. No symmetry is accepted on less evidence than was asked for, and all of them together leave no
    more squares disagreeing than were allowed.
 5. The repeats are the shortest that fit, and keep the recurring details.
-6. The generating patch has one square from each family of related squares on the chart, and none
-   to spare.
+6. A part's generating patch is made of its own squares, one from each family of related squares
+   that has any, and none to spare.
 7. No more mirrors, rotations or sliding reflections would fit along with those that were accepted,
    whether alone or together.
 8. Where a chart has more than stripes, no symmetry is accepted on its stripes alone.
 9. No square of a recurring detail is ever outvoted or marked as disagreeing, whatever the allowance.
+10. Only survivors of its own part vote on a square, and changing colors in one part never changes
+    how another is mended.
+11. A `.` is never filled, counted as a hole, or put in a patch.
 
 ## Other rules
 
@@ -32,7 +33,7 @@
   different colors that have each survived in at least two repeats, with none against them.
 - Details are judged by the tile that the search ends with, so three strays in one row of an all-over
   floor are no detail. If it loses one, the search starts again. The details of every tile that was
-  given up are kept, along with those of the final one.
+  given up are all kept, along with those of the final one, even if that refuses longer repeats.
 - If the repeats that were found leave squares disagreeing, and twice the allowance would lead on to a
   finer tile that loses a detail, then that tile's details are kept too.
 - When the search starts again, two repeats are better than one, and of two pairs, the better is the
@@ -67,3 +68,15 @@
 - Rows have to be of equal length, and a letter can be given only one paint.
 - `-o` can't name the chart's file, even if that's read as standard input. A chart that comes through
   a pipe has no file to compare.
+- Any line with a `:`, other than a comment, is a part line. Its words are `rows` and then `columns`,
+  in small letters, each with both ends of its range. Spaces round its words and marks don't matter.
+- A name's letters are A to Z, and capitals differ, so `Rest` isn't `rest`.
+- A rectangle may cover a `.`, which stays out of the part. A name that's left with only dots has no
+  squares, and nor has `rest` if a line names it and nothing is left for it. Both are mistakes.
+- A chart of only dots is refused as having no squares, whatever its part lines claim.
+- A chart with a `.` and no part lines is mended as the one part `rest`, but its report has no heading
+  and no "In all" line, and its picture names no part.
+- An added square's nearest square may be a `.`. An outer row or column of the margin stays only if
+  one of its squares gets a vote from the part that it joined. Added squares are never counted as holes.
+- A patch grows from a place on its own part, so it keeps to one of the part's pieces where it can.
+- An axis or a center isn't drawn on the very edge of its part, where it would touch another or a `.`.
