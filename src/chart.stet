@@ -8,8 +8,10 @@ pub type Color = u8 where it is 'A'..='Z' | 'a'..='z'
 
 pub data Survivor { at: Point, color: Color }
 
-// The top left square is at (0, 0), and a missing square is none.
-pub data Chart { width: Size, rows: List<List<Color?>>, legend: Map<Color, Paint> = Map() }
+pub type Place = stone(Color) | hole | no_floor
+
+// The top left square is at (0, 0).
+pub data Chart { width: Size, rows: List<List<Place>>, legend: Map<Color, Paint> = Map() }
   where every row in rows { row.size == width }
 
 pub type Problem =
@@ -22,7 +24,8 @@ pub type Problem =
 pub fn Problem.message(self) -> Text {
   match self {
     :no_squares => "the chart has no squares"
-    :bad_square(line, found) => "line {line}: '{found}' isn't a letter from A to Z or a '?'"
+    :bad_square(line, found) =>
+      "line {line}: '{found}' isn't a letter from A to Z or a '?' (or a '.' for no floor)"
     :ragged_row(line, squares, expected) =>
       "line {line}: this row has {wording.squares(squares)}, but the first has {expected}"
     :bad_legend(line) => "line {line}: expected a letter and its paint, as in r = #b23a30"
@@ -37,13 +40,14 @@ fn parse_legend(text: Str) -> (Color, Paint)? {
   (try Color.of(letter), try palette.parse_paint(value.trim()))
 }
 
-fn parse_row(text: Str, line: Int) -> List<Color?> {
-  var row = List<Color?>()
+fn parse_row(text: Str, line: Int) -> List<Place> {
+  var row = List<Place>()
   for found in text.chars {
     match found {
       ' ' | '\t' => {}
-      '?' => row.push(none)
-      'A'..='Z' | 'a'..='z' => row.push(u8(Int(found)))
+      '?' => row.push(:hole)
+      '.' => row.push(:no_floor)
+      'A'..='Z' | 'a'..='z' => row.push(:stone(u8(Int(found))))
       else => fail Problem.bad_square(line, found)
     }
   }
@@ -53,7 +57,7 @@ fn parse_row(text: Str, line: Int) -> List<Color?> {
 
 // Reads a row from each line, apart from blank lines, legend lines and those that begin with #.
 pub fn parse(text: Str) -> Chart {
-  var rows = List<List<Color?>>(), legend = Map<Color, Paint>()
+  var rows = List<List<Place>>(), legend = Map<Color, Paint>()
   for index, untrimmed in text.trim_prefix("\u{feff}").lines() {
     line = untrimmed.trim()
     if line.is_empty() or line.starts_with("#") { continue }
@@ -73,8 +77,8 @@ pub fn parse(text: Str) -> Chart {
     rows.push(row)
   }
 
-  first = rows.first() else fail Problem.no_squares
-  Chart { width: first.size, rows, legend }
+  if rows.all(row => row.all(place => place is :no_floor)) { fail Problem.no_squares }
+  Chart { width: rows[0].size, rows, legend }
 }
 
 pub fn Chart.frame(self) -> Frame {
@@ -85,15 +89,45 @@ pub fn Chart.frame(self) -> Frame {
   Frame { width: @width, height: @rows.size }
 }
 
-pub spec fn Chart.square(self, point: Point) -> Color? {
-  if 0 <= point.y < @rows.size and 0 <= point.x < @width { @rows[point.y][point.x] } else { none }
+pub spec fn Chart.place(self, point: Point) -> Place {
+  if 0 <= point.y < @rows.size and 0 <= point.x < @width {
+    @rows[point.y][point.x]
+  } else {
+    :no_floor
+  }
 }
 
-// Returns none for a square that is missing or off the chart.
+pub fn Chart.place_at(self, point: Point) -> Place {
+  claim result == @place(point)
+
+  if @frame().has(point) { @rows[point.y][point.x] } else { :no_floor }
+}
+
+// Past its edge, there's floor wherever the chart's nearest square has some.
+pub spec fn Chart.is_floor(self, point: Point) -> Bool { @place(@nearest(point)) is not :no_floor }
+
+pub spec fn Chart.nearest(self, point: Point) -> Point {
+  Point { x: max(0, min(point.x, @width - 1)), y: max(0, min(point.y, @rows.size - 1)) }
+}
+
+pub fn Chart.has_floor_at(self, point: Point) -> Bool {
+  claim result == @is_floor(point)
+
+  @place_at(@frame().nearest(point)) is not :no_floor
+}
+
+// Whether it's one pattern from wall to wall.
+pub fn Chart.is_plain(self) -> Bool { @rows.all(row => not row.has(:no_floor)) }
+
+pub spec fn Chart.square(self, point: Point) -> Color? {
+  if @place(point) is :stone(color) { color } else { none }
+}
+
+// Returns none for a square that is missing, isn't floor or is off the chart.
 pub fn Chart.color_at(self, point: Point) -> Color? {
   claim result == @square(point)
 
-  if @frame().has(point) { @rows[point.y][point.x] } else { none }
+  if @place_at(point) is :stone(color) { color } else { none }
 }
 
 // The list has each surviving square once, and nothing else.

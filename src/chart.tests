@@ -29,3 +29,14 @@ test "a legend line chooses a letter's paint" {
   expect parse(each("r = red", "rr = #010203", "? = #010203", "=")) fails :bad_legend(1)
   expect parse("r = #010203\nr = #010204\nr") fails :repeated_legend(2, 'r')
 }
+
+test "a dot is a place with no floor, and so is whatever lies beyond it" {
+  chart = parse("a.\n?b")
+  expect chart.rows == [[:stone('a'), :no_floor], [:hole, :stone('b')]]
+  expect chart.survivors().size == 2
+  expect Frame { left: -1, top: -1, width: 4, height: 4 }.points()
+      .filter(at => not chart.has_floor_at(at))
+      .map(at => (at.x, at.y))
+    == [(1, -1), (2, -1), (1, 0), (2, 0)]
+  expect parse(each(".", "...\n. . .")) fails :no_squares
+}

@@ -18,10 +18,13 @@ fn paint_for(paints: Paints, color: Color) -> Paint {
 
 fn middle_of(point: Point) -> Point { point.times(unit).plus(Point { x: unit / 2, y: unit / 2 }) }
 
-// Draws each tile in its color, and a question mark on those that are unknown.
+// Draws each tile in its color, and a question mark on those that are unknown. A place with no
+// floor is left blank.
 pub fn tiles(shown: [Tile], paints: Paints) -> Html {
   var shapes = Map<Color, Text>(), parts = List<Html>()
   for tile in shown {
+    if tile.square is :no_floor { continue }
+
     corner = tile.at.times(unit)
     shape = "M{corner.x} {corner.y}h{unit}v{unit}h-{unit}z"
     if tile.square.color() is some(color) {

@@ -11,12 +11,13 @@ pub type Square =
   | filled(Color)
   | tied
   | no_votes
+  | no_floor
 
-// Returns none for a square that is unknown.
+// Returns none for a square that is unknown, or isn't floor.
 pub fn Square.color(self) -> Color? {
   match self {
     :kept(color) | :disputed(color, _) | :filled(color) => color
-    :tied | :no_votes => none
+    :tied | :no_votes | :no_floor => none
   }
 }
 
@@ -77,7 +78,8 @@ pub fn extended_frame(chart: Chart, poll: Poll, margin: Size) -> Frame {
   var low = grid.origin, high = Point { x: charted.width - 1, y: charted.height - 1 }
   for y in first.y..=last.y {
     for x in first.x..=last.x {
-      if poll.verdict_at(Point { x, y }) is :no_votes { continue }
+      point = Point { x, y }
+      if not chart.has_floor_at(point) or poll.verdict_at(point) is :no_votes { continue }
       low = Point { x: min(low.x, x), y: min(low.y, y) }
       high = Point { x: max(high.x, x), y: max(high.y, y) }
     }
@@ -97,13 +99,18 @@ pub spec fn is_right(square: Square, charted: Color?, ballots: [Color]) -> Bool 
     :filled(color) => charted is none and vote.wins(ballots, color)
     :tied => charted is none and not ballots.is_empty() and vote.has_no_winner(ballots)
     :no_votes => charted is none and ballots.is_empty()
+    :no_floor => false
   }
 }
 
 pub fn mend(chart: Chart, poll: Poll, frame: Frame) -> Floor {
   claim result.frame == frame
   claim every point: Point {
-    if frame.holds(point) {
+    if frame.holds(point) and not chart.is_floor(point) { result.square(point) is :no_floor }
+  }
+
+  claim every point: Point {
+    if frame.holds(point) and chart.is_floor(point) {
       is_right(
         result.square(point),
         chart.square(point),
@@ -114,6 +121,7 @@ pub fn mend(chart: Chart, poll: Poll, frame: Frame) -> Floor {
 
   rows = List.filled_by(frame.height, row => List.filled_by(frame.width, column => {
     point = Point { x: frame.left + column, y: frame.top + row }
+    if not chart.has_floor_at(point) { return Square.no_floor }
     settle(chart.color_at(point), poll.verdict_at(point))
   }))
 
@@ -124,7 +132,10 @@ pub fn mend(chart: Chart, poll: Poll, frame: Frame) -> Floor {
 pub fn Floor.letters(self) -> Text {
   var text = ""
   for row in @rows {
-    for square in row { text.push(square.color() else '?') }
+    for square in row {
+      text.push(if square is :no_floor { '.' } else { square.color() else '?' })
+    }
+
     text.push('\n')
   }
 

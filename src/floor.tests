@@ -87,3 +87,7 @@ test "no medallion or straight border is slow to extend" {
     }
   }
 }
+
+test "a place with no floor isn't filled, and the margin doesn't grow past it" {
+  expect mended("a.?ba.", group_of([(2, 0)]), margin: 2).letters() == "aba.aba.\n"
+}

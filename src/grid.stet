@@ -52,6 +52,11 @@ pub fn Frame.has(self, point: Point) -> Bool {
   @left <= point.x < @right() and @top <= point.y < @bottom()
 }
 
+// The square of the frame that's nearest to a point.
+pub fn Frame.nearest(self, point: Point) -> Point {
+  Point { x: max(@left, min(point.x, @right() - 1)), y: max(@top, min(point.y, @bottom() - 1)) }
+}
+
 pub fn Frame.corners(self) -> [Point; 4] {
   right = @right() - 1
   bottom = @bottom() - 1

@@ -1,8 +1,16 @@
 // Where a group's axes and centers of rotation lie. They can fall between squares, so positions
 // here are doubled: (0, 0) is the middle of the first square, and (1, 1) is its lower right corner.
+import ./chart { Chart }
 import ./grid { Frame, Point }
 import ./group { Group }
 import ./moves { Move, Turn }
+
+// Whether there's floor all round a doubled position.
+pub fn is_on_floor(doubled: Point, chart: Chart) -> Bool {
+  [doubled.x.floor_div(2), doubled.x.ceil_div(2)].all(x => {
+    [doubled.y.floor_div(2), doubled.y.ceil_div(2)].all(y => chart.has_floor_at(Point { x, y }))
+  })
+}
 
 // The ways that an axis can run. A falling one goes down to the right.
 pub table Slant | flip: Turn       | along: Point          | across: Point {

@@ -10,15 +10,17 @@ import ./restoration
 
 // Finds the repeats and symmetries of a damaged floor, fills its holes and extends it.
 data Options {
-  chart: cli.File?,        // letters for colors and ? for holes (default: standard input)
-  out: cli.File?,          // where to save the picture (default: standard output)
-  text: Bool,              // write letters, as in a chart, and not SVG
-  extend: Size = 4,        // how many squares to add on each side
-  evidence: Evidence?,     // the fewest squares a symmetry must overlap (default: 30% of them)
+  chart: cli.File?,  // letters for colors, ? for holes and . for no floor (default: standard input)
+  out: cli.File?,  // where to save the picture (default: standard output)
+  text: Bool,  // write letters, as in a chart, and not SVG
+  extend: Size?,  // how many squares to add on each side (default: 4, or 0 with a .)
+  evidence: Evidence?,  // the fewest squares a symmetry must overlap (default: 30% of them)
   mismatches: Allowance?,  // the most squares that may disagree (default: 5% of rarer colors)
 }
 
 Options is cli.Cli { chart as "CHART", out as "-o --out" }
+
+const default_margin = 4
 
 type OverwritesChart {}
 
@@ -50,7 +52,8 @@ fn run(options: Options) {
     mismatches: options.mismatches else defaults.mismatches,
   }
 
-  restored = restoration.restore(charted, limits, options.extend)
+  margin = options.extend else if charted.is_plain() { default_margin } else { 0 }
+  restored = restoration.restore(charted, limits, margin)
   output = if options.text { restored.floor.letters() } else { picture.svg(restored) }
   io.save_or_print(options.out?.path(), add => add(output))
   io.print_error(report.summary(restored))

@@ -46,9 +46,9 @@ test "a bad chart exits with 1, and a missing one with 2" with scenarios {
       stderr: "mend: line 2: this row has 1 square, but the first has 2\n",
     }
 
-    expect run_command("", input: "a.") == CommandResult {
+    expect run_command("", input: "a!") == CommandResult {
       exit_code: 1,
-      stderr: "mend: line 1: '.' isn't a letter from A to Z or a '?'\n",
+      stderr: "mend: line 1: '!' isn't a letter from A to Z or a '?' (or a '.' for no floor)\n",
     }
 
     expect run_command("x")
@@ -299,4 +299,31 @@ test "a detail is kept whatever the allowance" with scenarios {
     fghfghfghfghfgh
     """
   expect_mended(chart, "--extend 0 --mismatches 10", mended, "Disagreeing squares: 0 (")
+}
+
+test "an L-shaped room with a pillar is mended, and isn't extended" with scenarios {
+  chart = """
+    abcabc......
+    de?def......
+    abcab?......
+    defdefdefdef
+    abc.bcab??bc
+    defdefdefdef
+    """
+  mended = """
+    abcabc......
+    defdef......
+    abcabc......
+    defdefdefdef
+    abc.bcabcabc
+    defdefdefdef
+    """
+  expect_mended(chart, "", mended, "Filled 4 of 4 holes")
+}
+
+test "a chart of only dots has no squares" with scenarios {
+  with_tool(() => {
+    expect run_command("", input: "..\n..")
+      == CommandResult { exit_code: 1, stderr: "mend: the chart has no squares\n" }
+  })
 }

@@ -1,4 +1,5 @@
 // The smallest patch from which the symmetries make the whole floor.
+import ./chart { Chart }
 import ./grid { Frame, Point }
 import ./group { Group, families_are_exact, relatives_alike }
 import ./landmarks
@@ -6,13 +7,24 @@ import ./landmarks
 // The seed's position is kept in hundredths of half a square.
 const fineness = 100
 
+// The doubled position of the chart's middle or, if there's no floor there, of the nearest square.
+fn middle_of(chart: Chart, squares: [Point]) -> Point {
+  middle = Point { x: chart.width - 1, y: chart.rows.size - 1 }
+  if landmarks.is_on_floor(middle, chart) { return middle }
+  squares.map(at => at.times(2)).min_by(at => at.minus(middle).length_squared()) else middle
+}
+
 // The patch grows from just beside a central point of rotation, which gives it the familiar shapes:
-// a wedge between mirrors, or a quadrant of a pinwheel.
-fn seed(group: Group, frame: Frame) -> Point {
-  middle = Point { x: frame.left + frame.right() - 1, y: frame.top + frame.bottom() - 1 }
-  nearest = landmarks.centers(group, frame).min_by(center => {
-    (not center.is_quarter, center.doubled.minus(middle).length_squared())
-  })
+// a wedge between mirrors, or a quadrant of a pinwheel. From a point between two pieces of floor,
+// it would take some of each.
+fn seed(group: Group, chart: Chart, squares: [Point]) -> Point {
+  middle = middle_of(chart, squares)
+  centers = landmarks.centers(group, chart.frame())
+  nearest = centers
+    .filter(center => landmarks.is_on_floor(center.doubled, chart))
+    .min_by(center => {
+      (not center.is_quarter, center.doubled.minus(middle).length_squared())
+    })
 
   nudge = if group.has_turn(:clockwise) { Point { x: 11, y: 10 } } else { Point { x: 10, y: 1 } }
   (nearest?.doubled else middle).times(fineness).plus(nudge)
@@ -29,22 +41,22 @@ spec fn generates(group: Group, patch: [Point], point: Point) -> Bool {
   any source in patch { group.relates(source, point) }
 }
 
-// The patch is inside the frame, and has exactly one square from each family there.
-pub spec fn is_generating_patch(patch: [Point], group: Group, frame: Frame) -> Bool {
-  (every source in patch { frame.holds(source) })
+// The patch is on the chart's floor, and has exactly one square from each family there.
+pub spec fn is_generating_patch(patch: [Point], group: Group, chart: Chart) -> Bool {
+  (every source in patch { chart.place(source) is not :no_floor })
     and (every point: Point {
-      if frame.holds(point) { generates(group, patch, point) }
+      if chart.place(point) is not :no_floor { generates(group, patch, point) }
     })
     and are_unrelated(group, patch)
 }
 
-// Picks one square from each family in the frame: the one nearest to the seed.
-pub fn generating_patch(group: Group, frame: Frame) -> List<Point> {
-  claim is_generating_patch(result, group, frame)
+// Picks one square from each family on the chart's floor: the one nearest to the seed.
+pub fn generating_patch(group: Group, chart: Chart) -> List<Point> {
+  claim is_generating_patch(result, group, chart)
 
-  from = seed(group, frame)
-  nearest_first =
-    frame.points().sorted_by(point => point.times(2 * fineness).minus(from).length_squared())
+  squares = chart.frame().points().filter(point => chart.place_at(point) is not :no_floor)
+  from = seed(group, chart, squares)
+  nearest_first = squares.sorted_by(point => point.times(2 * fineness).minus(from).length_squared())
   one_of_each_family(group, nearest_first)
 }
 

@@ -1,8 +1,10 @@
 import ./samples { group_of, move_of }
 
-// Draws the patch of a 12 by 12 chart, with a slash after each row.
-fn shape_of(group: Group) -> Text {
-  patch = generating_patch(group, Frame { width: 12, height: 12 })
+const whole_floor = "????????????\n".repeat(12)
+
+// Draws the patch of a chart, with a slash after each row.
+fn shape_of(group: Group, text: Str = whole_floor) -> Text {
+  patch = generating_patch(group, chart.parse(text))
   frame = grid.frame_around(patch)
   var shape = ""
   for point in frame.points() {
@@ -28,4 +30,14 @@ test "a kaleidoscope needs a wedge" {
 
 test "with no symmetry, the patch is the whole chart" {
   expect shape_of(group_of([])) == "############/".repeat(12)
+}
+
+test "a place with no floor is never in the patch, and its family needs no square" {
+  expect shape_of(group_of([]), "???\n?.?\n??.") == "###/#.#/##./"
+  expect shape_of(group_of([(3, 0)]), "??.??.??.") == "##/"
+}
+
+test "the patch keeps to one piece of floor, if that has every family" {
+  strips = "????????\n".repeat(2) + "........\n".repeat(5) + "????????\n".repeat(2)
+  expect shape_of(group_of([(3, 0), (0, 7)]), strips) == "###/###/"
 }

@@ -93,10 +93,13 @@ fn symmetry_view(restored: Restoration, paints: Paints, scale: F64) -> Html {
 
 fn charted_view(restored: Restoration, paints: Paints) -> Html {
   shown = restored.chart.frame().points().map(at => {
-    Tile {
-      at,
-      square: if restored.chart.color_at(at) is some(color) { :kept(color) } else { :no_votes },
+    square: Square = match restored.chart.place_at(at) {
+      :stone(color) => :kept(color)
+      :hole => :no_votes
+      :no_floor => :no_floor
     }
+
+    Tile { at, square }
   })
 
   drawing.tiles(shown, paints)

@@ -245,3 +245,9 @@ test "the picture has every axis and center of the group, and no others" {
   view = panel_of(svg(Restoration { ..unmended, group }), "Symmetries")
   expect landmarks_in(view).sorted() == landmarks_of(group, blank.frame()).keys().sorted()
 }
+
+test "a place with no floor is blank" {
+  page = svg_of("a = #0000aa\naaaa.aa?aa")
+  expect painted(panel_of(page, "Mended"), "#0000aa").map(at => at.0) == [0, 1, 2, 3, 5, 6, 7, 8, 9]
+  expect not panel_of(page, each("Mended", "Symmetries", "As charted")).contains("M80 0h20v20")
+}

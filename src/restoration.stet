@@ -22,15 +22,19 @@ pub data Restoration {
   patch: List<Point>,
 }
 
-// Each square is what the vote of all its surviving relatives makes it.
+// Each square is what the vote of all its surviving relatives makes it, unless it isn't floor.
 spec fn Restoration.follows_votes(self, survivors: [Survivor]) -> Bool {
   every point: Point {
     if @floor.frame.holds(point) {
-      floor.is_right(
-        @floor.square(point),
-        @chart.square(point),
-        ballots_for(point, @group, survivors),
-      )
+      if @chart.is_floor(point) {
+        floor.is_right(
+          @floor.square(point),
+          @chart.square(point),
+          ballots_for(point, @group, survivors),
+        )
+      } else {
+        @floor.square(point) is :no_floor
+      }
     }
   }
 }
@@ -47,6 +51,7 @@ spec fn Restoration.is_harmless_at(self, point: Point) -> Bool {
     if @group.relates(point, other) and @chart.square(other) is some(color) {
       match square {
         :no_votes => false
+        :no_floor => not @chart.is_floor(point)
         :kept(shown) | :filled(shown) => shown == color or @floor.square(other) is :disputed(..)
         :disputed(..) | :tied => true
       }
@@ -60,7 +65,7 @@ pub fn restore(chart: Chart, limits: Limits, margin: Size) -> Restoration {
   // Whatever the search finds, every surviving square is on the floor in its own color.
   claim every y in 0..chart.rows.size, x in 0..chart.width {
     result.floor.frame.has(Point { x, y })
-      and if chart.rows[y][x] is some(color) { result.floor.at(Point { x, y }).color() == color }
+      and if chart.rows[y][x] is :stone(color) { result.floor.at(Point { x, y }).color() == color }
   }
 
   claim chart.is_listed_by(chart.survivors()) and result.follows_votes(chart.survivors())
@@ -81,7 +86,7 @@ pub fn restore(chart: Chart, limits: Limits, margin: Size) -> Restoration {
   }
 
   claim search.account_for(result.symmetries, result.group, chart.survivors(), limits)
-  claim patch.is_generating_patch(result.patch, result.group, chart.frame())
+  claim patch.is_generating_patch(result.patch, result.group, chart)
 
   found = search.discover(chart, limits)
   Restoration {
@@ -91,6 +96,6 @@ pub fn restore(chart: Chart, limits: Limits, margin: Size) -> Restoration {
     symmetries: found.symmetries,
     tiles: found.tiles,
     floor: floor.mend(chart, found.poll, floor.extended_frame(chart, found.poll, margin)),
-    patch: patch.generating_patch(found.poll.group, chart.frame()),
+    patch: patch.generating_patch(found.poll.group, chart),
   }
 }

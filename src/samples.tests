@@ -1,6 +1,6 @@
 // What the tests of several modules build their examples from.
 import random
-import ./chart { Chart, Color }
+import ./chart { Chart, Color, Place }
 import ./evidence { Limits }
 import ./grid { Frame, Point }
 import ./group { Group }
@@ -69,8 +69,10 @@ pub fn catalog() -> List<(Text, Group)> {
 }
 
 pub fn chart_of(frame: Frame, color_at: fn(Point) -> Color?) -> Chart {
-  rows =
-    List.filled_by(frame.height, y => List.filled_by(frame.width, x => color_at(Point { x, y })))
+  rows = List.filled_by(frame.height, y => List.filled_by(frame.width, x => {
+    if color_at(Point { x, y }) is some(color) { Place.stone(color) } else { Place.hole }
+  }))
+
   Chart { width: frame.width, rows }
 }
 
