@@ -10,9 +10,17 @@ pub data Survivor { at: Point, color: Color }
 
 pub type Place = stone(Color) | hole | no_floor
 
+// A line that gives a rectangle to a part. `first` and `last` are its top left and bottom right
+// squares.
+pub data PartLine { line: Int, name: Text, first: Point, last: Point }
+
 // The top left square is at (0, 0).
-pub data Chart { width: Size, rows: List<List<Place>>, legend: Map<Color, Paint> = Map() }
-  where every row in rows { row.size == width }
+pub data Chart {
+  width: Size,
+  rows: List<List<Place>>,
+  legend: Map<Color, Paint> = Map(),
+  part_lines: List<PartLine> = [],
+} where every row in rows { row.size == width }
 
 pub type Problem =
   | no_squares
@@ -20,6 +28,10 @@ pub type Problem =
   | ragged_row(line: Int, squares: Int, expected: Int)
   | bad_legend(line: Int)
   | repeated_legend(line: Int, color: Color)
+  | bad_part(line: Int)
+  | backward_range(line: Int)
+  | off_chart(line: Int)
+  | empty_part(line: Int, name: Text)
 
 pub fn Problem.message(self) -> Text {
   match self {
@@ -30,6 +42,10 @@ pub fn Problem.message(self) -> Text {
       "line {line}: this row has {wording.squares(squares)}, but the first has {expected}"
     :bad_legend(line) => "line {line}: expected a letter and its paint, as in r = #b23a30"
     :repeated_legend(line, color) => "line {line}: {Char(color)} already has a paint"
+    :bad_part(line) => "line {line}: expected a part, as in field: rows 5-32, columns 5-44"
+    :backward_range(line) => "line {line}: this range runs backwards"
+    :off_chart(line) => "line {line}: this range runs off the chart"
+    :empty_part(line, name) => "line {line}: the part {name} ends up with no squares"
   }
 }
 
@@ -38,6 +54,28 @@ fn parse_legend(text: Str) -> (Color, Paint)? {
   (name, some(value)) = text.cut('=') else return none
   [letter] = name.trim().bytes else return none
   (try Color.of(letter), try palette.parse_paint(value.trim()))
+}
+
+// Reads a range such as "rows 5-32", and returns its ends as counted from 0.
+fn parse_range(text: Str, word: Str) -> (Int, Int)? {
+  (low, some(high)) = (try text.trim().strip_prefix(word)).cut('-') else return none
+  first = try low.trim().parse_digits(10)
+  last = try high.trim().parse_digits(10)
+  (first - 1, last - 1)
+}
+
+// Reads a line such as "field: rows 5-32, columns 5-44".
+fn parse_part(text: Str, line: Int) -> PartLine? {
+  (label, some(ranges)) = text.cut(':') else return none
+  name = label.trim()
+  if name.is_empty() or not name.bytes.all(byte => byte.is_letter() or byte.is_digit()) {
+    return none
+  }
+
+  (rows, some(columns)) = ranges.cut(',') else return none
+  (top, bottom) = try parse_range(rows, "rows")
+  (left, right) = try parse_range(columns, "columns")
+  PartLine { line, name, first: Point { x: left, y: top }, last: Point { x: right, y: bottom } }
 }
 
 fn parse_row(text: Str, line: Int) -> List<Place> {
@@ -55,12 +93,22 @@ fn parse_row(text: Str, line: Int) -> List<Place> {
   row
 }
 
-// Reads a row from each line, apart from blank lines, legend lines and those that begin with #.
+// Reads a row from each line, apart from blank lines, legend lines, part lines and comments.
 pub fn parse(text: Str) -> Chart {
-  var rows = List<List<Place>>(), legend = Map<Color, Paint>()
+  var rows = List<List<Place>>(), legend = Map<Color, Paint>(), part_lines = List<PartLine>()
   for index, untrimmed in text.trim_prefix("\u{feff}").lines() {
     line = untrimmed.trim()
     if line.is_empty() or line.starts_with("#") { continue }
+
+    if line.has(':') {
+      claimed = parse_part(line, index + 1) else fail Problem.bad_part(index + 1)
+      if claimed.first.x > claimed.last.x or claimed.first.y > claimed.last.y {
+        fail Problem.backward_range(index + 1)
+      }
+
+      part_lines.push(claimed)
+      continue
+    }
 
     if line.has('=') {
       (color, paint) = parse_legend(line) else fail Problem.bad_legend(index + 1)
@@ -78,7 +126,7 @@ pub fn parse(text: Str) -> Chart {
   }
 
   if rows.all(row => row.all(place => place is :no_floor)) { fail Problem.no_squares }
-  Chart { width: rows[0].size, rows, legend }
+  Chart { width: rows[0].size, rows, legend, part_lines }
 }
 
 pub fn Chart.frame(self) -> Frame {
@@ -117,7 +165,16 @@ pub fn Chart.has_floor_at(self, point: Point) -> Bool {
 }
 
 // Whether it's one pattern from wall to wall.
-pub fn Chart.is_plain(self) -> Bool { @rows.all(row => not row.has(:no_floor)) }
+pub fn Chart.is_plain(self) -> Bool {
+  @part_lines.is_empty() and @rows.all(row => not row.has(:no_floor))
+}
+
+// The places on the chart that are floor, whether they survived or not.
+pub fn Chart.squares(self) -> List<Point> {
+  claim every point: Point { result.has(point) == (@place(point) is not :no_floor) }
+
+  @frame().points().filter(point => @place_at(point) is not :no_floor)
+}
 
 pub spec fn Chart.square(self, point: Point) -> Color? {
   if @place(point) is :stone(color) { color } else { none }

@@ -40,3 +40,39 @@ test "a dot is a place with no floor, and so is whatever lies beyond it" {
     == [(1, -1), (2, -1), (1, 0), (2, 0)]
   expect parse(each(".", "...\n. . .")) fails :no_squares
 }
+
+test "a part line may stand anywhere, and counts from 1" {
+  line = each("Nave2: rows 5-32, columns 1-44", " Nave2 :rows  5 - 32 ,columns\t1-44 ")
+  chart = parse("ab\n{line}\n# Not a part: rows 1-2\ncd")
+  expect chart.rows == parse("ab\ncd").rows
+  expect chart.part_lines == [
+    PartLine { line: 2, name: "Nave2", first: Point { x: 0, y: 4 }, last: Point { x: 43, y: 31 } },
+  ]
+}
+
+test "a malformed part line is refused" {
+  line = each(
+    ": rows 1-1, columns 1-1",
+    "side aisle: rows 1-1, columns 1-1",
+    "a_b: rows 1-1, columns 1-1",
+    "a: rows 1-1",
+    "a: rows 1, columns 1-1",
+    "a: rows 1-, columns 1-1",
+    "a: rows -1-1, columns 1-1",
+    "a: rows +1-1, columns 1-1",
+    "a: rows 1-1 1, columns 1-1",
+    "a: rows 1-1 columns 1-1",
+    "a: columns 1-1, rows 1-1",
+    "a: rows 1-1, columns 1-1, rows 1-1",
+    "a: rows = 1-1, columns = 1-1",
+    "a: rows 1-99999999999999999999, columns 1-1",
+  )
+
+  expect parse("ab\n{line}") fails :bad_part(2)
+}
+
+test "a range can't run backwards" {
+  expect parse(
+    "ab\ncd\na: {each("rows 2-1, columns 1-2", "rows 1-2, columns 2-1")}"
+  ) fails :backward_range(3)
+}

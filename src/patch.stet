@@ -54,7 +54,7 @@ pub spec fn is_generating_patch(patch: [Point], group: Group, chart: Chart) -> B
 pub fn generating_patch(group: Group, chart: Chart) -> List<Point> {
   claim is_generating_patch(result, group, chart)
 
-  squares = chart.frame().points().filter(point => chart.place_at(point) is not :no_floor)
+  squares = chart.squares()
   from = seed(group, chart, squares)
   nearest_first = squares.sorted_by(point => point.times(2 * fineness).minus(from).length_squared())
   one_of_each_family(group, nearest_first)
