@@ -36,6 +36,14 @@ fn settle(charted: Color?, verdict: Verdict) -> Square {
 pub type Floor { pub readonly frame: Frame, pub readonly rows: List<List<Square>> }
   claim @rows.size == @frame.height and every row in @rows { row.size == @frame.width }
 
+pub inline fn Floor.new(frame: Frame, square_at: fn(Point) -> Square) -> Floor {
+  rows = List.filled_by(frame.height, row => List.filled_by(frame.width, column => {
+    square_at(Point { x: frame.left + column, y: frame.top + row })
+  }))
+
+  Floor { frame, rows }
+}
+
 pub spec fn Floor.square(self, point: Point) -> Square {
   if @frame.holds(point) { @rows[point.y - @frame.top][point.x - @frame.left] } else { :no_votes }
 }
@@ -46,14 +54,21 @@ pub fn Floor.at(self, point: Point) -> Square {
   @rows[point.y - @frame.top][point.x - @frame.left]
 }
 
+// The sides of a chart that may have a margin.
+pub data Sides { left: Bool = true, top: Bool = true, right: Bool = true, bottom: Bool = true }
+
 // The first and last squares of the margin that any vote could reach. The turns carry the chart
 // only so far, and past that it spreads across or down only if it repeats that way.
-fn reach_of(group: Group, charted: Frame, margin: Size) -> (Point, Point) {
+fn reach_of(group: Group, charted: Frame, margin: Size, open: Sides) -> (Point, Point) {
   turned = grid.frame_around(
     group.moves.flat_map(move => charted.corners().map(corner => move.apply(corner)))
   )
-  var first = Point { x: -margin, y: -margin }
-  var last = Point { x: charted.width + margin - 1, y: charted.height + margin - 1 }
+  var first = grid.origin, last = Point { x: charted.width - 1, y: charted.height - 1 }
+  if open.left { first.x -= margin }
+  if open.top { first.y -= margin }
+  if open.right { last.x += margin }
+  if open.bottom { last.y += margin }
+
   if group.lattice.repeats.all(step => step.x == 0) {
     first.x = max(first.x, turned.left)
     last.x = min(last.x, turned.right() - 1)
@@ -67,14 +82,14 @@ fn reach_of(group: Group, charted: Frame, margin: Size) -> (Point, Point) {
   (first, last)
 }
 
-// The chart with a margin all round, less the outer rows and columns of the margin that no vote
-// reaches. So a border grows only along its length, and a whole medallion doesn't grow at all.
-pub fn extended_frame(chart: Chart, poll: Poll, margin: Size) -> Frame {
+// The chart with a margin on its open sides, less the outer rows and columns of the margin that no
+// vote reaches. So a border grows only along its length, and a whole medallion doesn't grow at all.
+pub fn extended_frame(chart: Chart, poll: Poll, margin: Size, open: Sides = Sides {}) -> Frame {
   claim result.left <= 0 and result.right() >= chart.width
   claim result.top <= 0 and result.bottom() >= chart.rows.size
 
   charted = chart.frame()
-  (first, last) = reach_of(poll.group, charted, margin)
+  (first, last) = reach_of(poll.group, charted, margin, open)
   var low = grid.origin, high = Point { x: charted.width - 1, y: charted.height - 1 }
   for y in first.y..=last.y {
     for x in first.x..=last.x {
@@ -119,13 +134,10 @@ pub fn mend(chart: Chart, poll: Poll, frame: Frame) -> Floor {
     }
   }
 
-  rows = List.filled_by(frame.height, row => List.filled_by(frame.width, column => {
-    point = Point { x: frame.left + column, y: frame.top + row }
+  Floor(frame, point => {
     if not chart.has_floor_at(point) { return Square.no_floor }
     settle(chart.color_at(point), poll.verdict_at(point))
-  }))
-
-  Floor { frame, rows }
+  })
 }
 
 // Writes the floor in the form of a chart.

@@ -52,6 +52,10 @@ pub fn Frame.has(self, point: Point) -> Bool {
   @left <= point.x < @right() and @top <= point.y < @bottom()
 }
 
+pub fn Frame.moved_by(self, step: Point) -> Frame {
+  Frame { ..self, left: @left + step.x, top: @top + step.y }
+}
+
 // The square of the frame that's nearest to a point.
 pub fn Frame.nearest(self, point: Point) -> Point {
   Point { x: max(@left, min(point.x, @right() - 1)), y: max(@top, min(point.y, @bottom() - 1)) }

@@ -1,8 +1,8 @@
-// The whole job, from a chart to all that is shown about it.
+// The whole job for one pattern, from a chart to all that is shown about it.
 import ./chart { Chart, Color, Survivor }
 import ./details { recurs }
 import ./evidence { Limits }
-import ./floor { Floor }
+import ./floor { Floor, Sides }
 import ./grid { Point }
 import ./group { Group }
 import ./lattice { Lattice }
@@ -59,7 +59,7 @@ spec fn Restoration.is_harmless_at(self, point: Point) -> Bool {
   }
 }
 
-pub fn restore(chart: Chart, limits: Limits, margin: Size) -> Restoration {
+pub fn restore(chart: Chart, limits: Limits, margin: Size, open: Sides = Sides {}) -> Restoration {
   claim identical(result.chart, chart) and result.limits == limits
 
   // Whatever the search finds, every surviving square is on the floor in its own color.
@@ -95,7 +95,7 @@ pub fn restore(chart: Chart, limits: Limits, margin: Size) -> Restoration {
     group: found.poll.group,
     symmetries: found.symmetries,
     tiles: found.tiles,
-    floor: floor.mend(chart, found.poll, floor.extended_frame(chart, found.poll, margin)),
+    floor: floor.mend(chart, found.poll, floor.extended_frame(chart, found.poll, margin, open)),
     patch: patch.generating_patch(found.poll.group, chart),
   }
 }

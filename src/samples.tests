@@ -6,6 +6,7 @@ import ./grid { Frame, Point }
 import ./group { Group }
 import ./lattice { Lattice }
 import ./moves { Move, Turn }
+import ./room { Wishes }
 
 pub fn move_of(turn: Turn, x: Int, y: Int) -> Move { Move { turn, shift: Point { x, y } } }
 
@@ -194,4 +195,49 @@ pub fn detailed_floor(seed: u32) -> (Chart, Limits) {
 
   survivors = chart.survivors().size
   (chart, Limits { evidence: 1 + survivors * 3 / 10, mismatches: rng.below(2 + survivors / 3) })
+}
+
+fn random_rectangle(frame: Frame, edit rng: random.Rng) -> Frame {
+  grid.frame_around([random_square(frame, edit rng), random_square(frame, edit rng)])
+}
+
+// The text of a chart with a few parts, each of its own design, and some places with no floor.
+// Parts overlap, come in pieces and have holes and strays, and no name is left without squares.
+pub fn divided_floor(seed: u32) -> (Text, Wishes) {
+  var rng = random.new(seed)
+  frame = Frame { width: 2 + rng.below(11), height: 1 + rng.below(10) }
+  names = ["rest", "field", "Panel2", "band"]
+  claims = List.filled_by(rng.below(5), _ => (rng.below(4), random_rectangle(frame, edit rng)))
+  gaps = List.filled_by(rng.below(3), _ => random_rectangle(frame, edit rng))
+  sure = random_square(frame, edit rng)
+  groups = names.map(_ => random_group(frame, edit rng))
+
+  var text = "", used = Set<Int>(), colors = Map<(Int, Point), Int>()
+  for at in frame.points() {
+    if at != sure and gaps.any(gap => gap.has(at)) {
+      text.add(".")
+    } else {
+      number = claims.last_where(((_, claimed)) => claimed.has(at)).map(last => last.0) else 0
+      _ = used.add(number)
+      color = colors.get_or_insert((number, groups[number].family(at)), 97 + rng.below(4))
+      text.push(match rng.below(30) {
+        0 => 'X'
+        1..=6 => '?'
+        else => u8(color)
+      })
+    }
+
+    if at.x == frame.right() - 1 { text.add("\n") }
+  }
+
+  for (number, claimed) in claims {
+    if not used.has(number) { continue }
+    rows = "rows {claimed.top + 1}-{claimed.bottom()}"
+    text.add("{names[number]}: {rows}, columns {claimed.left + 1}-{claimed.right()}\n")
+  }
+
+  var wishes = Wishes {}
+  if rng.below(2) == 0 { wishes.evidence = 1 + rng.below(8) }
+  if rng.below(2) == 0 { wishes.mismatches = rng.below(4) }
+  (text, wishes)
 }

@@ -1,0 +1,123 @@
+import random
+import ./chart { Color }
+import ./samples
+
+fn room_of(text: Str, wishes: Wishes = Wishes {}, margin: Size = 0) -> Room {
+  mend(plan.divide(chart.parse(text)), wishes, margin)
+}
+
+test "each part has its own default limits, and the same ones that are set" {
+  text = "{"abc".repeat(20)} xxxxxxx?\nend: rows 1-1, columns 61-68"
+  expect room_of(text).parts.map(each => each.restored.limits)
+    == [Limits { evidence: 6, mismatches: 0 }, Limits { evidence: 18, mismatches: 2 }]
+  expect room_of(text, Wishes { evidence: 9 }).parts.map(each => each.restored.limits)
+    == [Limits { evidence: 9, mismatches: 0 }, Limits { evidence: 9, mismatches: 2 }]
+}
+
+test "a margin costs nothing beside a part that doesn't reach the edge" {
+  text = "a......\n.bbbbb.\n.bb?bb.\n.bbbbb.\n.......\nfield: rows 2-4, columns 2-6"
+  expect room_of(text, margin: 1_000_000_000).floor.letters()
+    == "a......\n.bbbbb.\n.bbbbb.\n.bbbbb.\n.......\n"
+}
+
+test "an added square stays unknown if its own part has no vote for it" {
+  text = "abababab\ncdefghi.\ntop: rows 1-1, columns 1-8"
+  expect room_of(text, margin: 2).floor.letters() == "abababababab\n??cdefghi...\n"
+}
+
+// The model's part for a square: that of the last line to claim the nearest square of the chart.
+fn model_name(charted: Chart, point: Point) -> Text? {
+  x = point.x.clamp(0, charted.width - 1)
+  y = point.y.clamp(0, charted.rows.size - 1)
+  if charted.rows[y][x] is :no_floor { return none }
+
+  last = charted.part_lines.last_where(line => {
+    line.first.x <= x <= line.last.x and line.first.y <= y <= line.last.y
+  })
+
+  last?.name else "rest"
+}
+
+// Mends a part as the ticket says: the smallest rectangle round it, with all other squares missing.
+// It's extended on every side, and knows nothing of dots.
+fn model_part(charted: Chart, name: Str, wishes: Wishes, margin: Size) -> (Point, Restoration) {
+  own = charted.frame().points().filter(at => model_name(charted, at) == name)
+  frame = grid.frame_around(own)
+  corner = Point { x: frame.left, y: frame.top }
+  alone = samples.chart_of(frame, at => {
+    if own.has(at.plus(corner)) { charted.color_at(at.plus(corner)) } else { none }
+  })
+
+  var limits = evidence.default_limits(alone.survivors())
+  if wishes.evidence is some(least) { limits.evidence = least }
+  if wishes.mismatches is some(most) { limits.mismatches = most }
+  (corner, restoration.restore(alone, limits, margin))
+}
+
+test "divided floors match a slow model" (seed: u32) {
+  (text, wishes) = samples.divided_floor(seed)
+  margin = seed % 4
+  room = room_of(text, wishes, margin)
+  charted = room.chart
+  around = Frame {
+    left: -margin,
+    top: -margin,
+    width: charted.width + 2 * margin,
+    height: charted.rows.size + 2 * margin,
+  }
+
+  var names = List<Text>(), squares = Map<Point, Square>()
+  for line in charted.part_lines { names.push_unique(line.name) }
+  if around.points().any(at => model_name(charted, at) == "rest") { names.push_unique("rest") }
+  expect room.parts.map(each => each.name) == names
+
+  for mended in room.parts {
+    (corner, alone) = model_part(charted, mended.name, wishes, margin)
+    expect mended.corner == corner and mended.restored.limits == alone.limits
+    expect mended.restored.symmetries == alone.symmetries
+
+    own = around.points().filter(at => model_name(charted, at) == mended.name)
+    for at in own {
+      moved = at.minus(corner)
+      squares[at] = if alone.floor.frame.has(moved) { alone.floor.at(moved) } else { :no_votes }
+    }
+
+    sources = own.filter(at => charted.frame().has(at)).map(at => at.minus(corner))
+    patch = mended.restored.patch
+    expect patch.all(at => sources.has(at))
+    expect Set.of(patch.map(at => alone.group.family(at))).size == patch.size
+    expect Set.of(sources.map(at => alone.group.family(at))).size == patch.size
+  }
+
+  reached = squares.keys().filter(at => squares[at] is not :no_votes)
+  expect room.floor.frame == grid.frame_around(charted.frame().points() + reached)
+  for at in room.floor.frame.points() {
+    expect room.floor.at(at) == (squares.get(at) else :no_floor)
+  }
+}
+
+// This doesn't go by how parts are mended.
+test "changing colors in one part never changes how another is mended" (seed: u32) {
+  (text, wishes) = samples.divided_floor(seed)
+  before = room_of(text, wishes, 2)
+  var rng = random.new(seed), changed = copy before.chart
+  name = before.parts[rng.below(before.parts.size)].name
+  for at in changed.squares() {
+    if model_name(changed, at) == name and rng.below(2) == 0 {
+      changed.rows[at.y][at.x] = if rng.below(4) == 0 {
+        :hole
+      } else {
+        :stone(Color(97 + rng.below(3)))
+      }
+    }
+  }
+
+  after = mend(plan.divide(changed), wishes, 2)
+  expect after.parts.filter(each => each.name != name)
+    == before.parts.filter(each => each.name != name)
+  for at in before.floor.frame.points() {
+    if model_name(changed, at) != name and after.floor.frame.has(at) {
+      expect after.floor.at(at) == before.floor.at(at)
+    }
+  }
+}
