@@ -164,9 +164,11 @@ pub fn Chart.has_floor_at(self, point: Point) -> Bool {
   @place_at(@frame().nearest(point)) is not :no_floor
 }
 
+pub fn Chart.is_divided(self) -> Bool { not @part_lines.is_empty() }
+
 // Whether it's one pattern from wall to wall.
 pub fn Chart.is_plain(self) -> Bool {
-  @part_lines.is_empty() and @rows.all(row => not row.has(:no_floor))
+  not @is_divided() and @rows.all(row => not row.has(:no_floor))
 }
 
 // The places on the chart that are floor, whether they survived or not.

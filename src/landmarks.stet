@@ -23,6 +23,10 @@ pub table Slant | flip: Turn       | along: Point          | across: Point {
 // The line of the doubled positions p where `slant.across.dot(p) == offset`.
 pub data Axis { slant: Slant, offset: Int, is_mirror: Bool }
 
+pub fn Axis.moved_by(self, step: Point) -> Axis {
+  Axis { ..self, offset: @offset + 2 * @slant.across.dot(step) }
+}
+
 // The reflection in an axis that also slides `slide` steps along it. On a diagonal a step is half a
 // square each way, and only every other slide lands on the grid.
 fn reflection(slant: Slant, offset: Int, slide: Int) -> Move? {
@@ -55,6 +59,10 @@ pub fn axes(group: Group, frame: Frame) -> List<Axis> {
 
 // The pattern looks the same after a half turn about this point, and perhaps after a quarter turn.
 pub data Center { doubled: Point, is_quarter: Bool }
+
+pub fn Center.moved_by(self, step: Point) -> Center {
+  Center { ..self, doubled: @doubled.plus(step.times(2)) }
+}
 
 pub fn centers(group: Group, frame: Frame) -> List<Center> {
   var found = List<Center>()

@@ -3,17 +3,18 @@ import cli
 import io
 import system
 import ./chart
-import ./evidence { Allowance, Evidence, Limits }
+import ./evidence { Allowance, Evidence }
 import ./picture
+import ./plan
 import ./report
-import ./restoration
+import ./room { Wishes }
 
 // Finds the repeats and symmetries of a damaged floor, fills its holes and extends it.
 data Options {
   chart: cli.File?,  // letters for colors, ? for holes and . for no floor (default: standard input)
   out: cli.File?,  // where to save the picture (default: standard output)
   text: Bool,  // write letters, as in a chart, and not SVG
-  extend: Size?,  // how many squares to add on each side (default: 4, or 0 with a .)
+  extend: Size?,  // how many squares to add on each side (default: 4, or 0 with parts or dots)
   evidence: Evidence?,  // the fewest squares a symmetry must overlap (default: 30% of them)
   mismatches: Allowance?,  // the most squares that may disagree (default: 5% of rarer colors)
 }
@@ -46,17 +47,12 @@ fn read_chart(options: Options) -> List<u8> {
 
 fn run(options: Options) {
   charted = chart.parse(read_chart(options).utf8_lossy())
-  defaults = evidence.default_limits(charted.survivors())
-  limits = Limits {
-    evidence: options.evidence else defaults.evidence,
-    mismatches: options.mismatches else defaults.mismatches,
-  }
-
+  wishes = Wishes { evidence: options.evidence, mismatches: options.mismatches }
   margin = options.extend else if charted.is_plain() { default_margin } else { 0 }
-  restored = restoration.restore(charted, limits, margin)
-  output = if options.text { restored.floor.letters() } else { picture.svg(restored) }
+  mended = room.mend(plan.divide(charted), wishes, margin)
+  output = if options.text { mended.floor.letters() } else { picture.svg(mended) }
   io.save_or_print(options.out?.path(), add => add(output))
-  io.print_error(report.summary(restored))
+  io.print_error(report.summary(mended))
 }
 
 fn report_error(exit_code: u8, message: Str) -> u8 {

@@ -2,6 +2,7 @@
 import server/scenarios { CommandResult, read_file, run_command }
 import ./chart { Color }
 import ./grid { Frame, Point }
+import ./restoration
 import ./samples
 
 fn with_tool(scene: fn()) {
@@ -125,8 +126,10 @@ test "what is printed and reported is the restored floor" (seed: u32) with scena
         ["Disagreeing squares: {disagreements.size} (up to {limits.mismatches} allowed)"]
           + disagreements
       ).join("\n")
-    expect run_command(options, input)
-      == CommandResult { stdout: picture.svg(restored), stderr: printed.stderr }
+    expect run_command(options, input) == CommandResult {
+      stdout: picture.svg(samples.room_of(charted, limits, seed % 3)),
+      stderr: printed.stderr,
+    }
   })
 }
 
@@ -325,5 +328,187 @@ test "a chart of only dots has no squares" with scenarios {
   with_tool(() => {
     expect run_command("", input: "..\n..")
       == CommandResult { exit_code: 1, stderr: "mend: the chart has no squares\n" }
+  })
+}
+
+test "a field inside a plain band is mended, and so is the band" with scenarios {
+  chart = """
+    field: rows 2-7, columns 2-13
+    kkk??kkkkkkkkk
+    kabc?bcabcabck
+    kdefdefde?defk
+    ?abcabcab??bck
+    ?defdefdefdefk
+    kab?abcabcabck
+    kdefdefdefdef?
+    kkkkkkkkkkkkkk
+    """
+  mended = """
+    kkkkkkkkkkkkkk
+    kabcabcabcabck
+    kdefdefdefdefk
+    kabcabcabcabck
+    kdefdefdefdefk
+    kabcabcabcabck
+    kdefdefdefdefk
+    kkkkkkkkkkkkkk
+    """
+  expect_mended(chart, "", mended, "In all: filled 10 of 10 holes, disagreeing squares: 0")
+}
+
+test "a stray is reported by its place on the whole chart" with scenarios {
+  chart = """
+    abcabcabc abbaabbaabba
+    bca?cabca ccabccabcc?b
+    abcabcaxc abbaabbaabba
+    bcabcabca ccab?cabccab
+    a?cabcabc abbaabbaxbba
+    bcabcabca ccabccabccab
+    west: rows 1-6, columns 1-9
+    """
+  mended = """
+    abcabcabcabbaabbaabba
+    bcabcabcaccabccabccab
+    abcabcaxcabbaabbaabba
+    bcabcabcaccabccabccab
+    abcabcabcabbaabbaxbba
+    bcabcabcaccabccabccab
+    """
+  expect_mended(chart, "--mismatches 1", mended, "Row 5, column 18 is x")
+}
+
+test "a border is mended as two pairs of sides, and its corners as the rest" with scenarios {
+  chart = """
+    sides: rows 2-13, columns 1-14
+    ends: rows 1-14, columns 2-13
+    field: rows 2-13, columns 2-13
+    k rwtrwt???rwt k
+    r abababababab r
+    w cdcdcd??cdcd w
+    t ababab??abab ?
+    r cdcdcdcdcdcd ?
+    w abababababab ?
+    t cdcdcdcdcdcd t
+    ? ?bababababab r
+    ? ??cdcdcdcdcd w
+    t abababababab t
+    r cdcdcdcdcdcd r
+    w abababababab w
+    t cdcdcdcdcd?d t
+    k rwtrwtrwtr?t ?
+    """
+  mended = """
+    krwtrwtrwtrwtk
+    rababababababr
+    wcdcdcdcdcdcdw
+    tababababababt
+    rcdcdcdcdcdcdr
+    wababababababw
+    tcdcdcdcdcdcdt
+    rababababababr
+    wcdcdcdcdcdcdw
+    tababababababt
+    rcdcdcdcdcdcdr
+    wababababababw
+    tcdcdcdcdcdcdt
+    krwtrwtrwtrwt?
+    """
+  expect_mended(chart, "", mended, "Part sides")
+}
+
+test "each added square goes with the nearest square of the chart" with scenarios {
+  chart = """
+    upper: rows 1-4, columns 1-12
+    abcabca?cabc
+    defdefdefdef
+    abcabcabcabc
+    d?fdefdefdef
+    rwgr?grwgr..
+    tnhtnhtnht..
+    """
+  mended = """
+    bcabcabcabcabcab
+    efdefdefdefdefde
+    bcabcabcabcabcab
+    efdefdefdefdefde
+    bcabcabcabcabcab
+    efdefdefdefdefde
+    wgrwgrwgrwgr....
+    nhtnhtnhtnht....
+    """
+  expect_mended(chart, "--extend 2", mended, "Extended from 12 x 6 to 16 x 8")
+}
+
+test "a part's pieces vote together, and a part with no symmetry keeps its holes" with scenarios {
+  chart = """
+    runner: rows 1-1, columns 1-12
+    panel: rows 3-4, columns 5-8
+    runner: rows 1-1, columns 17-20
+    rwtnrwtnrwtnabab????
+    cdcdcdcdcdcdcdcdcdcd
+    abab????abababab?bab
+    cdcd????cdcdcdcdcdcd
+    abababababababababab
+    """
+  mended = """
+    rwtnrwtnrwtnababrwtn
+    cdcdcdcdcdcdcdcdcdcd
+    abab????abababababab
+    cdcd????cdcdcdcdcdcd
+    abababababababababab
+    """
+  expect_mended(chart, "", mended, "In all: filled 5 of 13 holes")
+}
+
+test "a mistake in a part line exits with 1, and gives its line" with scenarios {
+  rows = "abcabcabcabc\ndefdefdefdef\n"
+  covered = "panel: rows 1-1, columns 4-6\nfield: rows 1-2, columns 1-12\n"
+  (input, message) = each(
+    ("{rows}field: rows 1-3, columns 1-12\n", "line 3: this range runs off the chart"),
+    ("{rows}field: rows 2-1, columns 1-12\n", "line 3: this range runs backwards"),
+    ("{rows}field: rows 1-2\n", "line 3: expected a part, as in field: rows 5-32, columns 5-44"),
+    (
+      "# The later line takes all of the panel.\n{covered}{rows}",
+      "line 2: the part panel ends up with no squares",
+    ),
+  )
+
+  with_tool(() => {
+    expect run_command("--text", input)
+      == CommandResult { exit_code: 1, stderr: "mend: {message}\n" }
+  })
+}
+
+test "what is printed and reported of a divided floor is the mended room" (seed: u32)
+    with scenarios {
+  (input, wishes) = samples.divided_floor(seed)
+  charted = chart.parse(input)
+  mended = room.mend(plan.divide(charted), wishes, seed % 3)
+  var options = "--text --extend {seed % 3}"
+  if wishes.evidence is some(least) { options.add(" --evidence {least}") }
+  if wishes.mismatches is some(most) { options.add(" --mismatches {most}") }
+
+  holes = charted.frame().points().filter(at => charted.place_at(at) is :hole)
+  filled = holes.count(at => mended.floor.at(at).color() is not none)
+  disputed = charted.frame().points().filter(at => mended.floor.at(at) is :disputed(..))
+  with_tool(() => {
+    printed = run_command(options, input)
+    expect printed.exit_code == 0 and printed.stdout == mended.floor.letters()
+
+    lines = printed.stderr.lines()
+    expect lines
+        .filter(line => line.starts_with("  Row "))
+        .map(line => copy line.cut_text(" is ").0)
+        .sorted()
+      == disputed.map(at => "  Row {at.y + 1}, column {at.x + 1}").sorted()
+
+    counts = lines.filter(line => line.starts_with("Filled ")).map(line => line.words().list())
+    expect counts.size == mended.parts.size
+    expect counts.filter_map(words => words[1].to_int()).sum() == filled
+    expect counts.filter_map(words => words[3].to_int()).sum() == holes.size
+
+    noun = if holes.size == 1 { "hole" } else { "holes" }
+    total = "In all: filled {filled} of {holes.size} {noun}, disagreeing squares: {disputed.size}"
+    expect (lines[lines.size - 1] == total) == not charted.part_lines.is_empty()
   })
 }

@@ -8,7 +8,8 @@ import ./landmarks { Axis, Center }
 import ./naming
 import ./palette
 import ./report
-import ./restoration { Restoration }
+import ./room { MendedPart, Room }
+import ./wording
 
 const style: Html = embed "style.html"
 
@@ -50,50 +51,57 @@ fn panel(caption: Str, area: Area, frame: Frame, content: Html) -> Html {
     """
 }
 
-fn tiles_at(restored: Restoration, points: [Point]) -> List<Tile> {
-  points.map(at => Tile { at, square: restored.floor.at(at) })
+fn tiles_at(room: Room, points: [Point]) -> List<Tile> {
+  points.map(at => Tile { at, square: room.floor.at(at) })
 }
 
-fn mended_view(restored: Restoration, paints: Paints) -> Html {
-  charted = restored.chart.frame()
-  inside = tiles_at(restored, charted.points())
+fn mended_view(room: Room, paints: Paints) -> Html {
+  charted = room.chart.frame()
+  inside = tiles_at(room, charted.points())
   Html.join([
-    drawing.tiles(tiles_at(restored, restored.floor.frame.points()), paints),
+    drawing.tiles(tiles_at(room, room.floor.frame.points()), paints),
     drawing.dots(inside, paints),
-    if restored.floor.frame == charted { "" } else { drawing.chart_edge(charted) },
+    if room.floor.frame == charted { "" } else { drawing.chart_edge(charted) },
     drawing.rings(inside, paints),
   ])
 }
 
-fn patch_view(restored: Restoration, paints: Paints) -> Html {
-  shown = tiles_at(restored, restored.patch)
+fn patch_view(room: Room, patch: [Point], paints: Paints) -> Html {
+  shown = tiles_at(room, patch)
   Html.join([
     drawing.tiles(shown, paints),
-    drawing.patch_outline(restored.patch),
+    drawing.patch_outline(patch),
     drawing.rings(shown, paints),
   ])
 }
 
-// `scale` is the pixels for each square.
-fn symmetry_view(restored: Restoration, paints: Paints, scale: F64) -> Html {
-  frame = restored.floor.frame
+// A part's axes and centers. `scale` is the pixels for each square.
+fn landmarks_view(mended: MendedPart, scale: F64) -> Html {
+  restored = mended.restored
+  axes = landmarks.axes(restored.group, restored.floor.frame)
+  centers = landmarks.centers(restored.group, restored.floor.frame)
 
   // Lines are 2 pixels wide, or thinner where a small patch crowds them together.
   weight = F64(unit) * min(2.0 / scale, F64(restored.patch.size).sqrt() / 45.0)
+  Html.join(
+    axes.map(axis => drawing.line(axis.moved_by(mended.corner), mended.frame(), weight))
+      + centers.map(center => drawing.pivot(center.moved_by(mended.corner), weight))
+  )
+}
+
+fn symmetry_view(room: Room, paints: Paints, scale: F64) -> Html {
+  frame = room.floor.frame
   Html.join([
-    drawing.tiles(tiles_at(restored, frame.points()), paints),
+    drawing.tiles(tiles_at(room, frame.points()), paints),
     drawing.veil(frame),
-    patch_view(restored, paints),
-    Html.join(landmarks.axes(restored.group, frame).map(axis => drawing.line(axis, frame, weight))),
-    Html.join(
-      landmarks.centers(restored.group, frame).map(center => drawing.pivot(center, weight))
-    ),
+    Html.join(room.parts.map(mended => patch_view(room, mended.patch(), paints))),
+    Html.join(room.parts.map(mended => landmarks_view(mended, scale))),
   ])
 }
 
-fn charted_view(restored: Restoration, paints: Paints) -> Html {
-  shown = restored.chart.frame().points().map(at => {
-    square: Square = match restored.chart.place_at(at) {
+fn charted_view(room: Room, paints: Paints) -> Html {
+  shown = room.chart.frame().points().map(at => {
+    square: Square = match room.chart.place_at(at) {
       :stone(color) => :kept(color)
       :hole => :no_votes
       :no_floor => :no_floor
@@ -143,9 +151,19 @@ fn sample(square: Square, paints: Paints) -> Html {
   ])
 }
 
-pub fn svg(restored: Restoration) -> Text {
-  paints = restored.chart.paints()
-  frame = restored.floor.frame
+// The page's title, and the line below it.
+fn heading(room: Room) -> (Text, Text) {
+  if room.chart.is_divided() {
+    return ("A floor in {wording.counted(room.parts.size, "part", "parts")}", report.totals(room))
+  }
+
+  only = room.parts[0]
+  (naming.name(only.restored.group), report.highlights(only).join(" · "))
+}
+
+pub fn svg(room: Room) -> Text {
+  paints = room.chart.paints()
+  frame = room.floor.frame
 
   // The two large panels go side by side, unless the floor is long and low.
   is_stacked = frame.width > 2 * frame.height
@@ -167,24 +185,26 @@ pub fn svg(restored: Restoration) -> Text {
 
   page_height = footer.y + footer.height + gutter
 
+  patches = room.parts.flat_map(mended => mended.patch())
   panels = [
-    panel("Mended", first, frame, mended_view(restored, paints)),
-    panel("Symmetries", second, frame, symmetry_view(restored, paints, scale)),
-    panel("As charted", footer, restored.chart.frame(), charted_view(restored, paints)),
+    panel("Mended", first, frame, mended_view(room, paints)),
+    panel("Symmetries", second, frame, symmetry_view(room, paints, scale)),
+    panel("As charted", footer, room.chart.frame(), charted_view(room, paints)),
     panel(
       "Generating patch",
       Area { ..footer, x: footer.x + footer.width + gutter },
-      grid.frame_around(restored.patch),
-      patch_view(restored, paints),
+      grid.frame_around(patches),
+      patch_view(room, patches, paints),
     ),
     key(second_column, footer.y),
   ]
 
+  (title, headline) = heading(room)
   page: Html = """
     <svg xmlns="http://www.w3.org/2000/svg" width="{page_width}" height="{page_height}" viewBox="0 0 {page_width} {page_height}">
     {style}<rect class="paper" width="100%" height="100%"/>
-    <text class="title" x="{gutter}" y="52">{naming.name(restored.group)}</text>
-    <text x="{gutter}" y="78">{report.headline(restored)}</text>
+    <text class="title" x="{gutter}" y="52">{title}</text>
+    <text x="{gutter}" y="78">{headline}</text>
     {Html.join(panels)}</svg>
 
     """

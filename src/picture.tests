@@ -5,7 +5,7 @@ import ./moves { Move, Turn }
 import ./samples
 
 fn svg_of(text: Str, margin: Size = 0) -> Text {
-  svg(restoration.restore(chart.parse(text), Limits { evidence: 6, mismatches: 1 }, margin))
+  svg(samples.room_of(chart.parse(text), Limits { evidence: 6, mismatches: 1 }, margin))
 }
 
 // The part of the page from a caption to the end of its panel.
@@ -135,7 +135,7 @@ fn expect_panel(page: Str, caption: Str, frame: Frame, layers: [List<Text>]) {
   expect marks == []
 }
 
-fn check_picture(restored: Restoration) {
+fn check_picture(restored: Room) {
   page = svg(restored)
   paints = restored.chart.paints()
   mended = restored.floor
@@ -147,12 +147,13 @@ fn check_picture(restored: Restoration) {
   rings = mended.frame.points().flat_map(at => ring_of(at, mended.at(at), paints))
   expect_panel(page, "Mended", mended.frame, [faces, dots, rings])
 
+  sources = restored.parts[0].restored.patch
   patch: List<List<Text>> = [
-    restored.patch.flat_map(at => face_of(at, mended.at(at).color(), paints)),
-    outline_of(restored.patch),
-    restored.patch.flat_map(at => ring_of(at, mended.at(at), paints)),
+    sources.flat_map(at => face_of(at, mended.at(at).color(), paints)),
+    outline_of(sources),
+    sources.flat_map(at => ring_of(at, mended.at(at), paints)),
   ]
-  expect_panel(page, "Generating patch", grid.frame_around(restored.patch), patch)
+  expect_panel(page, "Generating patch", grid.frame_around(sources), patch)
   expect_panel(page, "Symmetries", mended.frame, [faces] + patch)
 
   original = charted.points().flat_map(at => face_of(at, restored.chart.color_at(at), paints))
@@ -161,12 +162,12 @@ fn check_picture(restored: Restoration) {
 
 test "every panel has just the squares and marks of the floor" (seed: u32) {
   (charted, limits) = samples.damaged_floor(seed, longest_side: 10)
-  check_picture(restoration.restore(charted, limits, seed % 3))
+  check_picture(samples.room_of(charted, limits, seed % 3))
 }
 
 test "a tie rings both sides with no color in their corners, and its hole stays unknown" {
   charted = chart.parse("abxde\nabyde\nab?de\nab?de")
-  restored = restoration.restore(charted, Limits { evidence: 12, mismatches: 2 }, 0)
+  restored = samples.room_of(charted, Limits { evidence: 12, mismatches: 2 }, 0)
   expect marks_in(panel_of(svg(restored), "Mended")).filter(mark => mark.cut(' ').0 != "tiles") == [
     "mortar M40 40h20v20h-20z",
     "? 50 55",
@@ -241,8 +242,9 @@ fn landmarks_of(group: Group, frame: Frame) -> Set<Text> {
 test "the picture has every axis and center of the group, and no others" {
   (_, group) = each(samples.catalog())
   blank = samples.chart_of(Frame { width: 15, height: 14 }, _ => none)
-  unmended = restoration.restore(blank, Limits { evidence: 6, mismatches: 0 }, 0)
-  view = panel_of(svg(Restoration { ..unmended, group }), "Symmetries")
+  var unmended = samples.room_of(blank, Limits { evidence: 6, mismatches: 0 }, 0)
+  unmended.parts[0].restored.group = group
+  view = panel_of(svg(unmended), "Symmetries")
   expect landmarks_in(view).sorted() == landmarks_of(group, blank.frame()).keys().sorted()
 }
 

@@ -6,6 +6,7 @@ import ./landmarks { Slant }
 import ./moves { Move }
 import ./naming
 import ./restoration { Restoration }
+import ./room { MendedPart, Room }
 import ./wording { counted, squares }
 
 fn describe_step(step: Point) -> Text {
@@ -52,30 +53,42 @@ fn holes(restored: Restoration) -> Text {
   if tied + unvoted == 0 { line } else { "{line} ({tied} tied, {unvoted} with no votes)" }
 }
 
-fn disagreements(restored: Restoration) -> List<Text> {
+fn disagreements(mended: MendedPart) -> List<Text> {
   var lines = List<Text>()
-  for point in restored.chart.frame().points() {
-    :disputed(original, voted) = restored.floor.at(point) else continue
+  for own in mended.restored.chart.frame().points() {
+    :disputed(original, voted) = mended.restored.floor.at(own) else continue
     outcome = if voted is some(color) {
       "the vote is for {Char(color)}"
     } else {
       "the vote is tied"
     }
 
+    point = own.plus(mended.corner)
     lines.push("  Row {point.y + 1}, column {point.x + 1} is {Char(original)}, but {outcome}")
   }
 
   lines
 }
 
-// The main points, in one line.
-pub fn headline(restored: Restoration) -> Text {
+// The main points about a part.
+pub fn highlights(mended: MendedPart) -> List<Text> {
+  restored = mended.restored
   repeats = restored.group.lattice.repeats.map(step => "Repeats {describe_step(step)}")
-  disputed = counted(disagreements(restored).size, "square disagrees", "squares disagree")
-  (repeats + ["Patch of {squares(restored.patch.size)}", holes(restored), disputed]).join(" · ")
+  disputed = counted(disagreements(mended).size, "square disagrees", "squares disagree")
+  repeats + ["Patch of {squares(restored.patch.size)}", holes(restored), disputed]
 }
 
-pub fn summary(restored: Restoration) -> Text {
+// One line on all of the parts together.
+pub fn totals(room: Room) -> Text {
+  shown = room.chart.frame().points().map(point => room.floor.at(point))
+  filled = shown.count(square => square is :filled(_))
+  lost = counted(shown.count(square => square is :filled(_) | :tied | :no_votes), "hole", "holes")
+  disputed = shown.count(square => square is :disputed(..))
+  "In all: filled {filled} of {lost}, disagreeing squares: {disputed}"
+}
+
+// The lines on what was found in a part, and what that filled.
+fn findings(restored: Restoration) -> List<Text> {
   needed = squares(restored.limits.evidence)
   var lines: List<Text> = ["{naming.name(restored.group)} (a symmetry has to overlap {needed})"]
   for symmetry in restored.symmetries {
@@ -93,13 +106,34 @@ pub fn summary(restored: Restoration) -> Text {
 
   lines.push("Generating patch: {squares(restored.patch.size)}")
   lines.push(holes(restored))
-  charted = restored.chart.frame()
-  whole = restored.floor.frame
-  if whole != charted {
-    lines.push("Extended from {charted.width} x {charted.height} to {whole.width} x {whole.height}")
+  lines
+}
+
+// The line on the margin, if there is one.
+fn extension(room: Room) -> List<Text> {
+  charted = room.chart.frame()
+  whole = room.floor.frame
+  if whole == charted { return [] }
+  ["Extended from {charted.width} x {charted.height} to {whole.width} x {whole.height}"]
+}
+
+fn objections(mended: MendedPart) -> List<Text> {
+  disputed = disagreements(mended)
+  allowed = mended.restored.limits.mismatches
+  ["Disagreeing squares: {disputed.size} (up to {allowed} allowed)"] + disputed
+}
+
+pub fn summary(room: Room) -> Text {
+  if not room.chart.is_divided() {
+    only = room.parts[0]
+    return (findings(only.restored) + extension(room) + objections(only)).join("\n")
   }
 
-  disputed = disagreements(restored)
-  lines.push("Disagreeing squares: {disputed.size} (up to {restored.limits.mismatches} allowed)")
-  (lines + disputed).join("\n")
+  var lines = List<Text>()
+  for mended in room.parts {
+    lines.push("Part {mended.name}")
+    lines += findings(mended.restored) + objections(mended)
+  }
+
+  (lines + extension(room) + [totals(room)]).join("\n")
 }

@@ -1,8 +1,9 @@
 import ./chart
 import ./evidence { Evidence, Limits }
+import ./samples
 
 fn summary_of(text: Str, evidence: Evidence, mismatches: Size) -> Text {
-  summary(restoration.restore(chart.parse(text), Limits { evidence, mismatches }, 2))
+  summary(samples.room_of(chart.parse(text), Limits { evidence, mismatches }, 2))
 }
 
 test "lists each symmetry with its grounds" {
@@ -55,4 +56,49 @@ test "a repeat that gave way is listed, as the shorter one's evidence rests on i
 test "a count of a thousand or more is in plain digits" {
   expect summary_of("abc".repeat(4) + "?".repeat(1200), 6, 0).lines()[3]
     == "Filled 1200 of 1200 holes"
+}
+
+test "each part has its report, with the whole chart's rows and columns, and then come the totals" {
+  text = """
+    ............k?
+    abcabcabcab?m?
+    ..defdefdxfdef
+    edge: rows 3-3, columns 1-14
+    post: rows 1-2, columns 13-14
+    """
+  expect summary_of(text, 6, 1) == """
+    Part edge
+    Border, p1 (a symmetry has to overlap 6 squares)
+      Repeat, 3 right: overlaps 9 squares
+    Generating patch: 3 squares
+    Filled 0 of 0 holes
+    Disagreeing squares: 1 (up to 1 allowed)
+      Row 3, column 10 is x, but the vote is for e
+    Part post
+    No symmetry found (a symmetry has to overlap 6 squares)
+      Try a lower --evidence, or a higher --mismatches
+    Generating patch: 4 squares
+    Filled 0 of 2 holes (0 tied, 2 with no votes)
+    Disagreeing squares: 0 (up to 1 allowed)
+    Part rest
+    Border, p1 (a symmetry has to overlap 6 squares)
+      Repeat, 3 right: overlaps 8 squares
+    Generating patch: 3 squares
+    Filled 1 of 1 hole
+    Disagreeing squares: 0 (up to 1 allowed)
+    Extended from 14 x 3 to 18 x 3
+    In all: filled 1 of 3 holes, disagreeing squares: 1
+    """
+}
+
+test "with dots and no part lines, the report has no headings" {
+  expect summary_of("............\n.abcabcaxcab", 6, 1) == """
+    Border, p1 (a symmetry has to overlap 6 squares)
+      Repeat, 3 right: overlaps 8 squares
+    Generating patch: 3 squares
+    Filled 0 of 0 holes
+    Extended from 12 x 2 to 14 x 2
+    Disagreeing squares: 1 (up to 1 allowed)
+      Row 2, column 9 is x, but the vote is for b
+    """
 }

@@ -47,6 +47,9 @@ fn mend_part(plan: Plan, number: Size, wishes: Wishes, margin: Size) -> MendedPa
 // Where the part lies on the whole floor, with as much margin as its votes reach.
 pub fn MendedPart.frame(self) -> Frame { @restored.floor.frame.moved_by(@corner) }
 
+// The generating patch, by its positions on the whole chart.
+pub fn MendedPart.patch(self) -> List<Point> { @restored.patch.map(at => at.plus(@corner)) }
+
 // What the part makes of one of its squares, given by its position on the whole chart.
 fn MendedPart.at(self, point: Point) -> Square {
   own = point.minus(@corner)

@@ -6,7 +6,8 @@ import ./grid { Frame, Point }
 import ./group { Group }
 import ./lattice { Lattice }
 import ./moves { Move, Turn }
-import ./room { Wishes }
+import ./plan
+import ./room { Room, Wishes }
 
 pub fn move_of(turn: Turn, x: Int, y: Int) -> Move { Move { turn, shift: Point { x, y } } }
 
@@ -75,6 +76,11 @@ pub fn chart_of(frame: Frame, color_at: fn(Point) -> Color?) -> Chart {
   }))
 
   Chart { width: frame.width, rows }
+}
+
+pub fn room_of(charted: Chart, limits: Limits, margin: Size) -> Room {
+  wishes = Wishes { evidence: limits.evidence, mismatches: limits.mismatches }
+  room.mend(plan.divide(charted), wishes, margin)
 }
 
 fn random_square(frame: Frame, edit rng: random.Rng) -> Point {
