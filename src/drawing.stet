@@ -126,9 +126,42 @@ fn ends_of(axis: Axis, frame: Frame) -> (Point, Point) {
   (start.plus(along.times(low)), start.plus(along.times(high)))
 }
 
-// Draws a mirror as a solid line, `weight` wide, and a sliding reflection as a dashed one.
-pub fn line(axis: Axis, frame: Frame, weight: F64) -> Html {
+fn square_under(at: Point) -> Point { Point { x: at.x.floor_div(unit), y: at.y.floor_div(unit) } }
+
+// The stretches of an axis that have chosen squares on both sides. It can only pass from one square
+// to another at a corner or the middle of a side, so it's followed half a square at a time.
+fn stretches(axis: Axis, frame: Frame, is_chosen: fn(Point) -> Bool) -> List<(Point, Point)> {
   (first, last) = ends_of(axis, frame)
+  step = axis.slant.along.times(unit / 2)
+  var found = List<(Point, Point)>()
+  for done in 0..last.minus(first).dot(step) / step.length_squared() {
+    from = first.plus(step.times(done))
+    middle = from.plus(axis.slant.along.times(unit / 4))
+    if not [1, -1].all(
+      side => is_chosen(square_under(middle.plus(axis.slant.across.times(side))))
+    ) {
+      continue
+    }
+
+    if found.last() is some((_, end)) and end == from {
+      found[found.size - 1].1 = from.plus(step)
+    } else {
+      found.push((from, from.plus(step)))
+    }
+  }
+
+  found
+}
+
+// Draws an axis where it crosses the chosen squares of a frame.
+pub fn line(axis: Axis, frame: Frame, weight: F64, is_chosen: fn(Point) -> Bool) -> Html {
+  Html.join(
+    stretches(axis, frame, is_chosen).map(((first, last)) => stroke(axis, first, last, weight))
+  )
+}
+
+// Draws a mirror as a solid line, `weight` wide, and a sliding reflection as a dashed one.
+fn stroke(axis: Axis, first: Point, last: Point, weight: F64) -> Html {
   shape = "M{first.x} {first.y}L{last.x} {last.y}"
   if axis.is_mirror {
     return "<path class='mirror' stroke-width='{weight.to_fixed(2)}' d='{shape}'/>\n"

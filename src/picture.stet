@@ -75,17 +75,24 @@ fn patch_view(room: Room, patch: [Point], paints: Paints) -> Html {
   ])
 }
 
-// A part's axes and centers. `scale` is the pixels for each square.
+// A part's axes and centers, where they lie on the part. `scale` is the pixels for each square.
 fn landmarks_view(mended: MendedPart, scale: F64) -> Html {
   restored = mended.restored
   axes = landmarks.axes(restored.group, restored.floor.frame)
   centers = landmarks.centers(restored.group, restored.floor.frame)
+    .filter(center => landmarks.is_on_floor(center.doubled, restored.chart))
 
   // Lines are 2 pixels wide, or thinner where a small patch crowds them together.
   weight = F64(unit) * min(2.0 / scale, F64(restored.patch.size).sqrt() / 45.0)
   Html.join(
-    axes.map(axis => drawing.line(axis.moved_by(mended.corner), mended.frame(), weight))
-      + centers.map(center => drawing.pivot(center.moved_by(mended.corner), weight))
+    axes.map(
+      axis => drawing.line(
+        axis.moved_by(mended.corner),
+        mended.frame(),
+        weight,
+        at => mended.has(at),
+      )
+    ) + centers.map(center => drawing.pivot(center.moved_by(mended.corner), weight))
   )
 }
 
@@ -127,8 +134,8 @@ fn key(left: Int, top: Int) -> Html {
     (sample(:disputed('a', 'b'), paints), "Disagrees; corner shows the vote"),
     (drawing.chart_edge(one), "Edge of the chart"),
     (drawing.patch_outline([grid.origin]), "Generating patch"),
-    (drawing.line(mirror, one, 2.0), "Mirror"),
-    (drawing.line(Axis { ..mirror, is_mirror: false }, one, 2.0), "Sliding reflection"),
+    (drawing.line(mirror, one, 2.0, _ => true), "Mirror"),
+    (drawing.line(Axis { ..mirror, is_mirror: false }, one, 2.0, _ => true), "Sliding reflection"),
     (drawing.pivot(Center { doubled: grid.origin, is_quarter: true }, 2.0), "Quarter turn"),
     (drawing.pivot(Center { doubled: grid.origin, is_quarter: false }, 2.0), "Half turn"),
   ]

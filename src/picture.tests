@@ -1,7 +1,9 @@
 import ./chart { Chart, Color }
 import ./evidence { Limits }
+import ./floor { Floor }
 import ./group { Group }
 import ./moves { Move, Turn }
+import ./plan
 import ./samples
 
 fn svg_of(text: Str, margin: Size = 0) -> Text {
@@ -61,9 +63,9 @@ test "the axes and centers are drawn where they lie" {
 test "a diagonal axis stops at the edges of the floor" {
   frame = Frame { left: -1, top: 0, width: 4, height: 2 }
   falling = Axis { slant: :falling, offset: 1, is_mirror: true }
-  expect drawing.line(falling, frame, 1.0).text().contains("d='M10 0L50 40'")
+  expect drawing.line(falling, frame, 1.0, _ => true).text().contains("d='M10 0L50 40'")
   rising = Axis { slant: :rising, offset: -2, is_mirror: false }
-  expect drawing.line(rising, frame, 1.0).text().contains("d='M-20 20L0 0'")
+  expect drawing.line(rising, frame, 1.0, _ => true).text().contains("d='M-20 20L0 0'")
 }
 
 test "the patch is shown by itself" {
@@ -252,4 +254,62 @@ test "a place with no floor is blank" {
   page = svg_of("a = #0000aa\naaaa.aa?aa")
   expect painted(panel_of(page, "Mended"), "#0000aa").map(at => at.0) == [0, 1, 2, 3, 5, 6, 7, 8, 9]
   expect not panel_of(page, each("Mended", "Symmetries", "As charted")).contains("M80 0h20v20")
+}
+
+test "an axis breaks off at a pillar, and no center is drawn there" {
+  view = panel_of(svg_of("abcba\nd?fed\ngh.hg\ndefed\nabcba"), "Symmetries")
+  expect view.count("class='mirror'") == 4 and view.count("-turn'") == 0
+  for shape in ["M50 0L50 40", "M50 60L50 100", "M0 50L40 50", "M60 50L100 50"] {
+    expect view.contains("d='{shape}'")
+  }
+}
+
+// A spot every quarter of a square along each axis that's drawn, and one at each center.
+fn spots_in(view: Str) -> List<(Text, Point)> {
+  var spots = List<(Text, Point)>()
+  for element in view.split('<') {
+    class = attribute(element, "class")
+    if class is "mirror" | "glide" {
+      ends = attribute(element, "d").trim_prefix("M").split('L').map(end => point_in(end))
+      whole = ends[1].minus(ends[0])
+      step = Point { x: whole.x.sign(), y: whole.y.sign() }
+      for far in 5..max(whole.x.abs(), whole.y.abs()) by 10 {
+        spots.push(("{class} {step.x} {step.y}", ends[0].plus(step.times(far))))
+      }
+    } else if class.ends_with("-turn") {
+      spots.push(
+        (class, point_in(attribute(element, "transform").cut(')').0.trim_prefix("translate(")))
+      )
+    }
+  }
+
+  spots
+}
+
+// The model draws a part's group on a whole rectangle, as checked above, and then leaves out what
+// touches anything else.
+test "each part has its own axes and centers, wherever it lies all round them" (seed: u32) {
+  (text, wishes) = samples.divided_floor(seed)
+  divided = plan.divide(chart.parse(text))
+  mended = room.mend(divided, wishes, seed % 3)
+
+  var expected = List<(Text, Point)>()
+  for number, each in mended.parts {
+    frame = each.restored.chart.frame()
+    var whole = samples.room_of(samples.chart_of(frame, _ => none), each.restored.limits, 0)
+    whole.parts[0].restored.group = each.restored.group
+    whole.parts[0].restored.floor = Floor(each.restored.floor.frame, _ => :no_votes)
+    for (kind, own) in spots_in(panel_of(svg(whole), "Symmetries")) {
+      spot = own.plus(each.corner.times(20))
+      around = Frame { left: spot.x - 1, top: spot.y - 1, width: 2, height: 2 }.points()
+      if around.all(
+        at => divided.owner_at(Point { x: at.x.floor_div(20), y: at.y.floor_div(20) }) == number
+      ) {
+        expected.push((kind, spot))
+      }
+    }
+  }
+
+  drawn = spots_in(panel_of(svg(mended), "Symmetries"))
+  expect drawn.size == expected.size and Set.of(drawn) == Set.of(expected)
 }

@@ -47,6 +47,12 @@ fn mend_part(plan: Plan, number: Size, wishes: Wishes, margin: Size) -> MendedPa
 // Where the part lies on the whole floor, with as much margin as its votes reach.
 pub fn MendedPart.frame(self) -> Frame { @restored.floor.frame.moved_by(@corner) }
 
+// Whether a square of the whole floor belongs to this part.
+pub fn MendedPart.has(self, point: Point) -> Bool {
+  own = point.minus(@corner)
+  @restored.floor.frame.has(own) and @restored.chart.has_floor_at(own)
+}
+
 // The generating patch, by its positions on the whole chart.
 pub fn MendedPart.patch(self) -> List<Point> { @restored.patch.map(at => at.plus(@corner)) }
 
