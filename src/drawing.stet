@@ -102,6 +102,21 @@ pub fn patch_outline(patch: [Point]) -> Html {
   "<path class='halo' d='{shape}'/><path class='patch' d='{shape}'/>\n"
 }
 
+// Draws each side of a square that has one part within it, and another or none beyond.
+pub fn borders(frame: Frame, owner_at: fn(Point) -> Size?) -> Html {
+  var shape = ""
+  for point in Frame { ..frame, width: frame.width + 1, height: frame.height + 1 }.points() {
+    owners = [point, Point { ..point, y: point.y - 1 }, Point { ..point, x: point.x - 1 }].map(
+      at => if frame.has(at) { owner_at(at) } else { none }
+    )
+    Point { x, y } = point.times(unit)
+    if owners[0] != owners[1] { shape.add("M{x} {y}h{unit}") }
+    if owners[0] != owners[2] { shape.add("M{x} {y}v{unit}") }
+  }
+
+  "<path class='halo' d='{shape}'/><path class='border' d='{shape}'/>\n"
+}
+
 fn undoubled(doubled: Point) -> Point { doubled.times(unit / 2).plus(middle_of(grid.origin)) }
 
 // Where an axis enters and leaves a frame.

@@ -4,6 +4,7 @@ import markup
 import ./drawing { Paints, Tile, unit }
 import ./floor { Square }
 import ./grid { Frame, Point }
+import ./labels { Side, View }
 import ./landmarks { Axis, Center }
 import ./naming
 import ./palette
@@ -12,6 +13,7 @@ import ./room { MendedPart, Room }
 import ./wording
 
 const style: Html = embed "style.html"
+const parts_style: Html = embed "parts_style.html"
 
 // These are in pixels.
 const page_width = 1200
@@ -55,12 +57,18 @@ fn tiles_at(room: Room, points: [Point]) -> List<Tile> {
   points.map(at => Tile { at, square: room.floor.at(at) })
 }
 
+fn borders(room: Room) -> Html {
+  if room.plan.chart.is_plain() { return "" }
+  drawing.borders(room.floor.frame, at => room.plan.owner_at(at))
+}
+
 fn mended_view(room: Room, paints: Paints) -> Html {
-  charted = room.chart.frame()
+  charted = room.plan.chart.frame()
   inside = tiles_at(room, charted.points())
   Html.join([
     drawing.tiles(tiles_at(room, room.floor.frame.points()), paints),
     drawing.dots(inside, paints),
+    borders(room),
     if room.floor.frame == charted { "" } else { drawing.chart_edge(charted) },
     drawing.rings(inside, paints),
   ])
@@ -101,14 +109,15 @@ fn symmetry_view(room: Room, paints: Paints, scale: F64) -> Html {
   Html.join([
     drawing.tiles(tiles_at(room, frame.points()), paints),
     drawing.veil(frame),
+    borders(room),
     Html.join(room.parts.map(mended => patch_view(room, mended.patch(), paints))),
     Html.join(room.parts.map(mended => landmarks_view(mended, scale))),
   ])
 }
 
 fn charted_view(room: Room, paints: Paints) -> Html {
-  shown = room.chart.frame().points().map(at => {
-    square: Square = match room.chart.place_at(at) {
+  shown = room.plan.chart.frame().points().map(at => {
+    square: Square = match room.plan.chart.place_at(at) {
       :stone(color) => :kept(color)
       :hole => :no_votes
       :no_floor => :no_floor
@@ -121,14 +130,14 @@ fn charted_view(room: Room, paints: Paints) -> Html {
 }
 
 // The key draws its samples with the same functions as the floor does.
-fn key(left: Int, top: Int) -> Html {
+fn key(left: Int, top: Int, has_borders: Bool) -> Html {
   paints: Paints = Map.of_pairs([
     ('a', palette.default_paint('a', Set())),
     ('b', palette.default_paint('b', Set())),
   ])
   one = Frame { width: 1, height: 1 }
   mirror = Axis { slant: :horizontal, offset: 0, is_mirror: true }
-  entries: List<(Html, Str)> = [
+  var entries: List<(Html, Str)> = [
     (sample(:filled('b'), paints), "Filled by vote"),
     (sample(:no_votes, paints), "Unknown: no votes, or a tie"),
     (sample(:disputed('a', 'b'), paints), "Disagrees; corner shows the vote"),
@@ -139,6 +148,10 @@ fn key(left: Int, top: Int) -> Html {
     (drawing.pivot(Center { doubled: grid.origin, is_quarter: true }, 2.0), "Quarter turn"),
     (drawing.pivot(Center { doubled: grid.origin, is_quarter: false }, 2.0), "Half turn"),
   ]
+
+  if has_borders {
+    entries.push((drawing.borders(one, _ => 0), "Edge of a part"))
+  }
 
   var parts: List<Html> = ["<text class='caption' x='{left}' y='{top - 10}'>Key</text>\n"]
   for at, (symbol, meaning) in entries {
@@ -160,7 +173,7 @@ fn sample(square: Square, paints: Paints) -> Html {
 
 // The page's title, and the line below it.
 fn heading(room: Room) -> (Text, Text) {
-  if room.chart.is_divided() {
+  if room.plan.chart.is_divided() {
     return ("A floor in {wording.counted(room.parts.size, "part", "parts")}", report.totals(room))
   }
 
@@ -169,23 +182,39 @@ fn heading(room: Room) -> (Text, Text) {
 }
 
 pub fn svg(room: Room) -> Text {
-  paints = room.chart.paints()
+  paints = room.plan.chart.paints()
   frame = room.floor.frame
+  is_plain = room.plan.chart.is_plain()
+  is_divided = room.plan.chart.is_divided()
 
   // The two large panels go side by side, unless the floor is long and low.
   is_stacked = frame.width > 2 * frame.height
-  width = if is_stacked { page_width - 2 * gutter } else { column_width }
+  names_width = if is_divided { labels.width(room) } else { 0 }
+  width = if is_stacked { page_width - 2 * gutter } else { column_width - names_width / 2 }
   scale = scale_to_fit(frame, width, tallest_panel)
   first = Area { x: gutter, y: header_height, width, height: pixels(frame.height, scale) }
-  second = if is_stacked {
-    Area { ..first, y: first.below() }
+  side: Side = if is_stacked { :below } else { :right }
+  named = if is_divided {
+    Area { ..first, height: labels.height(room, side, first.height) }
   } else {
-    Area { ..first, x: second_column }
+    first
+  }
+
+  second = if is_stacked {
+    Area { ..first, y: named.below() }
+  } else {
+    Area { ..first, x: page_width - gutter - width }
+  }
+
+  view = View {
+    corner: Point { x: first.x, y: first.y },
+    size: Point { x: pixels(frame.width, scale), y: first.height },
+    scale,
   }
 
   footer = Area {
     x: gutter,
-    y: second.below(),
+    y: max(named.below(), second.below()),
     width: (column_width - gutter) / 2,
     height: footer_height,
   }
@@ -195,21 +224,23 @@ pub fn svg(room: Room) -> Text {
   patches = room.parts.flat_map(mended => mended.patch())
   panels = [
     panel("Mended", first, frame, mended_view(room, paints)),
+    if is_divided { labels.draw(room, view, side) } else { "" },
     panel("Symmetries", second, frame, symmetry_view(room, paints, scale)),
-    panel("As charted", footer, room.chart.frame(), charted_view(room, paints)),
+    panel("As charted", footer, room.plan.chart.frame(), charted_view(room, paints)),
     panel(
       "Generating patch",
       Area { ..footer, x: footer.x + footer.width + gutter },
       grid.frame_around(patches),
       patch_view(room, patches, paints),
     ),
-    key(second_column, footer.y),
+    key(second_column, footer.y, not is_plain),
   ]
 
   (title, headline) = heading(room)
+  styles = Html.join([style, if is_plain { "" } else { parts_style }])
   page: Html = """
     <svg xmlns="http://www.w3.org/2000/svg" width="{page_width}" height="{page_height}" viewBox="0 0 {page_width} {page_height}">
-    {style}<rect class="paper" width="100%" height="100%"/>
+    {styles}<rect class="paper" width="100%" height="100%"/>
     <text class="title" x="{gutter}" y="52">{title}</text>
     <text x="{gutter}" y="78">{headline}</text>
     {Html.join(panels)}</svg>

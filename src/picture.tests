@@ -87,7 +87,7 @@ fn marks_in(view: Str) -> List<Text> {
     shapes = attribute(element, "d").split('M').list()[1..].map(shape => "M{shape}")
     match class {
       "tiles" | "voted" => shapes.map(shape => "{class} {shape} {fill}")
-      "mortar" | "patch" => shapes.map(shape => "{class} {shape}")
+      "mortar" | "patch" | "border" => shapes.map(shape => "{class} {shape}")
       "unknown" => [
         "{element.cut('>').1 else ""} {attribute(element, "x")} {attribute(element, "y")}",
       ]
@@ -139,12 +139,12 @@ fn expect_panel(page: Str, caption: Str, frame: Frame, layers: [List<Text>]) {
 
 fn check_picture(restored: Room) {
   page = svg(restored)
-  paints = restored.chart.paints()
+  paints = restored.plan.chart.paints()
   mended = restored.floor
-  charted = restored.chart.frame()
+  charted = restored.plan.chart.frame()
   faces = mended.frame.points().flat_map(at => face_of(at, mended.at(at).color(), paints))
   dots = charted.points()
-    .filter(at => restored.chart.color_at(at) is none and mended.at(at).color() is not none)
+    .filter(at => restored.plan.chart.color_at(at) is none and mended.at(at).color() is not none)
     .map(at => "filled {20 * at.x + 10} {20 * at.y + 10}")
   rings = mended.frame.points().flat_map(at => ring_of(at, mended.at(at), paints))
   expect_panel(page, "Mended", mended.frame, [faces, dots, rings])
@@ -158,7 +158,7 @@ fn check_picture(restored: Room) {
   expect_panel(page, "Generating patch", grid.frame_around(sources), patch)
   expect_panel(page, "Symmetries", mended.frame, [faces] + patch)
 
-  original = charted.points().flat_map(at => face_of(at, restored.chart.color_at(at), paints))
+  original = charted.points().flat_map(at => face_of(at, restored.plan.chart.color_at(at), paints))
   expect_panel(page, "As charted", charted, [original])
 }
 
@@ -289,9 +289,7 @@ fn spots_in(view: Str) -> List<(Text, Point)> {
 // The model draws a part's group on a whole rectangle, as checked above, and then leaves out what
 // touches anything else.
 test "each part has its own axes and centers, wherever it lies all round them" (seed: u32) {
-  (text, wishes) = samples.divided_floor(seed)
-  divided = plan.divide(chart.parse(text))
-  mended = room.mend(divided, wishes, seed % 3)
+  mended = divided_room(seed)
 
   var expected = List<(Text, Point)>()
   for number, each in mended.parts {
@@ -303,7 +301,7 @@ test "each part has its own axes and centers, wherever it lies all round them" (
       spot = own.plus(each.corner.times(20))
       around = Frame { left: spot.x - 1, top: spot.y - 1, width: 2, height: 2 }.points()
       if around.all(
-        at => divided.owner_at(Point { x: at.x.floor_div(20), y: at.y.floor_div(20) }) == number
+        at => mended.plan.owner_at(Point { x: at.x.floor_div(20), y: at.y.floor_div(20) }) == number
       ) {
         expected.push((kind, spot))
       }
@@ -312,4 +310,84 @@ test "each part has its own axes and centers, wherever it lies all round them" (
 
   drawn = spots_in(panel_of(svg(mended), "Symmetries"))
   expect drawn.size == expected.size and Set.of(drawn) == Set.of(expected)
+}
+
+fn divided_room(seed: u32) -> Room {
+  (text, wishes) = samples.divided_floor(seed)
+  room.mend(plan.divide(chart.parse(text)), wishes, seed % 3)
+}
+
+fn squares_of(mended: Room, number: Size) -> List<Point> {
+  mended.floor.frame.points().filter(at => mended.plan.owner_at(at) == number)
+}
+
+test "a divided floor is drawn whole, with each part outlined and its dots blank" (seed: u32) {
+  mended = divided_room(seed)
+  page = svg(mended)
+  charted = mended.plan.chart
+  paints = charted.paints()
+  shown = mended.floor.frame.points().filter(at => charted.has_floor_at(at))
+  faces = shown.flat_map(at => face_of(at, mended.floor.at(at).color(), paints))
+  dots = shown
+    .filter(at => charted.place_at(at) is :hole and mended.floor.at(at).color() is not none)
+    .map(at => "filled {20 * at.x + 10} {20 * at.y + 10}")
+  rings = shown.flat_map(at => ring_of(at, mended.floor.at(at), paints))
+
+  var sides = Set<Text>()
+  for number in 0..mended.parts.size {
+    sides.extend(
+      outline_of(squares_of(mended, number)).map(side => side.replace("patch", "border"))
+    )
+  }
+
+  if charted.is_plain() { sides = Set() }
+  expect_panel(page, "Mended", mended.floor.frame, [faces, dots, sides.keys(), rings])
+
+  original = charted.squares().flat_map(at => face_of(at, charted.color_at(at), paints))
+  expect_panel(page, "As charted", charted.frame(), [original])
+}
+
+fn number_in(element: Str, name: Str) -> Int {
+  attribute(element, name).to_int() else panic("no number")
+}
+
+test "each part is named, clear of the floor and the other names, by a line that leads to it" (
+  seed: u32,
+) {
+  mended = divided_room(seed)
+  page = svg(mended)
+  beside = page.cut_text(">Symmetries</text>").0.split('<').list()
+  names = beside.filter(element => attribute(element, "class") == "name")
+  leaders = beside.filter(element => attribute(element, "class") == "leader")
+  if not mended.plan.chart.is_divided() {
+    expect names.is_empty() and leaders.is_empty()
+    return
+  }
+
+  expect names.size == mended.parts.size and leaders.size == names.size
+  view = panel_of(page, "Mended")
+  shown = Frame {
+    left: number_in(view, "x"),
+    top: number_in(view, "y"),
+    width: number_in(view, "width"),
+    height: number_in(view, "height"),
+  }
+
+  frame = mended.floor.frame
+  var named = Set<Size>(), places = List<Point>()
+  for at, name in names {
+    ends = attribute(leaders[at], "d").trim_prefix("M").split('L').map(end => point_in(end))
+    square = Point {
+      x: frame.left + (ends[0].x - shown.left) * frame.width / shown.width,
+      y: frame.top + (ends[0].y - shown.top) * frame.height / shown.height,
+    }
+
+    number = mended.plan.owner_at(square) else panic("the line leads to no part")
+    expect name.ends_with(">{mended.parts[number].name}") and named.add(number)
+
+    place = Point { x: number_in(name, "x"), y: number_in(name, "y") }
+    expect place.minus(ends[1]).length_squared() <= 15 * 15 and not shown.has(place)
+    expect places.all(other => (other.x - place.x).abs() >= 60 or (other.y - place.y).abs() >= 20)
+    places.push(place)
+  }
 }

@@ -80,7 +80,7 @@ pub fn highlights(mended: MendedPart) -> List<Text> {
 
 // One line on all of the parts together.
 pub fn totals(room: Room) -> Text {
-  shown = room.chart.frame().points().map(point => room.floor.at(point))
+  shown = room.plan.chart.frame().points().map(point => room.floor.at(point))
   filled = shown.count(square => square is :filled(_))
   lost = counted(shown.count(square => square is :filled(_) | :tied | :no_votes), "hole", "holes")
   disputed = shown.count(square => square is :disputed(..))
@@ -111,7 +111,7 @@ fn findings(restored: Restoration) -> List<Text> {
 
 // The line on the margin, if there is one.
 fn extension(room: Room) -> List<Text> {
-  charted = room.chart.frame()
+  charted = room.plan.chart.frame()
   whole = room.floor.frame
   if whole == charted { return [] }
   ["Extended from {charted.width} x {charted.height} to {whole.width} x {whole.height}"]
@@ -124,7 +124,7 @@ fn objections(mended: MendedPart) -> List<Text> {
 }
 
 pub fn summary(room: Room) -> Text {
-  if not room.chart.is_divided() {
+  if not room.plan.chart.is_divided() {
     only = room.parts[0]
     return (findings(only.restored) + extension(room) + objections(only)).join("\n")
   }

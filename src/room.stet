@@ -13,7 +13,7 @@ pub data Wishes { evidence: Evidence? = none, mismatches: Allowance? = none }
 // chart.
 pub data MendedPart { name: Text, corner: Point, restored: Restoration }
 
-pub data Room { chart: Chart, parts: List<MendedPart>, floor: Floor }
+pub data Room { plan: Plan, parts: List<MendedPart>, floor: Floor }
 
 fn limits_for(charted: Chart, wishes: Wishes) -> Limits {
   defaults = evidence.default_limits(charted.survivors())
@@ -70,5 +70,5 @@ pub fn mend(plan: Plan, wishes: Wishes, margin: Size) -> Room {
     if plan.owner_at(point) is some(number) { parts[number].at(point) } else { Square.no_floor }
   })
 
-  Room { chart: plan.chart, parts, floor: whole }
+  Room { plan, parts, floor: whole }
 }

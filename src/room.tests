@@ -58,7 +58,7 @@ test "divided floors match a slow model" (seed: u32) {
   (text, wishes) = samples.divided_floor(seed)
   margin = seed % 4
   room = room_of(text, wishes, margin)
-  charted = room.chart
+  charted = room.plan.chart
   around = Frame {
     left: -margin,
     top: -margin,
@@ -100,7 +100,7 @@ test "divided floors match a slow model" (seed: u32) {
 test "changing colors in one part never changes how another is mended" (seed: u32) {
   (text, wishes) = samples.divided_floor(seed)
   before = room_of(text, wishes, 2)
-  var rng = random.new(seed), changed = copy before.chart
+  var rng = random.new(seed), changed = copy before.plan.chart
   name = before.parts[rng.below(before.parts.size)].name
   for at in changed.squares() {
     if model_name(changed, at) == name and rng.below(2) == 0 {
