@@ -7,11 +7,22 @@ import ./landmarks
 // The seed's position is kept in hundredths of half a square.
 const fineness = 100
 
-// The doubled position of the chart's middle or, if there's no floor there, of the nearest square.
+// The doubled position of the chart's middle or, if it isn't all floor, of the middle of the
+// largest square block that is. That leaves a patch the most room to be in one piece.
 fn middle_of(chart: Chart, squares: [Point]) -> Point {
   middle = Point { x: chart.width - 1, y: chart.rows.size - 1 }
-  if landmarks.is_on_floor(middle, chart) { return middle }
-  squares.map(at => at.times(2)).min_by(at => at.minus(middle).length_squared()) else middle
+  if squares.size == chart.width * chart.rows.size { return middle }
+
+  // `sides[y + 1][x + 1]` is for the largest block whose bottom right square is at (x, y).
+  var sides = List.filled(chart.rows.size + 1, List.filled(chart.width + 1, 0))
+  blocks = squares.map(at => {
+    side = 1 + min(sides[at.y][at.x], min(sides[at.y][at.x + 1], sides[at.y + 1][at.x]))
+    sides[at.y + 1][at.x + 1] = side
+    (side, Point { x: 2 * at.x - side + 1, y: 2 * at.y - side + 1 })
+  })
+
+  largest = blocks.min_by(((side, at)) => (-side, at.minus(middle).length_squared()))
+  largest.map(((_, at)) => at) else middle
 }
 
 // The patch grows from just beside a central point of rotation, which gives it the familiar shapes:

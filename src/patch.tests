@@ -41,3 +41,11 @@ test "the patch keeps to one piece of floor, if that has every family" {
   strips = "????????\n".repeat(2) + "........\n".repeat(5) + "????????\n".repeat(2)
   expect shape_of(group_of([(3, 0), (0, 7)]), strips) == "###/###/"
 }
+
+test "a panel in the middle doesn't break up the patch round it" {
+  ring = "??????????????????\n".repeat(6)
+  text = ring + "??????......??????\n".repeat(6) + ring
+  mirrors = [move_of(:flip_vertical, 5, 0), move_of(:flip_falling, 0, 0)]
+  expect shape_of(group_of([(6, 0), (0, 6)], mirrors), text) == "###/.##/..#/"
+  expect shape_of(group_of([(5, 0), (0, 4)]), text) == "#####/".repeat(4)
+}
