@@ -87,6 +87,19 @@ pub fn chart_edge(frame: Frame) -> Html {
 // Washes out a frame, so that what is drawn over it stands out.
 pub fn veil(frame: Frame) -> Html { "<path class='veil' d='{boundary(frame)}'/>\n" }
 
+// Shows where these squares lie in a frame. They come in reading order, so each run is one shape.
+pub fn locator(frame: Frame, squares: [Point]) -> Html {
+  var shape = "", first = 0
+  for at, point in squares {
+    if squares.get(at + 1) == Point { ..point, x: point.x + 1 } { continue }
+
+    shape.add(boundary(grid.frame_around(squares[first..at + 1])))
+    first = at + 1
+  }
+
+  "<path class='elsewhere' d='{boundary(frame)}'/><path class='here' d='{shape}'/>\n"
+}
+
 // Draws round the patch, along each side of a square that has no neighbor in it.
 pub fn patch_outline(patch: [Point]) -> Html {
   inside = Set.of(patch)

@@ -59,6 +59,9 @@ pub fn Group.new(lattice: Lattice) -> Group {
 
 pub fn Group.has_turn(self, turn: Turn) -> Bool { @moves.any(move => move.turn == turn) }
 
+// Whether it leaves every square by itself.
+pub fn Group.is_trivial(self) -> Bool { @lattice.repeats.is_empty() and @moves.size == 1 }
+
 pub fn Group.has(self, other: Move) -> Bool {
   @moves.any(move => move.turn == other.turn and @lattice.has(move.shift.minus(other.shift)))
 }

@@ -63,8 +63,8 @@ fn to_pixels(squares: F64, scale: F64) -> Int {
 
 // The middle of the part's square that's nearest to a place on the panel.
 fn nearest(room: Room, mended: MendedPart, view: View, to: Point) -> Point {
-  shift = mended.corner.minus(Point { x: room.floor.frame.left, y: room.floor.frame.top })
-  middles = mended.restored.chart.squares().map(own => own.plus(shift)).map(at => {
+  first = Point { x: room.floor.frame.left, y: room.floor.frame.top }
+  middles = mended.squares().map(at => at.minus(first)).map(at => {
     Point { x: to_pixels(F64(at.x) + 0.5, view.scale), y: to_pixels(F64(at.y) + 0.5, view.scale) }
   })
 

@@ -1,5 +1,8 @@
 <style>
 .border { fill: none; vector-effect: non-scaling-stroke; stroke: #7a1fd1; stroke-width: 2; stroke-linecap: square }
+.elsewhere { fill: #e4e0d7 }
+.here { fill: #9a5fd6; stroke: #9a5fd6; stroke-width: .5; vector-effect: non-scaling-stroke }
+.rule { stroke: #cfccc6 }
 .leader { stroke: #211e1a; stroke-width: 1; fill: #211e1a }
 .name { font-size: 15px; font-weight: bold; fill: #5a179c; stroke: #fbf8f1; stroke-width: 4; paint-order: stroke }
 </style>

@@ -1,5 +1,5 @@
 // Lays out the SVG page: the mended floor and its symmetries, and below them the chart, the
-// generating patch and a key.
+// generating patch and a key. A divided floor has a card for each part, which holds its patch.
 import markup
 import ./drawing { Paints, Tile, unit }
 import ./floor { Square }
@@ -25,6 +25,10 @@ const caption_height = 28
 const tallest_panel = 720
 const largest_square = 44
 const footer_height = 220
+const cards_in_row = 3
+const card_width = (page_width - (cards_in_row + 1) * gutter) / cards_in_row
+const line_height = 20
+const thumbnail_height = 130
 
 // A place on the page, in pixels.
 data Area { x: Int, y: Int, width: Int, height: Int }
@@ -74,13 +78,22 @@ fn mended_view(room: Room, paints: Paints) -> Html {
   ])
 }
 
-fn patch_view(room: Room, patch: [Point], paints: Paints) -> Html {
-  shown = tiles_at(room, patch)
+fn patch_view(shown: [Tile], paints: Paints) -> Html {
   Html.join([
     drawing.tiles(shown, paints),
-    drawing.patch_outline(patch),
+    drawing.patch_outline(shown.map(tile => tile.at)),
     drawing.rings(shown, paints),
   ])
+}
+
+fn patch_panel(area: Area, shown: [Tile], paints: Paints) -> Html {
+  frame = grid.frame_around(shown.map(tile => tile.at))
+  panel("Generating patch", area, frame, patch_view(shown, paints))
+}
+
+// With no symmetry, a part's patch is all of it, which is shown only if the floor isn't divided.
+fn shows_patch(room: Room, mended: MendedPart) -> Bool {
+  not (room.plan.chart.is_divided() and mended.restored.group.is_trivial())
 }
 
 // A part's axes and centers, where they lie on the part. `scale` is the pixels for each square.
@@ -106,11 +119,12 @@ fn landmarks_view(mended: MendedPart, scale: F64) -> Html {
 
 fn symmetry_view(room: Room, paints: Paints, scale: F64) -> Html {
   frame = room.floor.frame
+  patches = room.parts.filter(mended => shows_patch(room, mended)).map(mended => mended.patch())
   Html.join([
     drawing.tiles(tiles_at(room, frame.points()), paints),
     drawing.veil(frame),
     borders(room),
-    Html.join(room.parts.map(mended => patch_view(room, mended.patch(), paints))),
+    Html.join(patches.map(patch => patch_view(tiles_at(room, patch), paints))),
     Html.join(room.parts.map(mended => landmarks_view(mended, scale))),
   ])
 }
@@ -171,6 +185,66 @@ fn sample(square: Square, paints: Paints) -> Html {
   ])
 }
 
+// Renumbers rows, or columns, so that just one is left empty wherever any are.
+fn close_gaps(numbers: [Int]) -> Map<Int, Int> {
+  var closed = Map<Int, Int>(), next = 0
+  for number in Set.of(numbers).keys().sorted() {
+    if not closed.is_empty() and not closed.has(number - 1) { next += 1 }
+    closed[number] = next
+    next += 1
+  }
+
+  closed
+}
+
+// A patch can have pieces on opposite sides of a room, which would be tiny at their true distance.
+fn drawn_together(shown: [Tile]) -> List<Tile> {
+  columns = close_gaps(shown.map(tile => tile.at.x))
+  rows = close_gaps(shown.map(tile => tile.at.y))
+  shown.map(tile => Tile { ..tile, at: Point { x: columns[tile.at.x], y: rows[tile.at.y] } })
+}
+
+// A part's name and its main points, and at the bottom of the area, where it lies and its patch.
+fn card(room: Room, mended: MendedPart, area: Area, paints: Paints) -> Html {
+  var shown: List<Html> = [
+    "<path class='rule' d='M{area.x} {area.y - caption_height}h{area.width}'/>",
+    labels.name(mended.name, Point { x: area.x, y: area.y - 6 }, "start"),
+  ]
+  for at, line in [naming.name(mended.restored.group)] + report.highlights(mended) {
+    shown.push("<text x='{area.x}' y='{area.y + 16 + at * line_height}'>{line}</text>\n")
+  }
+
+  left = Area {
+    ..area,
+    y: area.y + area.height - thumbnail_height,
+    width: (area.width - gutter) / 2,
+    height: thumbnail_height,
+  }
+
+  charted = room.plan.chart.frame()
+  shown.push(panel("Where it lies", left, charted, drawing.locator(charted, mended.squares())))
+  if shows_patch(room, mended) {
+    right = Area { ..left, x: left.x + left.width + gutter }
+    shown.push(patch_panel(right, drawn_together(tiles_at(room, mended.patch())), paints))
+  }
+
+  Html.join(shown)
+}
+
+// A card for each part, in rows from `top` down, and where the last row ends.
+fn cards(room: Room, top: Int, paints: Paints) -> (Html, Int) {
+  lines = 1 + (room.parts.map(mended => report.highlights(mended).size).max() else 0)
+  height = lines * line_height + gutter + thumbnail_height
+  var area = Area { x: gutter, y: top, width: card_width, height }, shown = List<Html>()
+  for at, mended in room.parts {
+    area.x = gutter + at % cards_in_row * (card_width + gutter)
+    if at > 0 and at % cards_in_row == 0 { area.y = area.below() }
+    shown.push(card(room, mended, area, paints))
+  }
+
+  (Html.join(shown), area.y + height)
+}
+
 // The page's title, and the line below it.
 fn heading(room: Room) -> (Text, Text) {
   if room.plan.chart.is_divided() {
@@ -215,24 +289,25 @@ pub fn svg(room: Room) -> Text {
   footer = Area {
     x: gutter,
     y: max(named.below(), second.below()),
-    width: (column_width - gutter) / 2,
+    width: if is_divided { column_width } else { (column_width - gutter) / 2 },
     height: footer_height,
   }
 
-  page_height = footer.y + footer.height + gutter
+  (patches, bottom) = if is_divided {
+    cards(room, footer.below(), paints)
+  } else {
+    beside = Area { ..footer, x: footer.x + footer.width + gutter }
+    (patch_panel(beside, tiles_at(room, room.parts[0].patch()), paints), footer.y + footer.height)
+  }
 
-  patches = room.parts.flat_map(mended => mended.patch())
+  page_height = bottom + gutter
+
   panels = [
     panel("Mended", first, frame, mended_view(room, paints)),
     if is_divided { labels.draw(room, view, side) } else { "" },
     panel("Symmetries", second, frame, symmetry_view(room, paints, scale)),
     panel("As charted", footer, room.plan.chart.frame(), charted_view(room, paints)),
-    panel(
-      "Generating patch",
-      Area { ..footer, x: footer.x + footer.width + gutter },
-      grid.frame_around(patches),
-      patch_view(room, patches, paints),
-    ),
+    patches,
     key(second_column, footer.y, not is_plain),
   ]
 

@@ -391,3 +391,59 @@ test "each part is named, clear of the floor and the other names, by a line that
     places.push(place)
   }
 }
+
+// The card of the part with this name.
+fn card_of(page: Str, name: Str) -> Text {
+  page.split_text("<path class='rule'")
+      .list()[1..]
+      .first_where(card => card.contains(">{name}</text>"))
+    else panic("no such card")
+}
+
+test "each part's card has its kind of pattern, its repeats, its place and any patch" (seed: u32) {
+  mended = divided_room(seed)
+  charted = mended.plan.chart
+  if not charted.is_divided() { return }
+
+  page = svg(mended)
+  var outlines = List<Text>()
+  for number, each in mended.parts {
+    card = card_of(page, each.name)
+    kind = naming.name(each.restored.group)
+    expect card.contains(">{kind}</text>")
+    expect card.count(">Repeats ") == each.restored.group.lattice.repeats.size
+
+    runs = attribute(card.cut_text("class='here'").1 else "", "d").split('M').list()[1..]
+    located = runs.flat_map(run => {
+      corner = point_in(run.cut('h').0)
+      width = run.split('h').list()[1].cut('v').0.to_int() else panic("no width")
+      Frame { left: corner.x / 20, top: corner.y / 20, width: width / 20, height: 1 }.points()
+    })
+
+    expect located == squares_of(mended, number).filter(at => charted.frame().has(at))
+    if kind == "No symmetry found" {
+      expect not card.contains(">Generating patch</text>\n<svg")
+      continue
+    }
+
+    sources = each.restored.patch.map(at => at.plus(each.corner))
+    outlines += outline_of(sources)
+    shown = drawn_together(sources.map(at => Tile { at, square: mended.floor.at(at) }))
+    places = shown.map(tile => tile.at)
+    layers: List<List<Text>> = [
+      shown.flat_map(tile => face_of(tile.at, tile.square.color(), charted.paints())),
+      outline_of(places),
+      shown.flat_map(tile => ring_of(tile.at, tile.square, charted.paints())),
+    ]
+    expect_panel(card, "Generating patch", grid.frame_around(places), layers)
+  }
+
+  expect marks_in(panel_of(page, "Symmetries")).filter(mark => mark.starts_with("patch ")).sorted()
+    == outlines.sorted()
+}
+
+test "the pieces of a patch are drawn one square apart, each in its own shape" {
+  far = [(4, 7), (5, 7), (5, 8), (40, 7), (41, 30)]
+  shown = drawn_together(far.map(((x, y)) => Tile { at: Point { x, y }, square: :tied }))
+  expect shown.map(tile => (tile.at.x, tile.at.y)) == [(0, 0), (1, 0), (1, 1), (3, 0), (4, 3)]
+}

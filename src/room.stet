@@ -53,6 +53,11 @@ pub fn MendedPart.has(self, point: Point) -> Bool {
   @restored.floor.frame.has(own) and @restored.chart.has_floor_at(own)
 }
 
+// Its squares on the whole chart, in reading order.
+pub fn MendedPart.squares(self) -> List<Point> {
+  @restored.chart.squares().map(at => at.plus(@corner))
+}
+
 // The generating patch, by its positions on the whole chart.
 pub fn MendedPart.patch(self) -> List<Point> { @restored.patch.map(at => at.plus(@corner)) }
 
