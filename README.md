@@ -10,6 +10,7 @@ Build it with `stet build`, which writes tmp/main.
     tmp/main examples/stars.txt -o tmp/stars.svg      # an all-over pattern, with two wrong stones
     tmp/main examples/meander.txt -o tmp/meander.svg  # a border
     tmp/main examples/whirl.txt -o tmp/whirl.svg      # a medallion
+    tmp/main examples/room.txt -o tmp/room.svg        # a room, with a border, a field and a panel
     echo 'abcabcaxcab?' | tmp/main --text --extend 3
 
 The last one prints `abcabcabcaxcabcabc`, and this report on standard error:
@@ -25,14 +26,15 @@ The last one prints `abcabcabcaxcabcabc`, and this report on standard error:
 ## Charts and options
 
 A chart has a line for each row, with a letter for each color (`a` and `A` differ) and `?` for each
-missing square. Spaces, blank lines and lines that begin with `#` are ignored. A line such as
+missing square. A `.` is a place with no floor, as at a pillar or in an L-shaped room: it isn't a
+hole, and stays blank. Spaces, blank lines and lines that begin with `#` are ignored. A line such as
 `r = #8c2f22` chooses a letter's paint.
 
 | Option | What it sets | Default |
 |-|-|-|
 | `-o FILE` | where to save the result | standard output |
 | `--text` | letters, as in a chart, and not SVG | |
-| `--extend N` | how many squares to add on each side, as far as any votes reach | 4 |
+| `--extend N` | how many squares to add on each side, as far as any votes reach | 4, or 0 if the chart has part lines or a `.` |
 | `--evidence N` | the fewest surviving squares that a symmetry has to overlap | 30% of them, and at least 6 |
 | `--mismatches N` | the most surviving squares that may disagree, in all | 1 for each 20 that aren't of the commonest color |
 
@@ -52,6 +54,47 @@ half if it's 200. One where no repeat fits is slower: a second or two at 100 by 
 by 200, and over a minute at 300 by 300. Giving up repeats for a detail takes more searches: about 6
 seconds in all for that first floor if its centers alternate, and 20 if every fourth differs. It's
 slower still with a very low `--evidence`, where many steps fit by chance.
+
+## Dividing a floor into parts
+
+Few floors are one pattern from wall to wall. A line such as `field: rows 5-32, columns 5-44`,
+anywhere in the chart, gives that rectangle to the part called `field`. Rows and columns count from
+1, ends included, and a name is one word of letters and digits. Where rectangles overlap, the later
+line wins. Lines with the same name make one part, even if its pieces don't touch. Squares that no
+line claims belong to the part `rest`, which lines may name too.
+
+examples/room.txt is 48 squares wide and 36 high, with a patterned border 4 squares deep. It's
+divided from the walls inward, so that each line takes its share from those before it:
+
+    corners: rows 1-36, columns 1-48
+    ends: rows 1-36, columns 5-44
+    sides: rows 5-32, columns 1-48
+    field: rows 5-32, columns 5-44
+    panel: rows 12-25, columns 18-31
+
+That leaves `corners` with just the four corners, `ends` with the top and bottom of the border, and
+`sides` with its left and right. Such a border mends best this way, with each pair of opposite sides
+as a part, and the corners as another. A side repeats only along its own length, and its opposite
+lends it votes.
+
+Each part is mended as if it were a chart by itself: the smallest rectangle round it, with all other
+squares missing. So stripes, details and the default limits are judged within the part, and
+`--evidence` and `--mismatches` apply to each part separately. A part with no symmetry keeps its
+holes. With `--extend`, each added square goes with the nearest square of the chart: it joins that
+part, or is `.` too.
+
+The report has a section for each part, with rows and columns numbered as in the whole chart, and
+ends with a line such as `In all: filled 316 of 316 holes, disagreeing squares: 1`. The picture
+outlines and names the parts, and draws axes and centers only on their own part. So a mirror that
+runs between two opposite sides isn't drawn. Below the floor, each part has a card with its kind of
+pattern, its repeats, where it lies and, if it has any symmetry, its generating patch. Where a patch
+is in pieces, the card draws them closer together.
+
+It's a mistake if a part line is malformed, a range runs backwards or off the chart, or a name ends
+up with no squares. The message gives the line's number.
+
+A part takes time by the rectangle round it. A room like this one, but 1,000 by 1,000, takes about 8
+seconds, or 40 if its border is left in one piece.
 
 ## Details that recur
 
@@ -84,7 +127,7 @@ reflect it, or make it repeat sideways, by themselves.
 - One square of the motif that lands on a survivor is enough, even if it lands on itself. And a true
   mirror is refused if all that it would lay the motif on is lost.
 - The sides of a thin frame can be outvoted by the floor inside it, and their holes filled with the
-  floor's pattern.
+  floor's pattern, unless the frame is made a part of its own.
 - The generating patch is chosen by position alone, so it can hold a wrong stone, ringed and with the
   vote in its corner. `abcabcaxcab?` gives the patch `cax`.
 

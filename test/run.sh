@@ -64,3 +64,5 @@ expect_example() {
 expect_example stars 'All-over pattern, p4m' 'Filled 316 of 316 holes' 'Disagreeing squares: 2 ('
 expect_example meander 'Border, p1 ' 'Filled 128 of 128 holes' 'Disagreeing squares: 0 ('
 expect_example whirl 'Medallion, C4' 'Filled 173 of 177 holes' 'Disagreeing squares: 0 ('
+expect_example room 'Part corners' 'Border, p11m' 'All-over pattern, p4m' 'Medallion, D4' \
+  'Row 9, column 37 is r' 'In all: filled 316 of 316 holes, disagreeing squares: 1'
