@@ -133,10 +133,23 @@ reflect it, or make it repeat sideways, by themselves.
 
 ## What's proved
 
-These hold for every chart, in every run that finishes. They are claims on `restore` in
-src/restoration.stet, which takes the chart as it was read, and the two limits, and gives the mended
-floor. Two squares are *related* if whole repeats, perhaps after one of the listed mirrors, rotations
-or sliding reflections, carry one to the other.
+These hold for every chart, in every run that finishes. The first are claims in src/plan.stet and
+src/room.stet, which take the chart as it was read, divide it and put the mended parts together.
+
+- A square belongs to the part of the last line that claims it, or else to `rest`. An added square
+  goes with the nearest square of the chart.
+- Each part is mended from a chart that has all of its own squares and no others, and each square of
+  the whole floor is what its own part makes of it. So a hole never gets a color that none of its own
+  part's survivors has.
+- If two floors are divided alike, and a part has the same colors and holes in both, it's mended in
+  just the same way in both, whatever the other parts hold.
+- A `.` stays a place with no floor, and so does an added square that goes with one. No other square
+  becomes one. A part's generating patch has only its own squares, so it never has a `.`.
+
+The others hold in each part, where a chart with no part lines is one part. They are claims on
+`restore` in src/restoration.stet, which takes the part's chart and the two limits, and gives its
+mended floor. Two squares of a part are *related* if whole repeats, perhaps after one of the listed
+mirrors, rotations or sliding reflections, carry one to the other.
 
 - Related squares form families: a square's relatives are all related to each other, and to no
   square outside the family.
@@ -153,8 +166,8 @@ or sliding reflections, carry one to the other.
   that the repeats listed earlier carry one to.
 - If any row with survivors isn't a stripe, each listed symmetry lays a survivor of such a row on a
   survivor, which may be itself, or on a repeat of one. The same goes for columns.
-- The generating patch is on the chart, and has exactly one square from each family there. That
-  may be a square that disagrees, which is then ringed.
+- The generating patch has exactly one square from each family that has any of the part's squares on
+  the chart. That may be a square that disagrees, which is then ringed.
 
 The proofs say that what's accepted is within the limits. They don't say that anything is found, as
 "No symmetry found" would meet them all. Overflow and indexes are checked as it runs.
@@ -170,9 +183,15 @@ The proofs say that what's accepted is within the limits. They don't say that an
   over every two to four tiles. The choice among pairs of longer repeats has only examples.
 - That the symmetries are found and named correctly. Damaged floors of all 12 wallpaper groups, 7
   frieze groups and 6 point groups that fit a square grid are mended, and compared with their designs.
+- That a part's rectangle is the smallest, the parts' order, the limits that each one gets, and how
+  far their margins reach. Random divided floors of up to 12 by 10 are compared with a slow model,
+  which mends each part as an ordinary chart. That the report counts no `.` as a hole, and its totals
+  and its rows and columns, are checked by running the command on such floors. Reading part lines,
+  and the mistakes in them, have only examples.
 - The picture. On damaged designs of up to 10 by 10, each panel is read back, and its squares, dots,
   rings, question marks and patch outline are compared with the floor. The axes and centers are
-  compared with each of those 25 groups. Nothing checks how a viewer shows the SVG.
+  compared with each of those 25 groups. On divided floors, the outlines, names, cards, axes and
+  centers are read back too. Nothing checks how a viewer shows the SVG.
 - Reading the chart and the options, and writing the letters and the report's holes and
   disagreements, by running the command on such designs. The default limits, the paints and the rest
   of the report have only examples.

@@ -14,6 +14,10 @@ pub type Place = stone(Color) | hole | no_floor
 // squares.
 pub data PartLine { line: Int, name: Text, first: Point, last: Point }
 
+pub spec fn PartLine.holds(self, x: Int, y: Int) -> Bool {
+  @first.x <= x <= @last.x and @first.y <= y <= @last.y
+}
+
 // The top left square is at (0, 0).
 pub data Chart {
   width: Size,

@@ -135,8 +135,8 @@ pub fn mend(chart: Chart, poll: Poll, frame: Frame) -> Floor {
   }
 
   Floor(frame, point => {
-    if not chart.has_floor_at(point) { return Square.no_floor }
-    settle(chart.color_at(point), poll.verdict_at(point))
+    square = settle(chart.color_at(point), poll.verdict_at(point))
+    if chart.has_floor_at(point) { square } else { Square.no_floor }
   })
 }
 

@@ -20,6 +20,11 @@ pub spec data Vector { x: Int, y: Int }
 
 pub spec fn Point.exact(self) -> Vector { Vector { x: @x, y: @y } }
 
+// This is where `own` lies, if that's counted from `corner`.
+pub spec fn Point.is_at(self, own: Point, corner: Point) -> Bool {
+  @x == corner.x + own.x and @y == corner.y + own.y
+}
+
 pub spec fn Vector.plus(self, other: Vector) -> Vector {
   Vector { x: @x + other.x, y: @y + other.y }
 }
@@ -39,11 +44,19 @@ pub spec fn Point.comes_before(self, other: Point) -> Bool {
 // A rectangle of squares.
 pub data Frame { left: Int = 0, top: Int = 0, width: Size, height: Size }
 
+pub fn Frame.first(self) -> Point { Point { x: @left, y: @top } }
 pub fn Frame.right(self) -> Int { @left + @width }
 pub fn Frame.bottom(self) -> Int { @top + @height }
 
 pub spec fn Frame.holds(self, point: Point) -> Bool {
   @left <= point.x < @left + @width and @top <= point.y < @top + @height
+}
+
+pub spec fn Frame.is_within(self, other: Frame) -> Bool {
+  other.left <= @left
+    and @left + @width <= other.left + other.width
+    and other.top <= @top
+    and @top + @height <= other.top + other.height
 }
 
 pub fn Frame.has(self, point: Point) -> Bool {
@@ -81,6 +94,14 @@ pub fn Frame.shared_area(self, other: Frame) -> Int {
 
 // The smallest frame that holds all the points.
 pub fn frame_around(points: [Point]) -> Frame {
+  claim every point in points { result.holds(point) }
+  claim if points.is_empty() { result == Frame { width: 0, height: 0 } }
+  claim every other: Frame {
+    if not points.is_empty() and (every point in points { other.holds(point) }) {
+      result.is_within(other)
+    }
+  }
+
   first = points.first() else return Frame { width: 0, height: 0 }
   var low = first, high = first
   for point in points {

@@ -23,7 +23,7 @@ pub data Restoration {
 }
 
 // Each square is what the vote of all its surviving relatives makes it, unless it isn't floor.
-spec fn Restoration.follows_votes(self, survivors: [Survivor]) -> Bool {
+pub spec fn Restoration.follows_votes(self, survivors: [Survivor]) -> Bool {
   every point: Point {
     if @floor.frame.holds(point) {
       if @chart.is_floor(point) {
@@ -41,7 +41,7 @@ spec fn Restoration.follows_votes(self, survivors: [Survivor]) -> Bool {
 
 // What must never happen, said without counting votes: that a fill is invented, that a surviving
 // relative is overlooked, or that two relatives differ and neither is marked.
-spec fn Restoration.is_harmless_at(self, point: Point) -> Bool {
+pub spec fn Restoration.is_harmless_at(self, point: Point) -> Bool {
   square = @floor.square(point)
   is_invented = square is :filled(color) and every source: Point {
     not (@group.relates(point, source) and @chart.square(source) == color)

@@ -1,10 +1,12 @@
 // Mends each part of a floor as a chart by itself, and puts them together again.
-import ./chart { Chart }
+import ./chart { Chart, Color, Survivor }
 import ./evidence { Allowance, Evidence, Limits }
 import ./floor { Floor, Sides, Square }
 import ./grid { Frame, Point }
 import ./plan { Plan }
 import ./restoration { Restoration }
+
+part proofs/room
 
 // The limits that the user set. Each part has its own default for one that isn't.
 pub data Wishes { evidence: Evidence? = none, mismatches: Allowance? = none }
@@ -33,13 +35,38 @@ fn open_sides(frame: Frame, whole: Frame) -> Sides {
   }
 }
 
+// What must never happen to a square of some part: that it's taken for no floor, that a survivor
+// changes color, or that a hole gets a color which none of its own part's survivors has.
+spec fn is_sound(square: Square, point: Point, plan: Plan) -> Bool {
+  match square {
+    :no_floor => false
+    :kept(color) | :disputed(color, _) => plan.chart.square(point) == color
+    :tied | :no_votes => plan.chart.square(point) is none
+    :filled(color) => plan.chart.square(point) is none and any source: Point {
+      plan.owner(source) == plan.owner(point) and plan.chart.square(source) == color
+    }
+  }
+}
+
 fn mend_part(plan: Plan, number: Size, wishes: Wishes, margin: Size) -> MendedPart {
+  claim result.name == plan.parts[number].name
+  claim plan.is_cut_out(number, result.corner, result.restored.chart)
+  claim every point: Point, square: Square {
+    if plan.owner(point) == number and result.shows(point, square) { is_sound(square, point, plan) }
+  } by {
+    own_votes_are_sound(plan, number, result, point, square)
+  }
+
+  claim every own in result.restored.patch, point: Point {
+    if point.is_at(own, result.corner) { plan.share(number, point) is not :no_floor }
+  }
+
   frame = plan.parts[number].frame
   alone = plan.cut_out(number)
   open = open_sides(frame, plan.chart.frame())
   MendedPart {
     name: plan.parts[number].name,
-    corner: Point { x: frame.left, y: frame.top },
+    corner: frame.first(),
     restored: restoration.restore(alone, limits_for(alone, wishes), margin, open),
   }
 }
@@ -61,13 +88,41 @@ pub fn MendedPart.squares(self) -> List<Point> {
 // The generating patch, by its positions on the whole chart.
 pub fn MendedPart.patch(self) -> List<Point> { @restored.patch.map(at => at.plus(@corner)) }
 
+spec fn MendedPart.shows(self, point: Point, square: Square) -> Bool {
+  any own: Point {
+    point.is_at(own, @corner) and square == @restored.floor.square(own)
+  }
+}
+
 // What the part makes of one of its squares, given by its position on the whole chart.
 fn MendedPart.at(self, point: Point) -> Square {
+  claim @shows(point, result)
+
   own = point.minus(@corner)
   if @restored.floor.frame.has(own) { @restored.floor.at(own) } else { :no_votes }
 }
 
 pub fn mend(plan: Plan, wishes: Wishes, margin: Size) -> Room {
+  claim identical(result.plan, plan) and result.parts.size == plan.parts.size
+  claim every number in 0..plan.parts.size {
+    identical(result.parts[number], mend_part(plan, number, wishes, margin))
+  }
+
+  // The floor has the whole chart, and each square is what its own part makes of it.
+  claim every point: Point {
+    if plan.chart.place(point) is not :no_floor { result.floor.frame.holds(point) }
+  }
+
+  claim every point: Point {
+    if result.floor.frame.holds(point) {
+      match plan.owner(point) {
+        some(number) => result.parts[number].shows(point, result.floor.square(point))
+          and is_sound(result.floor.square(point), point, plan)
+        none => result.floor.square(point) is :no_floor
+      }
+    }
+  }
+
   parts = List.filled_by(plan.parts.size, number => mend_part(plan, number, wishes, margin))
   frames = parts.map(each => each.frame()) + [plan.chart.frame()]
   frame = grid.frame_around(frames.flat_map(each => each.corners()))
@@ -76,4 +131,25 @@ pub fn mend(plan: Plan, wishes: Wishes, margin: Size) -> Room {
   })
 
   Room { plan, parts, floor: whole }
+}
+
+// However the other parts are colored, a part is mended in just the same way.
+pub proof fn parts_are_independent(
+  one: Plan,
+  other: Plan,
+  number: Size,
+  wishes: Wishes,
+  margin: Size,
+) {
+  require one.chart.width == other.chart.width, one.chart.rows.size == other.chart.rows.size
+  require number < one.parts.size, one.parts == other.parts
+  require every point: Point { one.share(number, point) == other.share(number, point) }
+  claim if mend_part(one, number, wishes, margin) returns ours
+      and mend_part(other, number, wishes, margin) returns theirs {
+    identical(ours, theirs)
+  }
+
+  prove if one.cut_out(number) returns ours and other.cut_out(number) returns theirs {
+    identical(ours, theirs)
+  }
 }
