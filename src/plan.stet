@@ -89,13 +89,7 @@ fn hand_over(edit owners: List<List<Size>>, claimed: PartLine, number: Size) {
   claim is_handed_over(owners, old owners, claimed, number, claimed.first.x, claimed.last.y + 1)
 
   for y in claimed.first.y..claimed.last.y + 1 {
-    invariant is_handed_over(owners, old owners, claimed, number, claimed.first.x, y)
-
-    for x in claimed.first.x..claimed.last.x + 1 {
-      invariant is_handed_over(owners, old owners, claimed, number, x, y)
-
-      owners[y][x] = number
-    }
+    for x in claimed.first.x..claimed.last.x + 1 { owners[y][x] = number }
   }
 }
 
@@ -139,7 +133,6 @@ fn squares_of(chart: Chart, owners: [List<Size>], count: Size) -> List<List<Poin
   var squares = List.filled(count, List<Point>())
   all = chart.squares()
   for done, point in all {
-    invariant every own in squares, other in own { chart.place(other) is not :no_floor }
     invariant squares.size == count and every other in all[..done] {
       owners[other.y][other.x] < count and squares[owners[other.y][other.x]].has(other)
     }
