@@ -1,5 +1,5 @@
 // Names the parts in the picture. The names stand beside the floor, where they hide nothing and
-// can't run into each other, and a line leads from each to a square of its part. All in pixels.
+// can't run into each other, and an arrow leads from each to a square of its part. All in pixels.
 import markup
 import ./grid { Point }
 import ./room { MendedPart, Room }
@@ -86,9 +86,8 @@ pub fn draw(room: Room, view: View, side: Side) -> Html {
     to = end.plus(view.corner)
     shape = "M{from.x} {from.y}L{to.x} {to.y}"
     lines.push(
-      "<path stroke='#fff' stroke-width='2.5' d='{shape}'/><path class='leader' d='{shape}'/>"
+      "<path stroke='#fff' stroke-width='2.5' d='{shape}'/><path class='leader' d='{shape}'/>\n"
     )
-    lines.push("<circle cx='{from.x}' cy='{from.y}' r='3' fill='#211e1a' stroke='#fff'/>\n")
     names.push(match side {
       :right => name(mended.name, to.plus(Point { x: 4, y: 5 }), "start")
       :below => name(mended.name, to.plus(Point { x: 0, y: 15 }), "middle")
