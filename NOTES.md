@@ -2,11 +2,17 @@
 
 ## Open questions
 
-None.
+- What should a plain part do if two colors tie for commonest, or nothing of it survives? The ticket
+  wants no hole left to do by hand, but SPEC.md and rule 3 leave a tie or no votes unknown. They're
+  kept, so those holes stay `?`, and in a tie all of the part's survivors disagree.
+- Should odd stones at even spacing in a plain part, as in `kkxkkxkkx`, count as a recurring detail
+  under rule 9? They don't: a plain part has no tiles, and the ticket rings "however many there are".
 
 ## Rules that must always hold
 
-Rules 1 to 9 hold in each part. A chart with no part lines is one part.
+Rules 1 to 9 hold in each part. A chart with no part lines is one part. A plain part isn't searched,
+so it has no symmetries, repeats or details for rules 4, 5, 7, 8 and 9 to be about. All of its squares
+are one family.
 
 1. A square that survived keeps its color, even when all of its copies say otherwise.
 2. Every surviving square that disagrees with its copies is marked.
@@ -24,6 +30,9 @@ Rules 1 to 9 hold in each part. A chart with no part lines is one part.
 10. Only survivors of its own part vote on a square, and changing colors in one part never changes
     how another is mended.
 11. A `.` is never filled, counted as a hole, or put in a patch.
+12. All that is filled in a plain part is of one color. If one of its surviving colors is commoner
+    than any other, every hole and added square takes it, whatever `--evidence` and `--mismatches` are.
+13. Calling one part plain never changes how another is mended.
 
 ## Other rules
 
@@ -69,7 +78,10 @@ Rules 1 to 9 hold in each part. A chart with no part lines is one part.
 - `-o` can't name the chart's file, even if that's read as standard input. A chart that comes through
   a pipe has no file to compare.
 - Any line with a `:`, other than a comment, is a part line. Its words are `rows` and then `columns`,
-  in small letters, each with both ends of its range. Spaces round its words and marks don't matter.
+  in small letters, each with both ends of its range, or else just `plain`. Spaces round its words and
+  marks don't matter.
+- A `plain` line counts like any part line for the order of the parts, for the line that's blamed when
+  a name has no squares, and for making `--extend` 0 by default.
 - A name's letters are A to Z, and capitals differ, so `Rest` isn't `rest`.
 - A rectangle may cover a `.`, which stays out of the part. A name that's left with only dots has no
   squares, and nor has `rest` if a line names it and nothing is left for it. Both are mistakes.
@@ -79,4 +91,5 @@ Rules 1 to 9 hold in each part. A chart with no part lines is one part.
 - An added square's nearest square may be a `.`. An outer row or column of the margin stays only if
   one of its squares gets a vote from the part that it joined. Added squares are never counted as holes.
 - A patch grows from a place on its own part, so it keeps to one of the part's pieces where it can.
+- A plain part's patch is a survivor of its commonest color, if it has such a color.
 - An axis or a center isn't drawn on the very edge of its part, where it would touch another or a `.`.
