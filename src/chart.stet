@@ -171,7 +171,7 @@ pub fn Chart.has_floor_at(self, point: Point) -> Bool {
 pub fn Chart.is_divided(self) -> Bool { not @part_lines.is_empty() }
 
 // Whether it's one pattern from wall to wall.
-pub fn Chart.is_plain(self) -> Bool {
+pub fn Chart.is_wall_to_wall(self) -> Bool {
   not @is_divided() and @rows.all(row => not row.has(:no_floor))
 }
 

@@ -48,7 +48,7 @@ fn read_chart(options: Options) -> List<u8> {
 fn run(options: Options) {
   charted = chart.parse(read_chart(options).utf8_lossy())
   wishes = Wishes { evidence: options.evidence, mismatches: options.mismatches }
-  margin = options.extend else if charted.is_plain() { default_margin } else { 0 }
+  margin = options.extend else if charted.is_wall_to_wall() { default_margin } else { 0 }
   mended = room.mend(plan.divide(charted), wishes, margin)
   output = if options.text { mended.floor.letters() } else { picture.svg(mended) }
   io.save_or_print(options.out?.path(), add => add(output))

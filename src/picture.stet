@@ -62,7 +62,7 @@ fn tiles_at(room: Room, points: [Point]) -> List<Tile> {
 }
 
 fn borders(room: Room) -> Html {
-  if room.plan.chart.is_plain() { return "" }
+  if room.plan.chart.is_wall_to_wall() { return "" }
   drawing.borders(room.floor.frame, at => room.plan.owner_at(at))
 }
 
@@ -258,7 +258,7 @@ fn heading(room: Room) -> (Text, Text) {
 pub fn svg(room: Room) -> Text {
   paints = room.plan.chart.paints()
   frame = room.floor.frame
-  is_plain = room.plan.chart.is_plain()
+  is_wall_to_wall = room.plan.chart.is_wall_to_wall()
   is_divided = room.plan.chart.is_divided()
 
   // The two large panels go side by side, unless the floor is long and low.
@@ -308,11 +308,11 @@ pub fn svg(room: Room) -> Text {
     panel("Symmetries", second, frame, symmetry_view(room, paints, scale)),
     panel("As charted", footer, room.plan.chart.frame(), charted_view(room, paints)),
     patches,
-    key(second_column, footer.y, not is_plain),
+    key(second_column, footer.y, not is_wall_to_wall),
   ]
 
   (title, headline) = heading(room)
-  styles = Html.join([style, if is_plain { "" } else { parts_style }])
+  styles = Html.join([style, if is_wall_to_wall { "" } else { parts_style }])
   page: Html = """
     <svg xmlns="http://www.w3.org/2000/svg" width="{page_width}" height="{page_height}" viewBox="0 0 {page_width} {page_height}">
     {styles}<rect class="paper" width="100%" height="100%"/>

@@ -340,7 +340,7 @@ test "a divided floor is drawn whole, with each part outlined and its dots blank
     )
   }
 
-  if charted.is_plain() { sides = Set() }
+  if charted.is_wall_to_wall() { sides = Set() }
   expect_panel(page, "Mended", mended.floor.frame, [faces, dots, sides.keys(), rings])
 
   original = charted.squares().flat_map(at => face_of(at, charted.color_at(at), paints))
