@@ -62,6 +62,11 @@ pub spec fn Lattice.is_folded(self, point: Vector) -> Bool {
   }
 }
 
+// The repeats that carry any square to any other.
+pub fn finest() -> Lattice {
+  Lattice { repeats: [Point { x: 1, y: 0 }, Point { x: 0, y: 1 }] }
+}
+
 // Returns none unless the step goes in a new direction.
 pub fn Lattice.with_repeat(self, step: Point) -> Lattice? {
   repeats = @repeats + [step]

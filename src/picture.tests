@@ -294,7 +294,8 @@ test "each part has its own axes and centers, wherever it lies all round them" (
   var expected = List<(Text, Point)>()
   for number, each in mended.parts {
     frame = each.restored.chart.frame()
-    var whole = samples.room_of(samples.chart_of(frame, _ => none), each.restored.limits, 0)
+    blank = samples.chart_of(frame, _ => none)
+    var whole = samples.room_of(blank, Limits { evidence: 6, mismatches: 0 }, 0)
     whole.parts[0].restored.group = each.restored.group
     whole.parts[0].restored.floor = Floor(each.restored.floor.frame, _ => :no_votes)
     for (kind, own) in spots_in(panel_of(svg(whole), "Symmetries")) {

@@ -70,6 +70,10 @@ fn disagreements(mended: MendedPart) -> List<Text> {
   lines
 }
 
+pub fn kind(restored: Restoration) -> Text {
+  if restored.is_plain() { "Plain" } else { naming.name(restored.group) }
+}
+
 // The main points about a part.
 pub fn highlights(mended: MendedPart) -> List<Text> {
   restored = mended.restored
@@ -87,10 +91,11 @@ pub fn totals(room: Room) -> Text {
   "In all: filled {filled} of {lost}, disagreeing squares: {disputed}"
 }
 
-// The lines on what was found in a part, and what that filled.
-fn findings(restored: Restoration) -> List<Text> {
-  needed = squares(restored.limits.evidence)
-  var lines: List<Text> = ["{naming.name(restored.group)} (a symmetry has to overlap {needed})"]
+// The lines on a part's kind of pattern, and on any search for it.
+fn pattern(restored: Restoration) -> List<Text> {
+  limits = restored.limits else return [kind(restored)]
+  needed = squares(limits.evidence)
+  var lines: List<Text> = ["{kind(restored)} (a symmetry has to overlap {needed})"]
   for symmetry in restored.symmetries {
     grounds = match symmetry.grounds {
       :overlap(count) => "overlaps {squares(count)}"
@@ -104,9 +109,12 @@ fn findings(restored: Restoration) -> List<Text> {
     lines.push("  Try a lower --evidence, or a higher --mismatches")
   }
 
-  lines.push("Generating patch: {squares(restored.patch.size)}")
-  lines.push(holes(restored))
   lines
+}
+
+// The lines on what was found in a part, and what that filled.
+fn findings(restored: Restoration) -> List<Text> {
+  pattern(restored) + ["Generating patch: {squares(restored.patch.size)}", holes(restored)]
 }
 
 // The line on the margin, if there is one.
@@ -119,8 +127,8 @@ fn extension(room: Room) -> List<Text> {
 
 fn objections(mended: MendedPart) -> List<Text> {
   disputed = disagreements(mended)
-  allowed = mended.restored.limits.mismatches
-  ["Disagreeing squares: {disputed.size} (up to {allowed} allowed)"] + disputed
+  allowed = mended.restored.limits.map(limits => " (up to {limits.mismatches} allowed)") else ""
+  ["Disagreeing squares: {disputed.size}{allowed}"] + disputed
 }
 
 pub fn summary(room: Room) -> Text {

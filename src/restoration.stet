@@ -7,20 +7,22 @@ import ./grid { Point }
 import ./group { Group }
 import ./lattice { Lattice }
 import ./patch
-import ./poll { ballots_for, every_survivor_votes, relatives_share_ballots }
+import ./poll { Poll, ballots_for, every_survivor_votes, relatives_share_ballots }
 import ./search { Symmetry }
 
 part proofs/restoration
 
 pub data Restoration {
   chart: Chart,
-  limits: Limits,
+  limits: Limits?,  // None if it's plain, and so wasn't searched.
   group: Group,
   symmetries: List<Symmetry>,
   tiles: List<Lattice>,  // The repeats whose details are kept, whether given up or final.
   floor: Floor,
   patch: List<Point>,
 }
+
+pub fn Restoration.is_plain(self) -> Bool { @limits is none }
 
 // Each square is what the vote of all its surviving relatives makes it, unless it isn't floor.
 pub spec fn Restoration.follows_votes(self, survivors: [Survivor]) -> Bool {
@@ -97,5 +99,26 @@ pub fn restore(chart: Chart, limits: Limits, margin: Size, open: Sides = Sides {
     tiles: found.tiles,
     floor: floor.mend(chart, found.poll, floor.extended_frame(chart, found.poll, margin, open)),
     patch: patch.generating_patch(found.poll.group, chart),
+  }
+}
+
+// Mends a chart that's said to be of one color. All of its squares are one family, so every
+// survivor votes on each of them.
+pub fn restore_plain(chart: Chart, margin: Size, open: Sides = Sides {}) -> Restoration {
+  one_family = Group(lattice.finest())
+  votes = Poll(one_family, chart.survivors())
+  mended = floor.mend(chart, votes, floor.extended_frame(chart, votes, margin, open))
+
+  // The patch's one square stands for all the others, so it mustn't be an odd stone.
+  squares = chart.squares()
+  source = squares.first_where(at => mended.at(at) is :kept(_)) else squares[0]
+  Restoration {
+    chart,
+    limits: none,
+    group: one_family,
+    symmetries: [],
+    tiles: [],
+    floor: mended,
+    patch: [source],
   }
 }

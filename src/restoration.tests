@@ -473,3 +473,39 @@ test "no tile is taken for a larger one" (width: TileSide, height: TileSide, see
     expect [a.dot(a), b.dot(b)].sorted() == [width * width, height * height].sorted()
   }
 }
+
+fn plain_row(text: Str) -> List<Square> { restore_plain(chart.parse(text), 0).floor.rows[0] }
+
+test "a plain chart's holes take its commonest color, even without a majority" {
+  expect plain_row("x?k.yzk") == [
+    :disputed('x', 'k'),
+    :filled('k'),
+    :kept('k'),
+    :no_floor,
+    :disputed('y', 'k'),
+    :disputed('z', 'k'),
+    :kept('k'),
+  ]
+}
+
+test "a plain chart's holes stay unknown after a tie, or with no survivors" {
+  expect plain_row("k?K") == [:disputed('k', none), :tied, :disputed('K', none)]
+  expect plain_row("?.?") == [:no_votes, :no_floor, :no_votes]
+}
+
+test "evenly spaced stones in a plain chart are no detail" {
+  row = plain_row("kkxkkxkkxkk?")
+  expect row.count(square => square == :disputed('x', 'k')) == 3 and row[11] == :filled('k')
+}
+
+test "a plain chart grows every way, unless nothing of it survives" {
+  (text, grown) =
+    each(("xkk", "kkkkk\nkxkkk\nkkkkk\n"), ("xk", "????\n?xk?\n????\n"), ("??", "??\n"))
+
+  expect restore_plain(chart.parse(text), 1).floor.letters() == grown
+}
+
+test "a plain chart's patch is one square, which has the commonest color if there is one" {
+  (text, x) = each((".?xkxkk", 3), (".kx", 1), ("..?", 2))
+  expect restore_plain(chart.parse(text), 1).patch == [Point { x, y: 0 }]
+}
