@@ -10,13 +10,17 @@ pub data Survivor { at: Point, color: Color }
 
 pub type Place = stone(Color) | hole | no_floor
 
-// A line that gives a rectangle to a part. `first` and `last` are its top left and bottom right
-// squares.
-pub data PartLine { line: Int, name: Text, first: Point, last: Point }
+// `first` and `last` are its top left and bottom right squares.
+pub data Rectangle { first: Point, last: Point }
 
-pub spec fn PartLine.holds(self, x: Int, y: Int) -> Bool {
+pub spec fn Rectangle.holds(self, x: Int, y: Int) -> Bool {
   @first.x <= x <= @last.x and @first.y <= y <= @last.y
 }
+
+// A part line either gives a rectangle to its part, or says that the part is of one color.
+pub type Statement = claims(Rectangle) | plain
+
+pub data PartLine { line: Int, name: Text, says: Statement }
 
 // The top left square is at (0, 0).
 pub data Chart {
@@ -68,18 +72,21 @@ fn parse_range(text: Str, word: Str) -> (Int, Int)? {
   (first - 1, last - 1)
 }
 
-// Reads a line such as "field: rows 5-32, columns 5-44".
+// Reads a line such as "field: rows 5-32, columns 5-44" or "band: plain".
 fn parse_part(text: Str, line: Int) -> PartLine? {
-  (label, some(ranges)) = text.cut(':') else return none
+  (label, some(said)) = text.cut(':') else return none
   name = label.trim()
   if name.is_empty() or not name.bytes.all(byte => byte.is_letter() or byte.is_digit()) {
     return none
   }
 
-  (rows, some(columns)) = ranges.cut(',') else return none
+  if said.trim() == "plain" { return PartLine { line, name, says: :plain } }
+
+  (rows, some(columns)) = said.cut(',') else return none
   (top, bottom) = try parse_range(rows, "rows")
   (left, right) = try parse_range(columns, "columns")
-  PartLine { line, name, first: Point { x: left, y: top }, last: Point { x: right, y: bottom } }
+  claimed = Rectangle { first: Point { x: left, y: top }, last: Point { x: right, y: bottom } }
+  PartLine { line, name, says: :claims(claimed) }
 }
 
 fn parse_row(text: Str, line: Int) -> List<Place> {
@@ -105,12 +112,13 @@ pub fn parse(text: Str) -> Chart {
     if line.is_empty() or line.starts_with("#") { continue }
 
     if line.has(':') {
-      claimed = parse_part(line, index + 1) else fail Problem.bad_part(index + 1)
-      if claimed.first.x > claimed.last.x or claimed.first.y > claimed.last.y {
+      part_line = parse_part(line, index + 1) else fail Problem.bad_part(index + 1)
+      if part_line.says is :claims(claimed)
+          and (claimed.first.x > claimed.last.x or claimed.first.y > claimed.last.y) {
         fail Problem.backward_range(index + 1)
       }
 
-      part_lines.push(claimed)
+      part_lines.push(part_line)
       continue
     }
 

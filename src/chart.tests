@@ -45,9 +45,15 @@ test "a part line may stand anywhere, and counts from 1" {
   line = each("Nave2: rows 5-32, columns 1-44", " Nave2 :rows  5 - 32 ,columns\t1-44 ")
   chart = parse("ab\n{line}\n# Not a part: rows 1-2\ncd")
   expect chart.rows == parse("ab\ncd").rows
-  expect chart.part_lines == [
-    PartLine { line: 2, name: "Nave2", first: Point { x: 0, y: 4 }, last: Point { x: 43, y: 31 } },
-  ]
+  claimed = Rectangle { first: Point { x: 0, y: 4 }, last: Point { x: 43, y: 31 } }
+  expect chart.part_lines == [PartLine { line: 2, name: "Nave2", says: :claims(claimed) }]
+}
+
+test "a part line may say that its part is plain" {
+  name = each("band", "plain")
+  chart = parse("ab\n{name}{each(": plain", ":plain", " :\tplain \r")}\ncd")
+  expect chart.rows == parse("ab\ncd").rows and chart.is_divided()
+  expect chart.part_lines == [PartLine { line: 2, name, says: :plain }]
 }
 
 test "a malformed part line is refused" {
@@ -66,6 +72,14 @@ test "a malformed part line is refused" {
     "a: rows 1-1, columns 1-1, rows 1-1",
     "a: rows = 1-1, columns = 1-1",
     "a: rows 1-99999999999999999999, columns 1-1",
+    ": plain",
+    "a b: plain",
+    "a: Plain",
+    "a: plainer",
+    "a: plain k",
+    "a: plain # a band",
+    "a: plain, rows 1-1, columns 1-1",
+    "a: rows 1-1, columns 1-1, plain",
   )
 
   expect parse("ab\n{line}") fails :bad_part(2)

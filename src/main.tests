@@ -460,6 +460,78 @@ test "a part's pieces vote together, and a part with no symmetry keeps its holes
   expect_mended(chart, "", mended, "In all: filled 5 of 13 holes")
 }
 
+test "a band that's called plain is filled in spite of its odd stones" with scenarios {
+  chart = """
+    field: rows 2-7, columns 2-13
+    rest: plain
+    kkk??kkkxkkkkk
+    kabc?bcabcabck
+    kdefdefde?defy
+    ?abcabcab??bck
+    ?defdefdefdefk
+    kab?abcabcabck
+    kdefdefdefdef?
+    kkkzkkkkkkkkkk
+    """
+  mended = """
+    kkkkkkkkxkkkkk
+    kabcabcabcabck
+    kdefdefdefdefy
+    kabcabcabcabck
+    kdefdefdefdefk
+    kabcabcabcabck
+    kdefdefdefdefk
+    kkkzkkkkkkkkkk
+    """
+  expect_mended(chart, "", mended, "In all: filled 10 of 10 holes, disagreeing squares: 3")
+}
+
+test "a lost corner is filled from the other three if they're called plain" with scenarios {
+  chart = """
+    corners: plain
+    corners: rows 1-6, columns 1-12
+    field: rows 2-5, columns 1-12
+    field: rows 1-6, columns 2-11
+    rbcabcabcabr
+    defdefdefdef
+    abca?cabcabc
+    defdefdefdef
+    abcabcabcabc
+    refdefdefde?
+    """
+  mended = """
+    rbcabcabcabr
+    defdefdefdef
+    abcabcabcabc
+    defdefdefdef
+    abcabcabcabc
+    refdefdefder
+    """
+  expect_mended(chart, "", mended, "Plain")
+}
+
+test "the limits don't apply to a plain part" with scenarios {
+  expect_mended(
+    "rest: plain\nkx?k.\nyk?zw\n",
+    "--evidence 50 --mismatches 0",
+    "kxkk.\nykkzw",
+    "Row 2, column 5 is w, but the vote is for k",
+  )
+}
+
+test "a plain line may be repeated, and needs no other part line" with scenarios {
+  expect_mended("kk?kx\nk?kkk\nrest: plain\nrest: plain\n", "", "kkkkx\nkkkkk", "Part rest")
+}
+
+test "a square that's added to a plain part takes its color" with scenarios {
+  expect_mended(
+    "sill: rows 1-1, columns 1-3\nsill: plain\nrest: plain\n?g?k.\nxk?kk\n",
+    "--extend 1",
+    "ggggk..\nggggk..\nkxkkkkk\nkkkkkkk",
+    "Extended from 5 x 2 to 7 x 4",
+  )
+}
+
 test "a mistake in a part line exits with 1, and gives its line" with scenarios {
   rows = "abcabcabcabc\ndefdefdefdef\n"
   covered = "panel: rows 1-1, columns 4-6\nfield: rows 1-2, columns 1-12\n"
@@ -471,6 +543,11 @@ test "a mistake in a part line exits with 1, and gives its line" with scenarios 
       "# The later line takes all of the panel.\n{covered}{rows}",
       "line 2: the part panel ends up with no squares",
     ),
+    (
+      "band: rows 1-1, columns 1-6\nkkk?kk\nababab\nBand: plain\n",
+      "line 4: the part Band ends up with no squares",
+    ),
+    ("kkk?kk\nrest: plain k\n", "line 2: expected a part, as in field: rows 5-32, columns 5-44"),
   )
 
   with_tool(() => {

@@ -1,12 +1,12 @@
 // Divides a floor into its parts, as the chart's part lines say.
-import ./chart { Chart, PartLine, Place, Problem }
+import ./chart { Chart, PartLine, Place, Problem, Rectangle }
 import ./grid { Frame, Point }
 
 // The part that has the squares which no line claims.
 const rest = "rest"
 
 // `frame` is the smallest rectangle round the part's squares.
-pub data Part { name: Text, frame: Frame }
+pub data Part { name: Text, frame: Frame, is_plain: Bool = false }
 
 pub type Plan {
   pub readonly chart: Chart,
@@ -48,7 +48,8 @@ pub spec fn Plan.is_cut_out(self, number: Size, corner: Point, alone: Chart) -> 
 // The part of the last line that claims a square, or else the rest.
 pub spec fn name_at(point: Point, lines: [PartLine]) -> Text {
   last = lines.last() else return rest
-  if last.holds(point.x, point.y) { last.name } else { name_at(point, lines[..lines.size - 1]) }
+  if last.says is :claims(claimed) and claimed.holds(point.x, point.y) { return last.name }
+  name_at(point, lines[..lines.size - 1])
 }
 
 // The parts' names in the order first named, each with its position.
@@ -71,7 +72,7 @@ fn Roll.enter(edit self, name: Text) -> Size {
 spec fn is_handed_over(
   owners: [List<Size>],
   before: [List<Size>],
-  claimed: PartLine,
+  claimed: Rectangle,
   number: Size,
   x: Int,
   y: Int,
@@ -85,7 +86,7 @@ spec fn is_handed_over(
 }
 
 // Gives a line's rectangle to the part with this number.
-fn hand_over(edit owners: List<List<Size>>, claimed: PartLine, number: Size) {
+fn hand_over(edit owners: List<List<Size>>, claimed: Rectangle, number: Size) {
   claim is_handed_over(owners, old owners, claimed, number, claimed.first.x, claimed.last.y + 1)
 
   for y in claimed.first.y..claimed.last.y + 1 {
@@ -98,13 +99,13 @@ fn owners_of(chart: Chart) -> (Roll, List<List<Size>>) {
   claim covers(result.1, chart) and are_named(result.1, result.0.names, chart.part_lines)
 
   var roll = Roll {}
-  for claimed in chart.part_lines { _ = roll.enter(claimed.name) }
+  for each in chart.part_lines { _ = roll.enter(each.name) }
 
   var owners = List.filled(chart.rows.size, List.filled(chart.width, roll.enter(rest)))
-  for done, claimed in chart.part_lines {
+  for done, each in chart.part_lines {
     invariant covers(owners, chart) and are_named(owners, roll.names, chart.part_lines[..done])
 
-    hand_over(edit owners, claimed, roll.enter(claimed.name))
+    if each.says is :claims(claimed) { hand_over(edit owners, claimed, roll.enter(each.name)) }
   }
 
   (roll, owners)
@@ -154,24 +155,25 @@ pub fn divide(chart: Chart) -> Plan {
     }
   }
 
-  for claimed in chart.part_lines {
+  for each in chart.part_lines {
+    :claims(claimed) = each.says else continue
     if not (chart.frame().has(claimed.first) and chart.frame().has(claimed.last)) {
-      fail Problem.off_chart(claimed.line)
+      fail Problem.off_chart(each.line)
     }
   }
 
   (roll, owners) = owners_of(chart)
   squares = squares_of(chart, owners, roll.names.size)
-  for claimed in chart.part_lines {
-    if squares[roll.numbers[claimed.name]].is_empty() {
-      fail Problem.empty_part(claimed.line, claimed.name)
-    }
+  for each in chart.part_lines {
+    if squares[roll.numbers[each.name]].is_empty() { fail Problem.empty_part(each.line, each.name) }
   }
 
   // Only `rest` can still be empty, and then no line names it, so it's the last.
   count = if squares[squares.size - 1].is_empty() { squares.size - 1 } else { squares.size }
+  plain = Set.of(chart.part_lines.filter(each => each.says is :plain).map(each => each.name))
   parts = List.filled_by(count, number => {
-    Part { name: roll.names[number], frame: grid.frame_around(squares[number]) }
+    name = roll.names[number]
+    Part { name, frame: grid.frame_around(squares[number]), is_plain: plain.has(name) }
   })
 
   Plan { chart, parts, owners }

@@ -72,3 +72,15 @@ test "a name with no squares is refused at its first line" {
   ) fails :empty_part(2, _)
   expect plan_of("a.\n\npillar: rows 1-1, columns 2-2") fails :empty_part(3, "pillar")
 }
+
+test "a plain line claims no squares, wherever and however often it stands" {
+  plan = plan_of(each("b: plain\n{hall}", "{hall}\nb: plain", "b: plain\n{hall}\nb: plain"))
+  expect initials_of(plan, plan.chart.frame()) == "aara/abbr/.bb./"
+  expect plan.parts.filter(each => each.is_plain).map(each => each.name) == ["b"]
+}
+
+test "a plain line counts as naming its part" {
+  expect names_in("rest: plain\nb: plain\n{hall}") == ["rest", "b", "a"]
+  expect plan_of("ab\na: rows 1-1, columns 1-2\nrest: plain") fails :empty_part(3, "rest")
+  expect plan_of("a.\nb: plain\nb: rows 1-1, columns 2-2") fails :empty_part(2, "b")
+}

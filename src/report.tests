@@ -102,3 +102,30 @@ test "with dots and no part lines, the report has no headings" {
       Row 2, column 9 is x, but the vote is for b
     """
 }
+
+test "a plain part's section has no search and no limits, and counts toward the totals" {
+  text = """
+    band: plain
+    band: rows 1-1, columns 1-14
+    k?k??k?kxkk?kk
+    .g?h..........
+    rest: plain
+    """
+  expect summary_of(text, 50, 0) == """
+    Part band
+    Plain
+    Generating patch: 1 square
+    Filled 5 of 5 holes
+    Disagreeing squares: 1
+      Row 1, column 9 is x, but the vote is for k
+    Part rest
+    Plain
+    Generating patch: 1 square
+    Filled 0 of 1 hole (1 tied, 0 with no votes)
+    Disagreeing squares: 2
+      Row 2, column 2 is g, but the vote is tied
+      Row 2, column 4 is h, but the vote is tied
+    Extended from 14 x 2 to 18 x 6
+    In all: filled 5 of 6 holes, disagreeing squares: 3
+    """
+}

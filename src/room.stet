@@ -64,11 +64,13 @@ fn mend_part(plan: Plan, number: Size, wishes: Wishes, margin: Size) -> MendedPa
   frame = plan.parts[number].frame
   alone = plan.cut_out(number)
   open = open_sides(frame, plan.chart.frame())
-  MendedPart {
-    name: plan.parts[number].name,
-    corner: frame.first(),
-    restored: restoration.restore(alone, limits_for(alone, wishes), margin, open),
+  restored = if plan.parts[number].is_plain {
+    restoration.restore_plain(alone, margin, open)
+  } else {
+    restoration.restore(alone, limits_for(alone, wishes), margin, open)
   }
+
+  MendedPart { name: plan.parts[number].name, corner: frame.first(), restored }
 }
 
 // Where the part lies on the whole floor, with as much margin as its votes reach.

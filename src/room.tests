@@ -32,7 +32,8 @@ fn model_name(charted: Chart, point: Point) -> Text? {
   if charted.rows[y][x] is :no_floor { return none }
 
   last = charted.part_lines.last_where(line => {
-    line.first.x <= x <= line.last.x and line.first.y <= y <= line.last.y
+    :claims(claimed) = line.says else return false
+    claimed.first.x <= x <= claimed.last.x and claimed.first.y <= y <= claimed.last.y
   })
 
   last?.name else "rest"
