@@ -558,7 +558,7 @@ test "a mistake in a part line exits with 1, and gives its line" with scenarios 
 
 test "what is printed and reported of a divided floor is the mended room" (seed: u32)
     with scenarios {
-  (input, wishes) = samples.divided_floor(seed)
+  (input, wishes) = samples.each_divided_floor(seed)
   charted = chart.parse(input)
   mended = room.mend(plan.divide(charted), wishes, seed % 3)
   var options = "--text --extend {seed % 3}"

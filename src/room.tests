@@ -55,8 +55,23 @@ fn model_part(charted: Chart, name: Str, wishes: Wishes, margin: Size) -> (Point
   (corner, restoration.restore(alone, limits, margin))
 }
 
+// What a plain part makes of a square, where `colors` has those of all its survivors.
+fn model_plain(charted: Color?, colors: [Color]) -> Square {
+  var counts = Map<Color, Int>()
+  for color in colors { counts.increment(color) }
+
+  commonest = counts.keys().filter(color => counts.values().max() == counts[color])
+  match (charted, commonest) {
+    (none, []) => :no_votes
+    (none, [only]) => :filled(only)
+    (none, _) => :tied
+    (some(color), [only]) => if color == only { :kept(color) } else { :disputed(color, only) }
+    (some(color), _) => :disputed(color, none)
+  }
+}
+
 test "divided floors match a slow model" (seed: u32) {
-  (text, wishes) = samples.divided_floor(seed)
+  (text, wishes) = samples.each_divided_floor(seed)
   margin = seed % 4
   room = room_of(text, wishes, margin)
   charted = room.plan.chart
@@ -73,11 +88,21 @@ test "divided floors match a slow model" (seed: u32) {
   expect room.parts.map(each => each.name) == names
 
   for mended in room.parts {
+    own = around.points().filter(at => model_name(charted, at) == mended.name)
+    if charted.part_lines.any(line => line.name == mended.name and line.says is :plain) {
+      colors = own.filter_map(at => charted.color_at(at))
+      for at in own { squares[at] = model_plain(charted.color_at(at), colors) }
+
+      [source] = mended.patch() else panic("the patch isn't one square")
+      expect own.has(source) and charted.frame().has(source)
+      expect (squares[source] is :kept(_)) == own.any(at => squares[at] is :kept(_))
+      continue
+    }
+
     (corner, alone) = model_part(charted, mended.name, wishes, margin)
     expect mended.corner == corner and mended.restored.limits == alone.limits
     expect mended.restored.symmetries == alone.symmetries
 
-    own = around.points().filter(at => model_name(charted, at) == mended.name)
     for at in own {
       moved = at.minus(corner)
       squares[at] = if alone.floor.frame.has(moved) { alone.floor.at(moved) } else { :no_votes }
@@ -99,7 +124,7 @@ test "divided floors match a slow model" (seed: u32) {
 
 // This doesn't go by how parts are mended.
 test "changing colors in one part never changes how another is mended" (seed: u32) {
-  (text, wishes) = samples.divided_floor(seed)
+  (text, wishes) = samples.each_divided_floor(seed)
   before = room_of(text, wishes, 2)
   var rng = random.new(seed), changed = copy before.plan.chart
   name = before.parts[rng.below(before.parts.size)].name
@@ -121,4 +146,22 @@ test "changing colors in one part never changes how another is mended" (seed: u3
       expect after.floor.at(at) == before.floor.at(at)
     }
   }
+}
+
+test "calling one part plain never changes how another is mended" (seed: u32) {
+  (text, wishes) = samples.each_divided_floor(seed)
+  before = room_of(text, wishes, 2)
+  name = before.parts[seed % before.parts.size].name
+  after = room_of("{name}: plain\n{text}", wishes, 2)
+  expect after.parts.filter(each => each.name != name)
+    == before.parts.filter(each => each.name != name)
+
+  // The margin that they share may grow, but what the others gain by that is unknown.
+  for at in after.floor.frame.points() {
+    owner = model_name(before.plan.chart, at) else continue
+    had: Square = if before.floor.frame.has(at) { before.floor.at(at) } else { :no_votes }
+    if owner != name { expect after.floor.at(at) == had }
+  }
+
+  expect before.floor.frame.corners().all(at => after.floor.frame.has(at))
 }

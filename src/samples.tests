@@ -247,3 +247,21 @@ pub fn divided_floor(seed: u32) -> (Text, Wishes) {
   if rng.below(2) == 0 { wishes.mismatches = rng.below(4) }
   (text, wishes)
 }
+
+// The same chart, with lines that call some of its parts plain, anywhere and perhaps twice.
+fn with_plain_parts(text: Str, seed: u32) -> Text {
+  var rng = random.new(seed), lines: List<Text> = text.lines().map(line => copy line)
+  parts = plan.divide(chart.parse(text)).parts
+  for _ in 0..=rng.below(3) {
+    at = rng.below(lines.size + 1)
+    lines.insert(at, "{parts[rng.below(parts.size)].name}: plain")
+  }
+
+  lines.join("\n")
+}
+
+// A test that calls this runs twice: on a divided floor, and on the same with plain parts.
+pub fn each_divided_floor(seed: u32) -> (Text, Wishes) {
+  (text, wishes) = divided_floor(seed)
+  (each(text, with_plain_parts(text, seed)), wishes)
+}
