@@ -6,7 +6,6 @@ import ./floor { Square }
 import ./grid { Frame, Point }
 import ./labels { Side, View }
 import ./landmarks { Axis, Center }
-import ./naming
 import ./palette
 import ./report
 import ./room { MendedPart, Room }
@@ -210,7 +209,7 @@ fn card(room: Room, mended: MendedPart, area: Area, paints: Paints) -> Html {
     "<path class='rule' d='M{area.x} {area.y - caption_height}h{area.width}'/>",
     labels.name(mended.name, Point { x: area.x, y: area.y - 6 }, "start"),
   ]
-  for at, line in [naming.name(mended.restored.group)] + report.highlights(mended) {
+  for at, line in [report.kind(mended.restored)] + report.highlights(mended) {
     shown.push("<text x='{area.x}' y='{area.y + 16 + at * line_height}'>{line}</text>\n")
   }
 
@@ -252,7 +251,7 @@ fn heading(room: Room) -> (Text, Text) {
   }
 
   only = room.parts[0]
-  (naming.name(only.restored.group), report.highlights(only).join(" · "))
+  (report.kind(only.restored), report.highlights(only).join(" · "))
 }
 
 pub fn svg(room: Room) -> Text {

@@ -3,6 +3,7 @@ import ./evidence { Limits }
 import ./floor { Floor }
 import ./group { Group }
 import ./moves { Move, Turn }
+import ./naming
 import ./plan
 import ./samples
 
@@ -287,12 +288,14 @@ fn spots_in(view: Str) -> List<(Text, Point)> {
 }
 
 // The model draws a part's group on a whole rectangle, as checked above, and then leaves out what
-// touches anything else.
+// touches anything else. A plain part has none.
 test "each part has its own axes and centers, wherever it lies all round them" (seed: u32) {
   mended = divided_room(seed)
 
   var expected = List<(Text, Point)>()
   for number, each in mended.parts {
+    if mended.plan.parts[number].is_plain { continue }
+
     frame = each.restored.chart.frame()
     blank = samples.chart_of(frame, _ => none)
     var whole = samples.room_of(blank, Limits { evidence: 6, mismatches: 0 }, 0)
@@ -314,7 +317,7 @@ test "each part has its own axes and centers, wherever it lies all round them" (
 }
 
 fn divided_room(seed: u32) -> Room {
-  (text, wishes) = samples.divided_floor(seed)
+  (text, wishes) = samples.each_divided_floor(seed)
   room.mend(plan.divide(chart.parse(text)), wishes, seed % 3)
 }
 
@@ -410,9 +413,11 @@ test "each part's card has its kind of pattern, its repeats, its place and any p
   var outlines = List<Text>()
   for number, each in mended.parts {
     card = card_of(page, each.name)
-    kind = naming.name(each.restored.group)
+    is_plain = mended.plan.parts[number].is_plain
+    kind = if is_plain { "Plain" } else { naming.name(each.restored.group) }
     expect card.contains(">{kind}</text>")
-    expect card.count(">Repeats ") == each.restored.group.lattice.repeats.size
+    expect card.count(">Repeats ")
+      == if is_plain { 0 } else { each.restored.group.lattice.repeats.size }
 
     runs = attribute(card.cut_text("class='here'").1 else "", "d").split('M').list()[1..]
     located = runs.flat_map(run => {

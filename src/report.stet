@@ -77,7 +77,8 @@ pub fn kind(restored: Restoration) -> Text {
 // The main points about a part.
 pub fn highlights(mended: MendedPart) -> List<Text> {
   restored = mended.restored
-  repeats = restored.group.lattice.repeats.map(step => "Repeats {describe_step(step)}")
+  steps = if restored.is_plain() { [] } else { restored.group.lattice.repeats }
+  repeats = steps.map(step => "Repeats {describe_step(step)}")
   disputed = counted(disagreements(mended).size, "square disagrees", "squares disagree")
   repeats + ["Patch of {squares(restored.patch.size)}", holes(restored), disputed]
 }

@@ -209,7 +209,7 @@ fn random_rectangle(frame: Frame, edit rng: random.Rng) -> Frame {
 
 // The text of a chart with a few parts, each of its own design, and some places with no floor.
 // Parts overlap, come in pieces and have holes and strays, and no name is left without squares.
-pub fn divided_floor(seed: u32) -> (Text, Wishes) {
+fn divided_floor(seed: u32) -> (Text, Wishes) {
   var rng = random.new(seed)
   frame = Frame { width: 2 + rng.below(11), height: 1 + rng.below(10) }
   names = ["rest", "field", "Panel2", "band"]
