@@ -21,6 +21,10 @@ pub fn Square.color(self) -> Color? {
   }
 }
 
+pub spec fn are_filled_differently(one: Square, other: Square) -> Bool {
+  one is :filled(_) and other is :filled(_) and one != other
+}
+
 fn settle(charted: Color?, verdict: Verdict) -> Square {
   match (charted, verdict) {
     (some(original), :winner(voted)) if voted == original => :kept(original)

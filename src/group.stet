@@ -57,6 +57,13 @@ pub fn Group.new(lattice: Lattice) -> Group {
   Group { lattice, moves: [Move {}] }
 }
 
+// Makes one family of all the squares, by repeats alone.
+pub fn one_family() -> Group {
+  claim every from: Point, to: Point { result.relates(from, to) }
+
+  Group(lattice.finest())
+}
+
 pub fn Group.has_turn(self, turn: Turn) -> Bool { @moves.any(move => move.turn == turn) }
 
 // Whether it leaves every square by itself.

@@ -155,6 +155,13 @@ pub fn divide(chart: Chart) -> Plan {
     }
   }
 
+  claim if succeeds {
+    every each in result.parts {
+      each.is_plain
+        == any line in chart.part_lines { line.name == each.name and line.says is :plain }
+    }
+  }
+
   for each in chart.part_lines {
     :claims(claimed) = each.says else continue
     if not (chart.frame().has(claimed.first) and chart.frame().has(claimed.last)) {

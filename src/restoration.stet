@@ -102,11 +102,39 @@ pub fn restore(chart: Chart, limits: Limits, margin: Size, open: Sides = Sides {
   }
 }
 
+// Each square of floor is what one vote of all the survivors makes it.
+spec fn Restoration.follows_one_vote(self, survivors: [Survivor]) -> Bool {
+  ballots = survivors.map(survivor => survivor.color)
+  every point: Point {
+    if @floor.frame.holds(point) and @chart.is_floor(point) {
+      floor.is_right(@floor.square(point), @chart.square(point), ballots)
+    }
+  }
+}
+
 // Mends a chart that's said to be of one color. All of its squares are one family, so every
 // survivor votes on each of them.
 pub fn restore_plain(chart: Chart, margin: Size, open: Sides = Sides {}) -> Restoration {
-  one_family = Group(lattice.finest())
-  votes = Poll(one_family, chart.survivors())
+  claim identical(result.chart, chart) and result.is_plain()
+  claim every point: Point {
+    if chart.place(point) is not :no_floor { result.floor.frame.holds(point) }
+  }
+
+  claim chart.is_listed_by(chart.survivors()) and result.follows_votes(chart.survivors())
+  claim result.follows_one_vote(chart.survivors())
+  claim every point: Point {
+    if result.floor.frame.holds(point) { result.is_harmless_at(point) }
+  } by {
+    votes_do_no_harm(result, chart.survivors(), point)
+  }
+
+  claim every one: Point, other: Point {
+    not floor.are_filled_differently(result.floor.square(one), result.floor.square(other))
+  }
+
+  claim result.patch.size == 1 and patch.is_generating_patch(result.patch, result.group, chart)
+
+  votes = Poll(group.one_family(), chart.survivors())
   mended = floor.mend(chart, votes, floor.extended_frame(chart, votes, margin, open))
 
   // The patch's one square stands for all the others, so it mustn't be an odd stone.
@@ -115,7 +143,7 @@ pub fn restore_plain(chart: Chart, margin: Size, open: Sides = Sides {}) -> Rest
   Restoration {
     chart,
     limits: none,
-    group: one_family,
+    group: votes.group,
     symmetries: [],
     tiles: [],
     floor: mended,

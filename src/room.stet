@@ -61,6 +61,14 @@ fn mend_part(plan: Plan, number: Size, wishes: Wishes, margin: Size) -> MendedPa
     if point.is_at(own, result.corner) { plan.share(number, point) is not :no_floor }
   }
 
+  claim result.restored.is_plain() == plan.parts[number].is_plain
+  claim every one: Point, other: Point {
+    shown = result.restored.floor
+    if plan.parts[number].is_plain {
+      not floor.are_filled_differently(shown.square(one), shown.square(other))
+    }
+  }
+
   frame = plan.parts[number].frame
   alone = plan.cut_out(number)
   open = open_sides(frame, plan.chart.frame())
@@ -125,6 +133,15 @@ pub fn mend(plan: Plan, wishes: Wishes, margin: Size) -> Room {
     }
   }
 
+  // All that is filled in a plain part is of one color.
+  claim every one: Point, other: Point {
+    if plan.owner(one) is some(number)
+        and plan.owner(other) == number
+        and plan.parts[number].is_plain {
+      not floor.are_filled_differently(result.floor.square(one), result.floor.square(other))
+    }
+  }
+
   parts = List.filled_by(plan.parts.size, number => mend_part(plan, number, wishes, margin))
   frames = parts.map(each => each.frame()) + [plan.chart.frame()]
   frame = grid.frame_around(frames.flat_map(each => each.corners()))
@@ -135,23 +152,26 @@ pub fn mend(plan: Plan, wishes: Wishes, margin: Size) -> Room {
   Room { plan, parts, floor: whole }
 }
 
-// However the other parts are colored, a part is mended in just the same way.
+// However the other parts are colored, and whichever of them are plain, a part is mended in just
+// the same way. Its number may differ, as a plain line can change the parts' order.
 pub proof fn parts_are_independent(
   one: Plan,
   other: Plan,
   number: Size,
+  other_number: Size,
   wishes: Wishes,
   margin: Size,
 ) {
   require one.chart.width == other.chart.width, one.chart.rows.size == other.chart.rows.size
-  require number < one.parts.size, one.parts == other.parts
-  require every point: Point { one.share(number, point) == other.share(number, point) }
+  require number < one.parts.size, other_number < other.parts.size
+  require one.parts[number] == other.parts[other_number]
+  require every point: Point { one.share(number, point) == other.share(other_number, point) }
   claim if mend_part(one, number, wishes, margin) returns ours
-      and mend_part(other, number, wishes, margin) returns theirs {
+      and mend_part(other, other_number, wishes, margin) returns theirs {
     identical(ours, theirs)
   }
 
-  prove if one.cut_out(number) returns ours and other.cut_out(number) returns theirs {
+  prove if one.cut_out(number) returns ours and other.cut_out(other_number) returns theirs {
     identical(ours, theirs)
   }
 }
