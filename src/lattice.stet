@@ -64,9 +64,7 @@ pub spec fn Lattice.is_folded(self, point: Vector) -> Bool {
 
 // The repeats that carry any square to any other.
 pub fn finest() -> Lattice {
-  claim every from: Vector, to: Vector { result.links(from, to) } by {
-    prove result.sum_of(to.minus(from)) == to.minus(from)
-  }
+  claim every from: Vector, to: Vector { result.links(from, to) }
 
   Lattice { repeats: [Point { x: 1, y: 0 }, Point { x: 0, y: 1 }] }
 }
