@@ -1,6 +1,7 @@
 #!/bin/sh
 # Mends large floors, and compares each with its design: two of a million squares that repeat, a
-# medallion, whose search takes far longer for its size, and a room of a million squares in parts.
+# medallion, whose search takes far longer for its size, a room of a million squares in parts, and
+# a plain floor of as many, half of them odd stones.
 set -eu
 
 python3 - <<'END'
@@ -57,9 +58,17 @@ field: rows 7-994, columns 7-994
 panel: rows 481-520, columns 481-520
 """,
 )
+write(
+    "plain",
+    1000,
+    lambda x, y: "ground" if (x + y) % 2 else (x, y),
+    lambda x, y: (x + y) % 2 and rng.random() < 0.4,
+    colors={"ground": "k"},
+    parts="rest: plain\n",
+)
 END
 
-for name in tiled centered medallion room; do
+for name in tiled centered medallion room plain; do
   "$PROGRAM" "$name.chart" --text --extend 0 -o "$name.mended"
   cmp "$name.whole" "$name.mended"
 done
