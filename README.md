@@ -96,6 +96,37 @@ up with no squares. The message gives the line's number.
 A part takes time by the rectangle round it. A room like this one, but 1,000 by 1,000, takes about 8
 seconds, or 40 if its border is left in one piece.
 
+## Plain parts
+
+Bands, thresholds and corner stones are often of one color, with a few odd stones from old repairs.
+The search does badly there: the odd stones soon pass the allowance, and four one-square corners are
+too little evidence. If you can see that a part was laid in one color, say so with a line such as
+`band: plain`, and leave the limits as they are for the patterned parts.
+
+    band: rows 1-1, columns 1-14
+    band: plain
+    k?k??k?kxkk?kk
+    abcabcabcabcab
+
+The line claims no squares, so it may stand anywhere and be repeated. It counts as naming the part,
+and `rest: plain` can be a chart's only part line. The band above is reported like this:
+
+    Part band
+    Plain
+    Generating patch: 1 square
+    Filled 5 of 5 holes
+    Disagreeing squares: 1
+      Row 1, column 9 is x, but the vote is for k
+
+A plain part isn't searched, and `--evidence` and `--mismatches` don't apply to it. Its holes, and any
+squares that `--extend` adds to it, take its commonest surviving color. Survivors of other colors stay
+as they are, and are listed and ringed, however many there are. In the picture it has no axes or
+centers, and its card says `Plain`.
+
+Don't use the line where the odd stones are part of the design, such as a dot in every third square.
+They would be ringed, and the lost ones filled with the ground. And if two colors tie for commonest,
+or nothing of the part survives, its holes stay `?`. After a tie, all of its survivors are ringed.
+
 ## Details that recur
 
 Look at one place in every tile, or in every second, third or fourth (both ways, on an all-over
@@ -141,14 +172,24 @@ src/room.stet, which take the chart as it was read, divide it and put the mended
 - Each part is mended from a chart that has all of its own squares and no others, and each square of
   the whole floor is what its own part makes of it. So a hole never gets a color that none of its own
   part's survivors has.
-- If two floors are divided alike, and a part has the same colors and holes in both, it's mended in
-  just the same way in both, whatever the other parts hold.
+- If two floors are divided alike, and a part has the same colors and holes in both, and is plain in
+  both or neither, it's mended in just the same way in both. That's so whatever the other parts hold,
+  and whichever of them are plain.
+- A part is mended as plain exactly when a line says that it is, and then all that's filled in it is
+  of one color.
 - A `.` stays a place with no floor, and so does an added square that goes with one. No other square
   becomes one. A part's generating patch has only its own squares, so it never has a `.`.
 
-The others hold in each part, where a chart with no part lines is one part. They are claims on
-`restore` in src/restoration.stet, which takes the part's chart and the two limits, and gives its
-mended floor. Two squares of a part are *related* if whole repeats, perhaps after one of the listed
+The next hold in each plain part. They are claims on `restore_plain` in src/restoration.stet.
+
+- If one surviving color is commoner than any other, every hole takes it, and so does every added
+  square as far as the part's margin reaches. Otherwise they stay unknown.
+- Every survivor keeps its color, and disagrees exactly when that color isn't the one commonest.
+- The generating patch is one of the part's squares.
+
+The others hold in each part that isn't plain, where a chart with no part lines is one part. They are
+claims on `restore` in src/restoration.stet, which takes the part's chart and the two limits, and gives
+its mended floor. Two squares of a part are *related* if whole repeats, perhaps after one of the listed
 mirrors, rotations or sliding reflections, carry one to the other.
 
 - Related squares form families: a square's relatives are all related to each other, and to no
@@ -188,10 +229,13 @@ The proofs say that what's accepted is within the limits. They don't say that an
   which mends each part as an ordinary chart. That the report counts no `.` as a hole, and its totals
   and its rows and columns, are checked by running the command on such floors. Reading part lines,
   and the mistakes in them, have only examples.
+- That a plain part's margin is all that `--extend` asks for if anything of it survives, that its
+  patch has its commonest color, and that adding a plain line leaves the floor divided alike. These
+  are checked on the same floors, with some of their parts called plain.
 - The picture. On damaged designs of up to 10 by 10, each panel is read back, and its squares, dots,
   rings, question marks and patch outline are compared with the floor. The axes and centers are
   compared with each of those 25 groups. On divided floors, the outlines, names, cards, axes and
-  centers are read back too. Nothing checks how a viewer shows the SVG.
+  centers are read back too, with and without plain parts. Nothing checks how a viewer shows the SVG.
 - Reading the chart and the options, and writing the letters and the report's holes and
   disagreements, by running the command on such designs. The default limits, the paints and the rest
   of the report have only examples.
