@@ -164,54 +164,55 @@ reflect it, or make it repeat sideways, by themselves.
 
 ## What's proved
 
-These hold for every chart, in every run that finishes. The first are claims in src/plan.stet and
-src/room.stet, which take the chart as it was read, divide it and put the mended parts together.
+The proofs cover the mending, from the chart as it was read to the mended floor, in every run that
+finishes. Reading the chart and the options, and writing the letters, the report and the picture, are
+only tested. So is how far the margin reaches: an added square may be left out, or left unknown.
 
-- A square belongs to the part of the last line that claims it, or else to `rest`. An added square
-  goes with the nearest square of the chart.
-- Each part is mended from a chart that has all of its own squares and no others, and each square of
-  the whole floor is what its own part makes of it. So a hole never gets a color that none of its own
-  part's survivors has.
-- If two floors are divided alike, and a part has the same colors and holes in both, and is plain in
-  both or neither, it's mended in just the same way in both. That's so whatever the other parts hold,
-  and whichever of them are plain.
-- A part is mended as plain exactly when a line says that it is, and then all that's filled in it is
-  of one color.
+Nor do the proofs say that anything is found. Refusing a chart, or "No symmetry found", would meet them
+all. Overflow and indexes are checked as it runs.
+
+**On the whole floor** (src/plan.stet and src/room.stet):
+
+- A square's part is named by the last line that claims it, or else is `rest`. That all the squares
+  of one name are mended together is only tested.
+- An added square goes with the nearest square of the chart.
+- Each part is mended from all of its own squares and no others. So a hole never gets a color that
+  none of its own part's survivors has.
+- If two floors are divided alike and run with the same options, a part that's the same in both is
+  mended the same way, whatever the other parts hold and whichever of them are plain.
+- A part is mended as plain exactly when a line says so. All that's filled in it is then one color.
 - A `.` stays a place with no floor, and so does an added square that goes with one. No other square
-  becomes one. A part's generating patch has only its own squares, so it never has a `.`.
+  becomes one, and no generating patch has one.
 
-The next hold in each plain part. They are claims on `restore_plain` in src/restoration.stet.
+**In a plain part** (`restore_plain` in src/restoration.stet):
 
-- If one surviving color is commoner than any other, every hole takes it, and so does every added
-  square as far as the part's margin reaches. Otherwise they stay unknown.
-- Every survivor keeps its color, and disagrees exactly when that color isn't the one commonest.
+- If one surviving color is commoner than any other, every hole and added square takes it. Otherwise
+  they stay unknown.
+- Every survivor keeps its color. It disagrees unless that color is commoner than any other.
 - The generating patch is one of the part's squares.
 
-The others hold in each part that isn't plain, where a chart with no part lines is one part. They are
-claims on `restore` in src/restoration.stet, which takes the part's chart and the two limits, and gives
-its mended floor. Two squares of a part are *related* if whole repeats, perhaps after one of the listed
-mirrors, rotations or sliding reflections, carry one to the other.
+**In any other part,** or a chart with no part lines (`restore` in src/restoration.stet). Two squares
+are *related* if whole repeats carry one to the other, perhaps after one of the listed mirrors,
+rotations or sliding reflections.
 
 - Related squares form families: a square's relatives are all related to each other, and to no
   square outside the family.
-- Every surviving square votes once on each square of its family, and on no others.
-- Every surviving square is on the mended floor in its own color. It counts as disagreeing exactly
-  when that color didn't win its vote. So if two related survivors differ, at least one disagrees.
-- A missing or added square gets a color exactly when that color has more votes than any other, so a
-  tie or no votes leaves it unknown. It never gets a color that none of its relatives has.
-- At most `--mismatches` squares disagree.
-- No square of a recurring detail disagrees, where a tile is what the final repeats make.
-- The symmetries that are listed are just those that the vote uses. Each either overlaps exactly as
-  many surviving squares as is listed, and that's at least `--evidence`, or else it takes every
-  square to one of its own repeats. A square overlaps if it lands on another survivor, or on a place
-  that the repeats listed earlier carry one to.
-- If any row with survivors isn't a stripe, each listed symmetry lays a survivor of such a row on a
+- Every survivor votes once on each square of its family, and on no others.
+- Every survivor keeps its color, and disagrees exactly when that color didn't win its vote. So if two
+  related survivors differ, at least one disagrees.
+- A hole or an added square gets a color exactly when that color has more votes than any other. One
+  vote can be enough, even a stray's. A tie or no votes leaves it unknown.
+- No more squares disagree than the part's limit on mismatches.
+- No square of a recurring detail disagrees, where a tile is what the final repeats make. For a
+  shorter tile that was given up, this is only tested.
+- The vote uses the listed symmetries and no others.
+- Each listed overlap is the true count, and is at least the part's limit on evidence. It counts the
+  survivors that land on another survivor, or on an earlier-listed repeat of one, whether or not the
+  colors match. A symmetry needs no overlap if it takes every square to one of its own repeats.
+- If any row with survivors isn't a stripe, each symmetry lays a survivor of such a row on a
   survivor, which may be itself, or on a repeat of one. The same goes for columns.
-- The generating patch has exactly one square from each family that has any of the part's squares on
-  the chart. That may be a square that disagrees, which is then ringed.
-
-The proofs say that what's accepted is within the limits. They don't say that anything is found, as
-"No symmetry found" would meet them all. Overflow and indexes are checked as it runs.
+- The generating patch has exactly one square from each family that the part has on the chart. That
+  may be a square that disagrees.
 
 ## What's only tested
 
@@ -224,11 +225,11 @@ The proofs say that what's accepted is within the limits. They don't say that an
   over every two to four tiles. The choice among pairs of longer repeats has only examples.
 - That the symmetries are found and named correctly. Damaged floors of all 12 wallpaper groups, 7
   frieze groups and 6 point groups that fit a square grid are mended, and compared with their designs.
-- That a part's rectangle is the smallest, the parts' order, the limits that each one gets, and how
-  far their margins reach. Random divided floors of up to 12 by 10 are compared with a slow model,
-  which mends each part as an ordinary chart. That the report counts no `.` as a hole, and its totals
-  and its rows and columns, are checked by running the command on such floors. Reading part lines,
-  and the mistakes in them, have only examples.
+- That each name makes one part, that its rectangle is the smallest, the parts' order, the limits
+  that each gets from the options, and how far their margins reach. Random divided floors of up to 12
+  by 10 are compared with a slow model, which mends each part as an ordinary chart. That the report
+  counts no `.` as a hole, and its totals and its rows and columns, are checked by running the
+  command on such floors. Reading part lines, and the mistakes in them, have only examples.
 - That a plain part's margin is all that `--extend` asks for if anything of it survives, that its
   patch has its commonest color, and that adding a plain line leaves the floor divided alike. These
   are checked on the same floors, with some of their parts called plain.
@@ -239,7 +240,8 @@ The proofs say that what's accepted is within the limits. They don't say that an
 - Reading the chart and the options, and writing the letters and the report's holes and
   disagreements, by running the command on such designs. The default limits, the paints and the rest
   of the report have only examples.
-- That `-o` never replaces the chart's file, whether that's named, linked or given as standard input.
+- That `-o` never replaces the chart's file, whether that's named, linked or given with `<`. A chart
+  that comes through a pipe isn't protected, so `cat floor.txt | tmp/main -o floor.txt` replaces it.
 
 Nothing can show that a symmetry which fits the remains was the maker's. On a small floor, a chance
 one is sometimes accepted even with little damage. So read the report's overlaps, and look at the
