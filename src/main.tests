@@ -589,3 +589,42 @@ test "what is printed and reported of a divided floor is the mended room" (seed:
     expect (lines[lines.size - 1] == total) == not charted.part_lines.is_empty()
   })
 }
+
+test "no dots are invented in the holes of a sound floor" with scenarios {
+  chart = """
+    kwwwkwwwk
+    w?www?www
+    wwwwwwwww
+    wwwwwwwww
+    kwwwkwwwk
+    w?wwwwwww
+    wwwwwwwww
+    wwwwwwwww
+    kwwwkwwwk
+    """
+  expect_mended(chart, "--extend 0", chart.replace("?", "w"), "p4m")
+}
+
+test "nor in the margin of a whole one" with scenarios {
+  chart = """
+    kwwwkww
+    wwwwwww
+    wwwwwww
+    wwwwwww
+    kwwwkww
+    wwwwwww
+    """
+  mended = """
+    wwwwwwwwwww
+    wwwwwwwwwww
+    wwkwwwkwwwk
+    wwwwwwwwwww
+    wwwwwwwwwww
+    wwwwwwwwwww
+    wwkwwwkwwwk
+    wwwwwwwwwww
+    wwwwwwwwwww
+    wwwwwwwwwww
+    """
+  expect_mended(chart, "--extend 2", mended, "Disagreeing squares: 0")
+}
