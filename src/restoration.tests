@@ -273,6 +273,24 @@ fn model_can_grow(
   })
 }
 
+// Whether the turns begin with some that ring no square which the repeats alone don't, and to which
+// no more of that kind could be added.
+fn model_takes_exact_first(
+  chart: Chart,
+  repeats: [Point],
+  turns: [Move],
+  grounded: [Move],
+  limits: Limits,
+) -> Bool {
+  sound = chart.survivors().filter(survivor => model_keeps(chart, [survivor], repeats, []))
+  range_of(turns.size + 1).any(count => {
+    first = turns[..count]
+    model_closure(first, repeats) == first
+      and model_keeps(chart, sound, repeats, first)
+      and not model_can_grow(chart, sound, repeats, first, grounded, limits)
+  })
+}
+
 fn check_against_model(chart: Chart, limits: Limits) {
   restored = restore(chart, limits, 1)
   moves = restored.symmetries.map(symmetry => symmetry.move)
@@ -333,6 +351,9 @@ fn check_against_model(chart: Chart, limits: Limits) {
   expect model_closure(turns, repeats) == turns
   grounded = model_grounded(chart, repeats, limits)
   expect not model_can_grow(chart, kept, repeats, turns, grounded, limits)
+  if repeats.size == 2 {
+    expect model_takes_exact_first(chart, repeats, turns, grounded, limits)
+  }
 
   for point in chart.frame().points() {
     expect restored.patch.count(source => are_related(source, point, repeats, turns)) == 1
@@ -372,6 +393,12 @@ test "unevenly ruined floors match a slow model" (seed: u32) {
 test "floors with details match a slow model" (seed: u32) {
   set_time_limit(120s)
   (chart, limits) = samples.detailed_floor(seed)
+  check_against_model(chart, limits)
+}
+
+test "floors of sparse dots match a slow model" (seed: u32) {
+  set_time_limit(120s)
+  (chart, limits) = samples.dotted_floor(seed)
   check_against_model(chart, limits)
 }
 

@@ -203,6 +203,33 @@ pub fn detailed_floor(seed: u32) -> (Chart, Limits) {
   (chart, Limits { evidence: 1 + survivors * 3 / 10, mismatches: rng.below(2 + survivors / 3) })
 }
 
+// A ground with one dot in each tile, under three tiles a side, with some holes and perhaps a
+// stray. Few copies of any square survive, so false mirrors and rotations often fit by ringing a
+// stone.
+pub fn dotted_floor(seed: u32) -> (Chart, Limits) {
+  var rng = random.new(seed)
+  width = 3 + rng.below(2)
+  height = if rng.below(3) == 0 { 3 + rng.below(2) } else { width }
+  lattice = group_of([(width, 0), (0, height)]).lattice
+  frame = Frame { width: 2 * width - 1 + rng.below(3), height: 2 * height - 2 + rng.below(4) }
+  strays = List.filled_by(rng.below(3) / 2, _ => random_square(frame, edit rng))
+  tenths_lost = rng.below(4)
+  chart = chart_of(frame, point => {
+    if strays.has(point) {
+      'X'
+    } else if rng.below(10) < tenths_lost {
+      none
+    } else if lattice.has(point) {
+      'k'
+    } else {
+      'w'
+    }
+  })
+
+  evidence = 1 + chart.survivors().size * 3 / 10
+  (chart, Limits { evidence, mismatches: 1 + strays.size * rng.below(3) })
+}
+
 fn random_rectangle(frame: Frame, edit rng: random.Rng) -> Frame {
   grid.frame_around([random_square(frame, edit rng), random_square(frame, edit rng)])
 }
