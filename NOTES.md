@@ -33,6 +33,8 @@ are one family.
 12. All that is filled in a plain part is of one color. If one of its surviving colors is commoner
     than any other, every hole and added square takes it, whatever `--evidence` and `--mismatches` are.
 13. Calling one part plain never changes how another is mended.
+14. On an all-over floor, a mirror, rotation or sliding reflection that rings a further stone never
+    shuts out those that ring none. A further stone is one that the repeats alone don't ring.
 
 ## Other rules
 
@@ -64,7 +66,8 @@ are one family.
 - Each time a repeat is accepted, all the steps are tried again with its help. A shorter one that now
   fits takes the place of a repeat that it accounts for, and the report lists both, in the order found.
 - The other symmetries are tried in order of how many squares agree with them, first
-  alone and then together, since a second mirror can break the ties that one alone makes.
+  alone and then together, since a second mirror can break the ties that one alone makes. Where there
+  are two repeats, that's done twice: for those that ring no further stone, and then for any that fit.
 - A symmetry is accepted along with all that it implies, or not at all. It's refused if it implies a
   repeat that wasn't accepted, as two parallel mirrors do.
 - Symmetries keep colors as they are. One that swaps black and white isn't looked for.

@@ -39,7 +39,9 @@ hole, and stays blank. Spaces, blank lines and lines that begin with `#` are ign
 | `--mismatches N` | the most surviving squares that may disagree, in all | 1 for each 20 that aren't of the commonest color |
 
 The report lists the symmetries in the order found. Where holes hide a short repeat, a longer one
-may come first, and lend it the evidence. The picture's heading has just the final repeats.
+may come first, and lend it the evidence. The picture's heading has just the final repeats. On an
+all-over floor, the mirrors, rotations and sliding reflections that ring no further stone are taken
+first, and the others only if they fit along with those.
 
 If it finds too little, lower `--evidence` or raise `--mismatches`. Each repeat has to fit before
 anything more is looked for, so where a floor repeats only twice, allow two mismatches for each stray
@@ -217,9 +219,10 @@ rotations or sliding reflections.
 ## What's only tested
 
 - That the repeats are the shortest that fit, and that no more mirrors, rotations or sliding
-  reflections would fit, alone or together. Also the rules in NOTES.md that refuse plain ground and
-  recurring differences, and how far the margin reaches. These are compared with a slow model, on
-  random charts of up to 5 by 5 and damaged designs of up to 20 by 10.
+  reflections would fit, alone or together. That on an all-over floor, those that ring no further
+  stone are taken first. Also the rules in NOTES.md that refuse plain ground and recurring
+  differences, and how far the margin reaches. These are compared with a slow model, on random charts
+  of up to 5 by 5 and damaged designs of up to 20 by 10.
 - That the details of a shorter tile are kept once its repeats are given up, and that nothing is
   given up without need. These are compared with the model too, and with floors whose centers start
   over every two to four tiles. The choice among pairs of longer repeats has only examples.

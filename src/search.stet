@@ -339,20 +339,30 @@ fn proposals(singles: [Move]) -> List<List<Move>> {
   all
 }
 
+// The moves that lay none of these squares on one of another color. Any other move rings one of
+// them, whatever it's taken with, and this saves holding a vote to find that out.
+fn without_clashes(moves: [Move], squares: [Survivor], lattice: Lattice) -> List<Move> {
+  overlay = Overlay(squares, lattice)
+  moves.filter(
+    move => overlay.weigh(move, Limits { evidence: 1, mismatches: 0 }) is not :contradicted
+  )
+}
+
 // Adds each proposal that still fits along with those before it, and with all that they imply.
-fn Finding.add_turns(
+fn Finding.add_fitting(
   edit self,
-  frame: Frame,
+  singles: [Move],
+  overlay: Overlay,
   survivors: [Survivor],
   kept: [Survivor],
   limits: Limits,
 ) {
   proved require @is_within(survivors, limits) and @keeps(kept)
+  proved require overlay.lattice == @poll.group.lattice and overlay.squares == survivors
   claim @is_within(survivors, limits) and @keeps(kept)
-  claim @poll.group.lattice == old @poll.group.lattice
+  claim @poll.group.lattice == overlay.lattice
 
-  overlay = Overlay(survivors, @poll.group.lattice)
-  for proposal in proposals(candidates(overlay, frame, limits)) {
+  for proposal in proposals(singles) {
     invariant @is_within(survivors, limits) and @poll.group.lattice == overlay.lattice
     invariant @keeps(kept)
 
@@ -367,6 +377,33 @@ fn Finding.add_turns(
     @poll = poll
     @symmetries += symmetries
   }
+}
+
+// Adds the mirrors, rotations and sliding reflections to the repeats.
+fn Finding.add_turns(
+  edit self,
+  frame: Frame,
+  survivors: [Survivor],
+  kept: [Survivor],
+  limits: Limits,
+) {
+  proved require @is_within(survivors, limits) and @keeps(kept)
+  proved require every square in kept { survivors.has(square) }
+  claim @is_within(survivors, limits) and @keeps(kept)
+  claim @poll.group.lattice == old @poll.group.lattice
+
+  overlay = Overlay(survivors, @poll.group.lattice)
+  singles = candidates(overlay, frame, limits)
+
+  // With few tiles, a false move can fit by ringing a stone. So on an all-over floor, those that
+  // ring no further stone go first.
+  if overlay.lattice.repeats.size == 2 and not singles.is_empty() {
+    sound = survivors.filter(survivor => @poll.verdict_at(survivor.at) == :winner(survivor.color))
+    exact = without_clashes(singles, sound, overlay.lattice)
+    @add_fitting(exact, overlay, survivors, sound, limits)
+  }
+
+  @add_fitting(singles, overlay, survivors, kept, limits)
 }
 
 pub fn discover(chart: Chart, limits: Limits) -> Finding {
