@@ -628,3 +628,35 @@ test "nor in the margin of a whole one" with scenarios {
     """
   expect_mended(chart, "--extend 2", mended, "Disagreeing squares: 0")
 }
+
+test "a plain line that would outvote a recurring detail is a mistake" with scenarios {
+  band = "band: rows 2-4, columns 1-12\nband: plain\n"
+  (input, line, part, square) = each(
+    ("rest: plain\nkkkxkkkxkkk?kkkx\n", 1, "rest", "row 1, column 4"),
+    (
+      "rest: plain\n{band}ggggg?gggggg\nkkkkkkkkkkkk\nkxkkxkk?kkxk\nkkkkk?kkkkkk\nband: plain\n",
+      3,
+      "band",
+      "row 3, column 2",
+    ),
+    ("kxkxkx?\nrest: plain\n", 2, "rest", "row 1, column 1"),
+  )
+
+  with_tool(() => {
+    expect run_command("--text {each("", "-o out")}", input) == CommandResult {
+      exit_code: 1,
+      stderr: "mend: line {line}: the part {part} isn't plain, as a detail recurs at {square}\n",
+    }
+
+    expect read_file("out") is none
+  })
+}
+
+test "two odd stones are no detail, and a tie still leaves a plain part's holes" with scenarios {
+  expect_mended(
+    "sill: rows 2-2, columns 1-16\nsill: plain\nrest: plain\nkkkxkkkxkkk?kkkk\nggrrb???????????\n",
+    "",
+    "kkkxkkkxkkkkkkkk\nggrrb???????????",
+    "In all: filled 1 of 12 holes, disagreeing squares: 7",
+  )
+}
