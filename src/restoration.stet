@@ -61,6 +61,13 @@ pub spec fn Restoration.is_harmless_at(self, point: Point) -> Bool {
   }
 }
 
+// No square of a recurring detail is outvoted or marked.
+pub spec fn Restoration.keeps_details(self, survivors: [Survivor]) -> Bool {
+  @tiles.has(@group.lattice) and every survivor in survivors, tile in @tiles {
+    if recurs(survivor.at, tile, survivors) { @floor.square(survivor.at) == :kept(survivor.color) }
+  }
+}
+
 pub fn restore(chart: Chart, limits: Limits, margin: Size, open: Sides = Sides {}) -> Restoration {
   claim identical(result.chart, chart) and result.limits == limits
 
@@ -79,14 +86,7 @@ pub fn restore(chart: Chart, limits: Limits, margin: Size, open: Sides = Sides {
     votes_do_no_harm(result, chart.survivors(), point)
   }
 
-  // No square of a recurring detail is outvoted or marked.
-  claim result.tiles.has(result.group.lattice)
-  claim every survivor in chart.survivors(), tile in result.tiles {
-    if recurs(survivor.at, tile, chart.survivors()) {
-      result.floor.square(survivor.at) == :kept(survivor.color)
-    }
-  }
-
+  claim result.keeps_details(chart.survivors())
   claim search.account_for(result.symmetries, result.group, chart.survivors(), limits)
   claim patch.is_generating_patch(result.patch, result.group, chart)
 
@@ -121,7 +121,7 @@ pub fn restore_plain(chart: Chart, margin: Size, open: Sides = Sides {}) -> Rest
   }
 
   claim chart.is_listed_by(chart.survivors()) and result.follows_votes(chart.survivors())
-  claim result.follows_one_vote(chart.survivors())
+  claim result.follows_one_vote(chart.survivors()) and result.keeps_details(chart.survivors())
   claim every point: Point {
     if result.floor.frame.holds(point) { result.is_harmless_at(point) }
   } by {
@@ -145,7 +145,7 @@ pub fn restore_plain(chart: Chart, margin: Size, open: Sides = Sides {}) -> Rest
     limits: none,
     group: votes.group,
     symmetries: [],
-    tiles: [],
+    tiles: [votes.group.lattice],
     floor: mended,
     patch: [source],
   }

@@ -61,6 +61,7 @@ fn mend_part(plan: Plan, number: Size, wishes: Wishes, margin: Size) -> MendedPa
     if point.is_at(own, result.corner) { plan.share(number, point) is not :no_floor }
   }
 
+  claim result.restored.keeps_details(result.restored.chart.survivors())
   claim result.restored.is_plain() == plan.parts[number].is_plain
   claim every one: Point, other: Point {
     shown = result.restored.floor
@@ -132,6 +133,8 @@ pub fn mend(plan: Plan, wishes: Wishes, margin: Size) -> Room {
       }
     }
   }
+
+  claim every each in result.parts { each.restored.keeps_details(each.restored.chart.survivors()) }
 
   // All that is filled in a plain part is of one color.
   claim every one: Point, other: Point {
