@@ -2,17 +2,13 @@
 
 ## Open questions
 
-- What should a plain part do if two colors tie for commonest, or nothing of it survives? The ticket
-  wants no hole left to do by hand, but SPEC.md and rule 3 leave a tie or no votes unknown. They're
-  kept, so those holes stay `?`, and in a tie all of the part's survivors disagree.
-- Should odd stones at even spacing in a plain part, as in `kkxkkxkkx`, count as a recurring detail
-  under rule 9? They don't: a plain part has no tiles, and the ticket rings "however many there are".
+None.
 
 ## Rules that must always hold
 
 Rules 1 to 9 hold in each part. A chart with no part lines is one part. A plain part isn't searched,
-so it has no symmetries, repeats or details for rules 4, 5, 7, 8 and 9 to be about. All of its squares
-are one family.
+so it has no symmetries or repeats for rules 4, 5, 7 and 8 to be about. All of its squares are one
+family, and its tile is one square.
 
 1. A square that survived keeps its color, even when all of its copies say otherwise.
 2. Every surviving square that disagrees with its copies is marked.
@@ -27,12 +23,13 @@ are one family.
    whether alone or together.
 8. Where a chart has more than stripes, no symmetry is accepted on its stripes alone.
 9. No square of a recurring detail is ever outvoted or marked as disagreeing, whatever the allowance.
+   A chart is refused if that would happen in a plain part.
 10. Only survivors of its own part vote on a square, and changing colors in one part never changes
     how another is mended.
 11. A `.` is never filled, counted as a hole, or put in a patch.
 12. All that is filled in a plain part is of one color. If one of its surviving colors is commoner
     than any other, every hole and added square takes it, whatever `--evidence` and `--mismatches` are.
-13. Calling one part plain never changes how another is mended.
+13. Calling one part plain never changes how another is mended, unless the chart is then refused.
 14. On an all-over floor, a mirror, rotation or sliding reflection that rings a further stone never
     shuts out those that ring none. A further stone is one that the repeats alone don't ring.
 
@@ -85,6 +82,8 @@ are one family.
   marks don't matter.
 - A `plain` line counts like any part line for the order of the parts, for the line that's blamed when
   a name has no squares, and for making `--extend` 0 by default.
+- Details in plain parts are looked for after all other mistakes. The first such part in the parts'
+  order is blamed, with the first square of a detail, in reading order, that would disagree.
 - A name's letters are A to Z, and capitals differ, so `Rest` isn't `rest`.
 - A rectangle may cover a `.`, which stays out of the part. A name that's left with only dots has no
   squares, and nor has `rest` if a line names it and nothing is left for it. Both are mistakes.

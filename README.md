@@ -125,9 +125,17 @@ squares that `--extend` adds to it, take its commonest surviving color. Survivor
 as they are, and are listed and ringed, however many there are. In the picture it has no axes or
 centers, and its card says `Plain`.
 
-Don't use the line where the odd stones are part of the design, such as a dot in every third square.
-They would be ringed, and the lost ones filled with the ground. And if two colors tie for commonest,
-or nothing of the part survives, its holes stay `?`. After a tie, all of its survivors are ringed.
+If two colors tie for commonest, or nothing of the part survives, its holes stay `?`. After a tie, all
+of its survivors are ringed.
+
+A plain part's tile is one square, so a dot in every second, third or fourth square can be a recurring
+detail (see below). If a square of one would be ringed, the chart has a mistake, and nothing is
+written. The message gives the part's first `plain` line, and one such square:
+
+    mend: line 1: the part rest isn't plain, as a detail recurs at row 1, column 4
+
+Don't use the line where dots at wider spacing are part of the design. They would be ringed, and the
+lost ones filled with the ground.
 
 ## Details that recur
 
@@ -191,6 +199,7 @@ all. Overflow and indexes are checked as it runs.
 - If one surviving color is commoner than any other, every hole and added square takes it. Otherwise
   they stay unknown.
 - Every survivor keeps its color. It disagrees unless that color is commoner than any other.
+- No square of a recurring detail disagrees, where the tile is one square.
 - The generating patch is one of the part's squares.
 
 **In any other part,** or a chart with no part lines (`restore` in src/restoration.stet). Two squares
@@ -236,6 +245,8 @@ rotations or sliding reflections.
 - That a plain part's margin is all that `--extend` asks for if anything of it survives, that its
   patch has its commonest color, and that adding a plain line leaves the floor divided alike. These
   are checked on the same floors, with some of their parts called plain.
+- That a plain line is refused only where a detail would be ringed, and with the right line and square.
+  This is compared with the model, for each part of those floors.
 - The picture. On damaged designs of up to 10 by 10, each panel is read back, and its squares, dots,
   rings, question marks and patch outline are compared with the floor. The axes and centers are
   compared with each of those 25 groups. On divided floors, the outlines, names, cards, axes and

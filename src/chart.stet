@@ -40,6 +40,7 @@ pub type Problem =
   | backward_range(line: Int)
   | off_chart(line: Int)
   | empty_part(line: Int, name: Text)
+  | not_plain(line: Int, name: Text, detail: Point)
 
 pub fn Problem.message(self) -> Text {
   match self {
@@ -54,6 +55,10 @@ pub fn Problem.message(self) -> Text {
     :backward_range(line) => "line {line}: this range runs backwards"
     :off_chart(line) => "line {line}: this range runs off the chart"
     :empty_part(line, name) => "line {line}: the part {name} ends up with no squares"
+    :not_plain(line, name, at) => {
+      square = "row {at.y + 1}, column {at.x + 1}"
+      "line {line}: the part {name} isn't plain, as a detail recurs at {square}"
+    }
   }
 }
 

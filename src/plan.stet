@@ -1,5 +1,6 @@
 // Divides a floor into its parts, as the chart's part lines say.
 import ./chart { Chart, PartLine, Place, Problem, Rectangle }
+import ./details
 import ./grid { Frame, Point }
 
 // The part that has the squares which no line claims.
@@ -144,8 +145,32 @@ fn squares_of(chart: Chart, owners: [List<Size>], count: Size) -> List<List<Poin
   squares
 }
 
+// No plain part has a recurring detail that its vote would go against.
+pub spec fn Plan.spares_details(self) -> Bool {
+  every number in 0..@parts.size {
+    if @parts[number].is_plain { details.may_be_plain(@cut_out(number).survivors()) }
+  }
+}
+
+fn Plan.check_plain_parts(self) {
+  claim if succeeds { @spares_details() }
+
+  for number, each in @parts {
+    invariant every earlier in 0..number {
+      if @parts[earlier].is_plain { details.may_be_plain(@cut_out(earlier).survivors()) }
+    }
+
+    if not each.is_plain { continue }
+
+    lost = details.lost_if_plain(@cut_out(number).survivors()) else continue
+    first = @chart.part_lines.first_where(line => line.name == each.name and line.says is :plain)
+      else panic("only a line makes a part plain")
+    fail Problem.not_plain(first.line, each.name, lost.at.plus(each.frame.first()))
+  }
+}
+
 pub fn divide(chart: Chart) -> Plan {
-  claim if succeeds { identical(result.chart, chart) }
+  claim if succeeds { identical(result.chart, chart) and result.spares_details() }
   claim if succeeds {
     every point: Point {
       if chart.place(point) is not :no_floor {
@@ -183,7 +208,9 @@ pub fn divide(chart: Chart) -> Plan {
     Part { name, frame: grid.frame_around(squares[number]), is_plain: plain.has(name) }
   })
 
-  Plan { chart, parts, owners }
+  plan = Plan { chart, parts, owners }
+  plan.check_plain_parts()
+  plan
 }
 
 // The number of the part that has this square, or none if it isn't floor. A square past the chart's

@@ -520,9 +520,9 @@ test "a plain chart's holes stay unknown after a tie, or with no survivors" {
   expect plain_row("?.?") == [:no_votes, :no_floor, :no_votes]
 }
 
-test "evenly spaced stones in a plain chart are no detail" {
-  row = plain_row("kkxkkxkkxkk?")
-  expect row.count(square => square == :disputed('x', 'k')) == 3 and row[11] == :filled('k')
+test "stones in every fifth square of a plain chart are no detail" {
+  row = plain_row("xkkkkxkkkkxkkkk?")
+  expect row.count(square => square == :disputed('x', 'k')) == 3 and row[15] == :filled('k')
 }
 
 test "a plain chart grows every way, unless nothing of it survives" {

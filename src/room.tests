@@ -1,5 +1,5 @@
 import random
-import ./chart { Color }
+import ./chart { Color, Problem }
 import ./samples
 
 fn room_of(text: Str, wishes: Wishes = Wishes {}, margin: Size = 0) -> Room {
@@ -122,6 +122,38 @@ test "divided floors match a slow model" (seed: u32) {
   }
 }
 
+// The squares of details that would disagree if the part were plain, by their places on the chart.
+fn model_lost_details(charted: Chart, name: Str) -> List<Point> {
+  own = charted.survivors().filter(survivor => model_name(charted, survivor.at) == name)
+  colors = own.map(survivor => survivor.color)
+  own
+    .filter(survivor => model_plain(survivor.color, colors) is :disputed(..))
+    .filter(survivor => [2, 3, 4].any(spacing => {
+      copies = own.filter(other => {
+        (other.at.x - survivor.at.x) % spacing == 0 and (other.at.y - survivor.at.y) % spacing == 0
+      })
+
+      copies.size >= 3 and copies.all(other => other.color == survivor.color)
+    }))
+    .map(survivor => survivor.at)
+}
+
+fn problem_with(text: Str) -> Problem? {
+  _ = plan.divide(chart.parse(text)) catch problem { return problem }
+  none
+}
+
+test "a plain line is refused just when a square of a detail would disagree" (seed: u32) {
+  (text, _) = samples.each_divided_floor(seed)
+  before = plan.divide(chart.parse(text))
+  for each in before.parts {
+    called = "{text}\n{each.name}: plain\n{each.name}: plain"
+    lost = model_lost_details(before.chart, each.name).first()
+    expect problem_with(called)
+      == lost.map(at => Problem.not_plain(called.lines().size - 1, each.name, at))
+  }
+}
+
 // This doesn't go by how parts are mended.
 test "changing colors in one part never changes how another is mended" (seed: u32) {
   (text, wishes) = samples.each_divided_floor(seed)
@@ -152,6 +184,8 @@ test "calling one part plain never changes how another is mended" (seed: u32) {
   (text, wishes) = samples.each_divided_floor(seed)
   before = room_of(text, wishes, 2)
   name = before.parts[seed % before.parts.size].name
+  if not model_lost_details(before.plan.chart, name).is_empty() { return }
+
   after = room_of("{name}: plain\n{text}", wishes, 2)
   expect after.parts.filter(each => each.name != name)
     == before.parts.filter(each => each.name != name)

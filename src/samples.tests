@@ -1,6 +1,6 @@
 // What the tests of several modules build their examples from.
 import random
-import ./chart { Chart, Color, Place }
+import ./chart { Chart, Color, Place, Problem }
 import ./evidence { Limits }
 import ./grid { Frame, Point }
 import ./group { Group }
@@ -275,13 +275,16 @@ fn divided_floor(seed: u32) -> (Text, Wishes) {
   (text, wishes)
 }
 
-// The same chart, with lines that call some of its parts plain, anywhere and perhaps twice.
+// The same chart, with lines that call some of its parts plain, anywhere and perhaps twice. A line
+// that would be refused is left out.
 fn with_plain_parts(text: Str, seed: u32) -> Text {
   var rng = random.new(seed), lines: List<Text> = text.lines().map(line => copy line)
   parts = plan.divide(chart.parse(text)).parts
   for _ in 0..=rng.below(3) {
     at = rng.below(lines.size + 1)
-    lines.insert(at, "{parts[rng.below(parts.size)].name}: plain")
+    line = "{parts[rng.below(parts.size)].name}: plain"
+    _ = plan.divide(chart.parse("{line}\n{text}")) catch Problem.not_plain(..) { continue }
+    lines.insert(at, line)
   }
 
   lines.join("\n")
