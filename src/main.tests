@@ -660,3 +660,48 @@ test "two odd stones are no detail, and a tie still leaves a plain part's holes"
     "In all: filled 1 of 12 holes, disagreeing squares: 7",
   )
 }
+
+fn warning(name: Str, color: Color) -> Text {
+  "Part {name} is nearly all {Char(color)}. If it was laid in one color, add the line \"{name}: plain\"."
+}
+
+test "a part that's nearly all one color keeps its answer, with a warning" with scenarios {
+  chart = "band: rows 1-1, columns 1-10\nkkkxkkkkkk\nabcabca?ca\ndefdefdefd\n"
+  expect_mended(
+    chart,
+    "",
+    "kkkxkkkkkk\nabcabcabca\ndefdefdefd",
+    "Part band is nearly all k. If it was laid in one color, add the line \"band: plain\".\n",
+  )
+}
+
+test "the warnings come first, and only where a plain line would help" with scenarios {
+  rows = "kkkxkkkkkk\ngggggggg?g\nwwwwwwwwwx\n"
+  dots = "kkkx".repeat(3)
+  (input, warned): (Text, List<(Text, Color)>) = each(
+    ("kkkxkkkkkk?", [("rest", 'k')]),
+    ("kkkxkkkkk?", []),
+    ("kkkkkkkkkk?", []),
+    ("???", []),
+    ("kkkxkkkkkk?\nrest: plain", []),
+    (dots + "kkk?".repeat(6), []),
+    (dots + "kkkk".repeat(6), [("rest", 'k')]),
+    ("{rows}z: rows 3-3, columns 1-10\na: rows 2-2, columns 1-10", [("z", 'w'), ("rest", 'k')]),
+  )
+
+  with_tool(() => {
+    lines = run_command("", input).stderr.lines()
+    expect lines.count(line => line.contains("nearly all")) == warned.size
+    for at, (name, color) in warned { expect lines[at] == warning(name, color) }
+  })
+}
+
+test "a chart that's refused gets no warning" with scenarios {
+  input = "band: rows 1-1, columns 1-10\nkkkxkkkkkk\nkxkxkxk?k?\nrest: plain\n"
+  with_tool(() => {
+    expect run_command("", input) == CommandResult {
+      exit_code: 1,
+      stderr: "mend: line 4: the part rest isn't plain, as a detail recurs at row 2, column 2\n",
+    }
+  })
+}
