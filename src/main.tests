@@ -705,3 +705,28 @@ test "a chart that's refused gets no warning" with scenarios {
     }
   })
 }
+
+// The advice is tried out, to see whether it would be refused.
+test "just the parts that are nearly all one color and could be plain are warned of" (seed: u32)
+    with scenarios {
+  input = samples.nearly_plain_floor(seed)
+  divided = plan.divide(chart.parse(input))
+  with_tool(() => {
+    var expected = List<Text>()
+    for number, each in divided.parts {
+      own = divided.chart.survivors().filter(survivor => divided.owner_at(survivor.at) == number)
+      for color in Set.of(own.map(survivor => survivor.color)) {
+        others = own.count(survivor => survivor.color != color)
+        if 0 < 10 * others <= own.size
+            and not each.is_plain
+            and run_command("--text", "{input}\n{each.name}: plain").exit_code == 0 {
+          expected.push(warning(each.name, color))
+        }
+      }
+    }
+
+    lines = run_command("--text", input).stderr.lines()
+    expect lines.first_items(expected.size).join("\n") == expected.join("\n")
+    expect lines.count(line => line.contains("nearly all")) == expected.size
+  })
+}

@@ -295,3 +295,24 @@ pub fn each_divided_floor(seed: u32) -> (Text, Wishes) {
   (text, wishes) = divided_floor(seed)
   (each(text, with_plain_parts(text, seed)), wishes)
 }
+
+// The text of a chart whose rows make up to three parts, some of them perhaps called plain. Each
+// row has its part's color, but for holes and up to three odd stones at even spacing.
+pub fn nearly_plain_floor(seed: u32) -> Text {
+  var rng = random.new(seed), text = ""
+  width = 10 + rng.below(30)
+  for row in 1..=1 + rng.below(4) {
+    (name, ground) = [("rest", "k"), ("band", "g"), ("Sill2", "w")][rng.below(3)]
+    spacing = 2 + rng.below(4)
+    odd = List.filled_by(rng.below(4), count => count * spacing)
+    for x in 0..width {
+      is_lost = rng.below(10) == 0 or (x % spacing == 0 and odd.size == 3)
+      text.add(if odd.has(x) { "x" } else if is_lost { "?" } else { ground })
+    }
+
+    text.add("\n")
+    if name != "rest" { text.add("{name}: rows {row}-{row}, columns 1-{width}\n") }
+  }
+
+  if rng.below(3) == 0 { with_plain_parts(text, seed) } else { text }
+}
