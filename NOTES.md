@@ -84,6 +84,7 @@ family, and its tile is one square.
   a name has no squares, and for making `--extend` 0 by default.
 - Details in plain parts are looked for after all other mistakes. The first such part in the parts'
   order is blamed, with the first square of a detail, in reading order, that would disagree.
+- The warning that a part is nearly all one color goes by the chart alone, whatever the options.
 - A name's letters are A to Z, and capitals differ, so `Rest` isn't `rest`.
 - A rectangle may cover a `.`, which stays out of the part. A name that's left with only dots has no
   squares, and nor has `rest` if a line names it and nothing is left for it. Both are mistakes.

@@ -137,6 +137,15 @@ written. The message gives the part's first `plain` line, and one such square:
 Don't use the line where dots at wider spacing are part of the design. They would be ringed, and the
 lost ones filled with the ground.
 
+Without the line, a few odd stones can pass for sparse dots and be copied into holes, and the search
+can take minutes. So if at least nine in ten of a part's survivors have one color, but not all, and a
+`plain` line for it wouldn't be refused, there's a warning on standard error:
+
+    Part band is nearly all k. If it was laid in one color, add the line "band: plain".
+
+The warnings come before any part is searched, in the parts' order, and don't change the answer. A
+chart with no part lines is `rest`, and a chart that's refused gets none.
+
 ## Details that recur
 
 Look at one place in every tile, or in every second, third or fourth (both ways, on an all-over
@@ -247,6 +256,8 @@ rotations or sliding reflections.
   are checked on the same floors, with some of their parts called plain.
 - That a plain line is refused only where a detail would be ringed, and with the right line and square.
   This is compared with the model, for each part of those floors.
+- Which parts are warned of as nearly all one color. The command is run on random floors of up to 39
+  by 4, with and without the line that it suggests.
 - The picture. On damaged designs of up to 10 by 10, each panel is read back, and its squares, dots,
   rings, question marks and patch outline are compared with the floor. The axes and centers are
   compared with each of those 25 groups. On divided floors, the outlines, names, cards, axes and

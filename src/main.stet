@@ -5,7 +5,7 @@ import system
 import ./chart
 import ./evidence { Allowance, Evidence }
 import ./picture
-import ./plan
+import ./plan { Plan }
 import ./report
 import ./room { Wishes }
 
@@ -45,11 +45,20 @@ fn read_chart(options: Options) -> List<u8> {
   redirected.read_all()
 }
 
+fn warn(divided: Plan) {
+  for line in report.warnings(divided) { io.print_error(line) }
+}
+
 fn run(options: Options) {
+  // The search can take minutes, so the warnings don't wait for it.
+  claim before room.mend(_, _, _) { warn returned _ }
+
   charted = chart.parse(read_chart(options).utf8_lossy())
   wishes = Wishes { evidence: options.evidence, mismatches: options.mismatches }
   margin = options.extend else if charted.is_wall_to_wall() { default_margin } else { 0 }
-  mended = room.mend(plan.divide(charted), wishes, margin)
+  divided = plan.divide(charted)
+  warn(divided)
+  mended = room.mend(divided, wishes, margin)
   output = if options.text { mended.floor.letters() } else { picture.svg(mended) }
   io.save_or_print(options.out?.path(), add => add(output))
   io.print_error(report.summary(mended))

@@ -1,7 +1,8 @@
 // Divides a floor into its parts, as the chart's part lines say.
-import ./chart { Chart, PartLine, Place, Problem, Rectangle }
+import ./chart { Chart, Color, PartLine, Place, Problem, Rectangle }
 import ./details
 import ./grid { Frame, Point }
+import ./vote
 
 // The part that has the squares which no line claims.
 const rest = "rest"
@@ -235,4 +236,19 @@ pub fn Plan.cut_out(self, number: Size) -> Chart {
   }))
 
   Chart { width: frame.width, rows }
+}
+
+// The color of a part that isn't called plain but could be, if at least nine in ten of its
+// survivors have that color, and not all. The search may take the others for dots, and copy them.
+pub fn Plan.nearly_plain_color(self, number: Size) -> Color? {
+  if @parts[number].is_plain { return none }
+
+  survivors = @cut_out(number).survivors()
+  :winner(ground) = vote.tally(survivors.map(survivor => survivor.color)) else return none
+  odd = survivors.count(survivor => survivor.color != ground)
+  if 0 < 10 * odd <= survivors.size and details.lost_if_plain(survivors) is none {
+    ground
+  } else {
+    none
+  }
 }

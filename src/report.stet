@@ -5,6 +5,7 @@ import ./group { Group }
 import ./landmarks { Slant }
 import ./moves { Move }
 import ./naming
+import ./plan { Plan }
 import ./restoration { Restoration }
 import ./room { MendedPart, Room }
 import ./wording { counted, squares }
@@ -130,6 +131,18 @@ fn objections(mended: MendedPart) -> List<Text> {
   disputed = disagreements(mended)
   allowed = mended.restored.limits.map(limits => " (up to {limits.mismatches} allowed)") else ""
   ["Disagreeing squares: {disputed.size}{allowed}"] + disputed
+}
+
+// A line for each part that may have been laid in one color, but isn't called plain.
+pub fn warnings(plan: Plan) -> List<Text> {
+  var lines = List<Text>()
+  for number, each in plan.parts {
+    color = plan.nearly_plain_color(number) else continue
+    advice = "If it was laid in one color, add the line \"{each.name}: plain\"."
+    lines.push("Part {each.name} is nearly all {Char(color)}. {advice}")
+  }
+
+  lines
 }
 
 pub fn summary(room: Room) -> Text {
