@@ -1,5 +1,5 @@
 // These tests run the real main on a simulated machine.
-import server/scenarios { CommandResult, read_file, run_command }
+import server/scenarios { CommandResult, read_file, run_command, write_file }
 import ./chart { Color }
 import ./grid { Frame, Point }
 import ./restoration
@@ -728,5 +728,17 @@ test "just the parts that are nearly all one color and could be plain are warned
     lines = run_command("--text", input).stderr.lines()
     expect lines.first_items(expected.size).join("\n") == expected.join("\n")
     expect lines.count(line => line.contains("nearly all")) == expected.size
+  })
+}
+
+test "a chart that's piped in isn't saved over" with scenarios {
+  with_tool(() => {
+    write_file("floor.txt", "abcabcabcab?\n")
+    expect run_command("-o floor.txt", input: "abcabcabcab?\n")
+      == CommandResult { exit_code: 2, stderr: "mend: --out would overwrite the chart\n" }
+
+    printed = run_command("floor.txt --text --extend 0")
+    expect printed.exit_code == 0 and printed.stdout == "abcabcabcabc\n"
+    expect printed.stderr.contains("Filled 1 of 1 hole")
   })
 }
