@@ -1,5 +1,5 @@
 // These tests run the real main on a simulated machine.
-import server/scenarios { CommandResult, read_file, run_command, write_file }
+import server/scenarios { CommandResult, read_file, read_file_bytes, run_command, write_file }
 import ./chart { Color }
 import ./grid { Frame, Point }
 import ./restoration
@@ -740,5 +740,28 @@ test "a chart that's piped in isn't saved over" with scenarios {
     printed = run_command("floor.txt --text --extend 0")
     expect printed.exit_code == 0 and printed.stdout == "abcabcabcabc\n"
     expect printed.stderr.contains("Filled 1 of 1 hole")
+  })
+}
+
+// The bytes needn't be a chart, and the file may be longer, shorter or differ in one byte.
+test "a file is spared just when it has the bytes that were piped in" (seed: u32, tail: List<u8>)
+    with scenarios {
+  input = concat([each("", "abcabcab?\n# "), tail])
+  var changed = copy input
+  if not changed.is_empty() { changed[seed % changed.size] ^= 1 }
+  had = each(input, changed, concat([input, "\n"]), copy input[..seed % (input.size + 1)])
+  with_tool(() => {
+    printed = run_command("--text", input)
+    write_file("out", had)
+    saved = run_command("--text -o out", input)
+    if had == input {
+      expect saved
+        == CommandResult { exit_code: 2, stderr: "mend: --out would overwrite the chart\n" }
+    } else {
+      expect saved == CommandResult { ..printed, stdout: "" }
+    }
+
+    expect read_file_bytes("out")
+      == if saved.exit_code == 0 { copy printed.stdout.bytes } else { had }
   })
 }

@@ -29,27 +29,54 @@ expect_exit 0 "$PROGRAM" --help
 expect_text out usage
 
 # However the chart is reached, and whatever -o calls it, it's never saved over. Another file is,
-# even if it reads the same.
+# but one that reads the same only if the chart is named as a file.
 cp in chart
 ln -s chart soft
 ln chart hard
 ln -s . here
+mkfifo fifo
 names='chart ./chart soft hard here/chart'
 by_name() { "$PROGRAM" "$1" -o "$2"; }
 by_input() { "$PROGRAM" -o "$2" < "$1"; }
 by_device() { "$PROGRAM" /dev/stdin -o "$2" < "$1"; }
-for way in by_name by_input by_device; do
+by_pipe() { cat "$1" | "$PROGRAM" -o "$2"; }
+by_piped_device() { cat "$1" | "$PROGRAM" /dev/stdin -o "$2"; }
+by_fifo() { timeout 60 cp "$1" fifo & "$PROGRAM" fifo -o "$2"; }
+expect_spared() {
+  expect_exit 2 "$1" "$2" "$3"
+  expect_text err 'would overwrite the chart'
+  cmp in "$3"
+}
+
+expect_saved() {
+  expect_exit 0 "$1" "$2" "$3"
+  expect_text "$3" '<svg'
+}
+
+for way in by_name by_input by_device by_pipe by_piped_device by_fifo; do
   for from in $names; do
-    for to in $names; do
-      expect_exit 2 "$way" "$from" "$to"
-      expect_text err 'would overwrite the chart'
-      cmp in "$to"
-    done
+    for to in $names; do expect_spared "$way" "$from" "$to"; done
 
     cp in twin
-    expect_exit 0 "$way" "$from" twin
-    expect_text twin '<svg'
+    if [ "$way" = by_name ]; then
+      expect_saved "$way" "$from" twin
+    else
+      expect_spared "$way" "$from" twin
+    fi
   done
+
+  tr c d < in > other
+  expect_saved "$way" chart other
+
+  # A device or a pipe is written to, and isn't read first.
+  expect_exit 0 "$way" chart /dev/null
+  "$way" chart /dev/stdout 2> err | cmp - other
+  rm -f sink
+  mkfifo sink
+  timeout 60 cat sink > drained &
+  expect_exit 0 "$way" chart sink
+  wait
+  cmp drained other
 done
 
 # Each example makes well-formed XML, and is recognized for what it is.
