@@ -32,6 +32,7 @@ family, and its tile is one square.
 13. Calling one part plain never changes how another is mended, unless the chart is then refused.
 14. On an all-over floor, a mirror, rotation or sliding reflection that rings a further stone never
     shuts out those that ring none. A further stone is one that the repeats alone don't ring.
+15. `-o` never replaces the chart that was read, unless it was altered on the way in.
 
 ## Other rules
 
@@ -75,8 +76,9 @@ family, and its tile is one square.
 - Every number is written in plain digits, with no commas: in the report, the picture and errors.
 - A chart with no symmetry isn't an error: it's drawn as it is, and the exit code is 0.
 - Rows have to be of equal length, and a letter can be given only one paint.
-- `-o` can't name the chart's file, even if that's read as standard input. A chart that comes through
-  a pipe has no file to compare.
+- `-o` can't name the chart's file. If the chart comes on standard input, even as /dev/stdin, or
+  through a named pipe, nor can it name any file with the same bytes. That's checked before the
+  chart's mistakes, and a file of the same size that can't be read is left alone too, with exit code 2.
 - Any line with a `:`, other than a comment, is a part line. Its words are `rows` and then `columns`,
   in small letters, each with both ends of its range, or else just `plain`. Spaces round its words and
   marks don't matter.

@@ -49,7 +49,8 @@ square: it ties with its one copy, and both count. If the ringed squares form a 
 own, they may be part of the design (see Limits): lower `--mismatches`.
 
 It exits with 1 for a mistake in the chart, and with 2 for a bad option or a file that it can't read
-or write.
+or write. It also exits with 2 if `-o` names the chart's file, or one with exactly the bytes that came
+on standard input or through a pipe. A chart that's altered on the way in, as by `sed`, isn't protected.
 
 A floor of 1,000 by 1,000 takes about 3 seconds if its tile is 20 squares wide, and a minute and a
 half if it's 200. One where no repeat fits is slower: a second or two at 100 by 100, about 20 at 200
@@ -265,8 +266,7 @@ rotations or sliding reflections.
 - Reading the chart and the options, and writing the letters and the report's holes and
   disagreements, by running the command on such designs. The default limits, the paints and the rest
   of the report have only examples.
-- That `-o` never replaces the chart's file, whether that's named, linked or given with `<`. A chart
-  that comes through a pipe isn't protected, so `cat floor.txt | tmp/main -o floor.txt` replaces it.
+- That `-o` never replaces the chart's file, whether that's named, linked, given with `<` or piped in.
 
 Nothing can show that a symmetry which fits the remains was the maker's. On a small floor, a chance
 one is sometimes accepted even with little damage. So read the report's overlaps, and look at the

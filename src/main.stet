@@ -45,6 +45,18 @@ fn read_chart(options: Options) -> List<u8> {
   redirected.read_all()
 }
 
+// Whether the chart comes on standard input or through a pipe, so that any file may be its source.
+fn is_streamed(options: Options) -> Bool {
+  from = options.chart else return true
+  from.text() is "/dev/stdin" | "/dev/fd/0" or io.stat(from.path())?.kind != :file
+}
+
+// Whether it's a file with exactly these bytes. A device or a pipe is never read.
+fn has_bytes(path: Path, bytes: [u8]) -> Bool {
+  saved = io.stat(path) else return false
+  saved.kind is :file and saved.size == bytes.size and io.read(path) == bytes
+}
+
 fn warn(divided: Plan) {
   for line in report.warnings(divided) { io.print_error(line) }
 }
@@ -53,7 +65,12 @@ fn run(options: Options) {
   // The search can take minutes, so the warnings don't wait for it.
   claim before room.mend(_, _, _) { warn returned _ }
 
-  charted = chart.parse(read_chart(options).utf8_lossy())
+  bytes = read_chart(options)
+  if options.out is some(to) and is_streamed(options) and has_bytes(to.path(), bytes) {
+    fail OverwritesChart {}
+  }
+
+  charted = chart.parse(bytes.utf8_lossy())
   wishes = Wishes { evidence: options.evidence, mismatches: options.mismatches }
   margin = options.extend else if charted.is_wall_to_wall() { default_margin } else { 0 }
   divided = plan.divide(charted)
