@@ -168,6 +168,11 @@ reflect it, or make it repeat sideways, by themselves.
   stray among its copies. So can one in every second tile across and every third down. Its holes are
   then filled wrongly, which is common on a floor of only four or five tiles a side. And three strays
   of one color can pass for a detail.
+- A dot in every fifth square or wider, on stripes or a checkerboard, can be ringed and lost.
+  `--mismatches 0` keeps it on a sound floor.
+- A shorter repeat that rings a sound stone beats a longer exact one.
+- A stray among a long repeat's few copies can be copied, unringed.
+- With three quarters of a floor lost, the default evidence may find nothing, so lower `--evidence`.
 - A tile is known only by repeats that fit, or nearly do. So a small floor, about 1 in 100 of those
   tried with four or five tiles a side, can have a detail ringed because its tile was never found.
 - The longer repeats need their evidence as always, and can't leave a stray tied with a square of a
