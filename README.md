@@ -214,7 +214,8 @@ all. Overflow and indexes are checked as it runs.
 - If one surviving color is commoner than any other, every hole and added square takes it. Otherwise
   they stay unknown.
 - Every survivor keeps its color. It disagrees unless that color is commoner than any other.
-- No square of a recurring detail disagrees, where the tile is one square.
+- No square of a recurring detail disagrees, where the tile is one square. That's checked on every
+  run, before any mending, and a chart that would break it is refused.
 - The generating patch is one of the part's squares.
 
 **In any other part,** or a chart with no part lines (`restore` in src/restoration.stet). Two squares

@@ -122,7 +122,8 @@ pub fn restore_plain(chart: Chart, margin: Size, open: Sides = Sides {}) -> Rest
   }
 
   claim chart.is_listed_by(chart.survivors()) and result.follows_votes(chart.survivors())
-  claim result.follows_one_vote(chart.survivors()) and result.keeps_details(chart.survivors())
+  claim result.follows_one_vote(chart.survivors())
+  claim result.tiles == [lattice.finest()] and result.keeps_details(chart.survivors())
   claim every point: Point {
     if result.floor.frame.holds(point) { result.is_harmless_at(point) }
   } by {
