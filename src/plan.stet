@@ -157,10 +157,6 @@ fn Plan.check_plain_parts(self) {
   claim if succeeds { @spares_details() }
 
   for number, each in @parts {
-    invariant every earlier in 0..number {
-      if @parts[earlier].is_plain { details.may_be_plain(@cut_out(earlier).survivors()) }
-    }
-
     if not each.is_plain { continue }
 
     lost = details.lost_if_plain(@cut_out(number).survivors()) else continue

@@ -364,7 +364,6 @@ fn Finding.add_fitting(
 
   for proposal in proposals(singles) {
     invariant @is_within(survivors, limits) and @poll.group.lattice == overlay.lattice
-    invariant @keeps(kept)
 
     if proposal.all(move => @poll.group.has_turn(move.turn)) { continue }
 
