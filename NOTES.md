@@ -25,7 +25,7 @@ family, and its tile is one square.
 9. No square of a recurring detail is ever outvoted or marked as disagreeing, whatever the allowance.
    A chart is refused if that would happen in a plain part.
 10. Only survivors of its own part vote on a square, and changing colors in one part never changes
-    how another is mended.
+    how another is mended, unless the chart is then refused.
 11. A `.` is never filled, counted as a hole, or put in a patch.
 12. All that is filled in a plain part is of one color. If one of its surviving colors is commoner
     than any other, every hole and added square takes it, whatever `--evidence` and `--mismatches` are.

@@ -170,6 +170,12 @@ test "changing colors in one part never changes how another is mended" (seed: u3
     }
   }
 
+  is_plain = before.plan.parts.any(each => each.name == name and each.is_plain)
+  if is_plain and not model_lost_details(changed, name).is_empty() {
+    expect plan.divide(changed) fails :not_plain(..)
+    return
+  }
+
   after = mend(plan.divide(changed), wishes, 2)
   expect after.parts.filter(each => each.name != name)
     == before.parts.filter(each => each.name != name)
