@@ -765,3 +765,64 @@ test "a file is spared just when it has the bytes that were piped in" (seed: u32
       == if saved.exit_code == 0 { copy printed.stdout.bytes } else { had }
   })
 }
+
+test "a medallion is mended by its quarter turns" with scenarios {
+  chart = "abcma\nme?eb\ncfgfc\nbef??\namc??\n"
+  expect_mended(chart, "", "abcma\nmefeb\ncfgfc\nbefem\namcba", "Medallion, C4")
+}
+
+test "a square that's lost in every repeat is filled by a sliding reflection" with scenarios {
+  chart = """
+    aaddddaaddddaadddd
+    b?ddddb?ddddb?dddd
+    dddbcddddbcddddbcd
+    dddaaddddaaddddaad
+    """
+  expect_mended(chart, "--extend 0", chart.replace("?", "c"), "Sliding reflection, horizontal")
+}
+
+test "a hole with a tied vote or no votes stays unknown" with scenarios {
+  expect_mended(
+    "ab?dex?b?dey?b?de?\n",
+    "--extend 0 --evidence 7 --mismatches 2",
+    "ab?dexab?deyab?de?",
+    "Filled 2 of 6 holes (1 tied, 3 with no votes)",
+  )
+}
+
+test "a chart with no symmetry is printed as it is, and isn't an error" with scenarios {
+  expect_mended("abcabcaxcab?\n", "--evidence 9", "abcabcaxcab?", "No symmetry found")
+}
+
+test "a long repeat is listed before the shorter one that it lends evidence" with scenarios {
+  expect_mended(
+    "abc???abc???abcabc\n",
+    "--extend 1",
+    "cabcabcabcabcabcabca",
+    "Repeat, 6 right: overlaps 6 squares\n  Repeat, 3 right: overlaps 12 squares",
+  )
+}
+
+test "a panel that's cut off is extended as far as its mirror reaches" with scenarios {
+  chart = """
+    # A panel, cut off on its right.
+    r = #8c2f22
+
+    r b c d c b
+    e f g h g ?
+    i j k l k j
+    """
+  expect_mended(chart, "", "rbcdcbr\nefghgfe\nijklkji", "Extended from 6 x 3 to 7 x 3")
+}
+
+test "a second paint or a short row exits with 1, and gives its line" with scenarios {
+  (input, message) = each(
+    ("r = #8c2f22\nrwrwrwrw\nr = #b23a30\n", "line 3: r already has a paint"),
+    ("abcabc\n\nabca?\n", "line 3: this row has 5 squares, but the first has 6"),
+  )
+
+  with_tool(() => {
+    expect run_command("--text", input)
+      == CommandResult { exit_code: 1, stderr: "mend: {message}\n" }
+  })
+}
