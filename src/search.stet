@@ -6,7 +6,7 @@ import ./grid { Frame, Point, Vector }
 import ./group { Group }
 import ./lattice { Lattice, joining_keeps_steps }
 import ./moves { Move, Turn }
-import ./poll { Poll, ballots_for, disagrees, every_survivor_votes }
+import ./poll { Poll, ballots_for, disagrees }
 
 part proofs/search
 
@@ -97,18 +97,44 @@ fn steps_within(frame: Frame) -> List<Point> {
     .sorted_by(step => (step.length_squared(), step.y, -step.x))
 }
 
-// Takes in the first step that improves the repeats and fits, and returns its position.
-fn Finding.add_repeat(
-  edit self,
-  steps: [Point],
-  survivors: [Survivor],
-  kept: [Survivor],
-  limits: Limits,
-) -> Int? {
-  proved require @is_within(survivors, limits) and @poll.group.moves.size == 1
-  claim @is_within(survivors, limits) and @poll.group.moves.size == 1
+// A search for repeats alone, and what it has found so far.
+type RepeatSearch {
+  pub readonly survivors: [Survivor],
+  pub readonly limits: Limits,
+  pub readonly steps: [Point],  // The steps to try, in order.
+  details: [Survivor] = [],     // The squares of the details that it heeds.
+  pub readonly found: Finding,
+}
+  claim @found.is_within(@survivors, @limits) and @found.poll.group.moves.size == 1
 
-  overlay = Overlay(survivors, @poll.group.lattice)
+// A search that has found nothing yet, and heeds no details.
+fn RepeatSearch.new(survivors: [Survivor], limits: Limits, steps: [Point]) -> RepeatSearch {
+  proved require are_apart(survivors)
+  claim result.survivors == survivors and result.limits == limits
+
+  found = Finding { poll: Poll(Group(Lattice {}), survivors) }
+  proof nothing_disagrees_at_first(survivors, found.poll.group)
+  RepeatSearch { survivors, limits, steps, found }
+}
+
+// The same search, which from now on refuses the repeats that go against these details.
+fn RepeatSearch.heeding(self, details: [Survivor]) -> RepeatSearch {
+  RepeatSearch { ..self, details }
+}
+
+// No more squares can disagree than survived, which keeps a huge allowance from overflowing.
+fn RepeatSearch.with_twice_the_allowance(self) -> RepeatSearch {
+  mismatches = 2 * min(@limits.mismatches, @survivors.size)
+  RepeatSearch { ..self, limits: Limits { ..@limits, mismatches } }
+}
+
+fn RepeatSearch.tile(self) -> read Lattice { @found.poll.group.lattice }
+
+fn RepeatSearch.keeps_details(self) -> Bool { @found.poll.mismatches(@details) == 0 }
+
+// Takes in the first of these steps that improves the repeats and fits, and returns its position.
+fn RepeatSearch.add_repeat(edit self, steps: [Point]) -> Int? {
+  overlay = Overlay(@survivors, @tile())
   known = overlay.lattice
   var tried = Set<Point>()
   for at, forward in steps {
@@ -127,7 +153,7 @@ fn Finding.add_repeat(
       grounds: Grounds = if known.implies(move) {
         :repeats
       } else {
-        match overlay.weigh(move, limits) {
+        match overlay.weigh(move, @limits) {
           :fits(fit) => :overlap(fit.overlap)
           :too_little => continue
           :contradicted => break
@@ -135,21 +161,21 @@ fn Finding.add_repeat(
       }
 
       symmetry = Symmetry { move, grounds }
-      proof one_more_repeat(@symmetries, known, symmetry, lattice, survivors, limits)
-      poll = poll_within(Group(lattice), survivors, limits) else break
+      proof one_more_repeat(@found.symmetries, known, symmetry, lattice, @survivors, @limits)
+      poll = poll_within(Group(lattice), @survivors, @limits) else break
 
       // Along a first repeat, a detail may tie with a stray that the second would outvote. So that
       // one is refused only if it sets details against each other.
       disputed = if known.repeats.is_empty() {
-        Poll(poll.group, kept).mismatches(kept)
+        Poll(poll.group, @details).mismatches(@details)
       } else {
-        poll.mismatches(kept)
+        poll.mismatches(@details)
       }
 
       if disputed > 0 { break }
 
-      @poll = poll
-      @symmetries.push(symmetry)
+      @found.poll = poll
+      @found.symmetries.push(symmetry)
       return at
     }
   }
@@ -158,34 +184,23 @@ fn Finding.add_repeat(
 }
 
 // Each repeat lends evidence to the other steps, so a shorter one may fit only after a longer.
-fn Finding.add_repeats(
-  edit self,
-  steps: [Point],
-  survivors: [Survivor],
-  kept: [Survivor],
-  limits: Limits,
-) {
-  proved require @is_within(survivors, limits) and @poll.group.moves.size == 1
-  claim @is_within(survivors, limits) and @poll.group.moves.size == 1
-
-  while @add_repeat(steps, survivors, kept, limits) is not none {}
+fn RepeatSearch.add_repeats(edit self) {
+  while @add_repeat(@steps) is not none {}
 }
 
 // Details can use up so much of the allowance that the search stops short of the tile that they
 // recur in, with some of them already outvoted. So this goes on with twice the allowance, and
 // returns the tile that it comes to, if that loses a detail and not just more strays.
-fn Finding.near_tile(self, steps: [Point], survivors: [Survivor], limits: Limits) -> Lattice? {
-  proved require @is_within(survivors, limits) and @poll.group.moves.size == 1
+fn near_tile(search: RepeatSearch) -> Lattice? {
+  survivors = search.survivors
+  if search.found.poll.mismatches(survivors) == 0 { return none }
 
-  if @poll.mismatches(survivors) == 0 { return none }
+  var finer = search.with_twice_the_allowance()
+  finer.add_repeats()
+  tile = finer.tile()
+  if tile == search.tile() { return none }
 
-  lax = Limits { ..limits, mismatches: 2 * min(limits.mismatches, survivors.size) }
-  var finer = copy self
-  finer.add_repeats(steps, survivors, [], lax)
-  tile = finer.poll.group.lattice
-  if tile == @poll.group.lattice { return none }
-
-  if finer.poll.mismatches(details.recurring([tile], survivors)) > 0 { tile } else { none }
+  if finer.found.poll.mismatches(details.recurring([tile], survivors)) > 0 { tile } else { none }
 }
 
 // The squared lengths of the repeats, shortest first.
@@ -216,39 +231,25 @@ fn is_worth_trying(first: Point, best: Lattice, tile: Lattice) -> Bool {
   }
 }
 
-// Finds the shortest repeats that keep these squares, where the tile's own didn't. A first repeat
-// can fit by itself and leave room for no second, or only a long one, so each is tried in turn.
-fn Finding.with_longer_repeats(
-  self,
-  tile: Lattice,
-  steps: [Point],
-  survivors: [Survivor],
-  kept: [Survivor],
-  limits: Limits,
-) -> Finding {
-  proved require @is_within(survivors, limits) and @poll.group.moves.size == 1
-  claim result.is_within(survivors, limits) and result.poll.group.moves.size == 1
+// Finds the shortest repeats that keep the details which `start` heeds, where the tile's own
+// didn't. A first repeat can fit by itself and leave room for no second, or only a long one, so
+// each is tried in turn.
+fn longer_repeats(start: RepeatSearch, tile: Lattice) -> Finding {
+  claim result.is_within(start.survivors, start.limits)
 
-  var best = copy self, firsts = steps
+  var best = copy start, firsts = start.steps
   loop {
-    var tried = copy self
-    at = tried.add_repeat(firsts, survivors, kept, limits) else return best
+    var tried = copy start
+    at = tried.add_repeat(firsts) else return best.found
 
     // Long steps often fit by chance, and it would be slow to seek a second that mends each of
     // them.
     is_near = tile.repeats.any(repeat => is_within_four(firsts[at], repeat))
-    if is_near or tried.poll.mismatches(kept) == 0 {
-      tried.add_repeats(steps, survivors, kept, limits)
-    }
-
-    if tried.poll.mismatches(kept) == 0
-        and is_better(tried.poll.group.lattice, best.poll.group.lattice) {
-      best = tried
-    }
+    if is_near or tried.keeps_details() { tried.add_repeats() }
+    if tried.keeps_details() and is_better(tried.tile(), best.tile()) { best = tried }
 
     later = firsts[at + 1..]
-    firsts =
-      later[..later.partition_point(first => is_worth_trying(first, best.poll.group.lattice, tile))]
+    firsts = later[..later.partition_point(first => is_worth_trying(first, best.tile(), tile))]
   }
 }
 
@@ -416,24 +417,24 @@ pub fn discover(chart: Chart, limits: Limits) -> Finding {
 
   survivors = chart.survivors()
   steps = steps_within(chart.frame())
-  plain = Finding { poll: Poll(Group(Lattice {}), survivors) }
-  proof nothing_disagrees_at_first(chart, survivors, plain.poll.group)
+  start = RepeatSearch(survivors, limits, steps)
 
   // It takes a tile to tell a detail from a stray, so the first search heeds no details.
-  var found = copy plain
-  found.add_repeats(steps, survivors, [], limits)
-  var tiles: List<Lattice> = [found.poll.group.lattice]
-  if found.near_tile(steps, survivors, limits) is some(tile) { tiles.push(tile) }
+  var first = copy start
+  first.add_repeats()
+  var tiles: List<Lattice> = [first.tile()]
+  if near_tile(first) is some(tile) { tiles.push(tile) }
 
   // Longer repeats make a larger tile, which can have details of its own.
+  var found = first.found
   loop {
-    kept = details.recurring(tiles, survivors)
-    if found.poll.mismatches(kept) == 0 {
-      found.add_turns(chart.frame(), survivors, kept, limits)
+    recurring = details.recurring(tiles, survivors)
+    if found.poll.mismatches(recurring) == 0 {
+      found.add_turns(chart.frame(), survivors, recurring, limits)
       return Finding { ..found, tiles }
     }
 
-    found = plain.with_longer_repeats(tiles[tiles.size - 1], steps, survivors, kept, limits)
+    found = longer_repeats(start.heeding(recurring), tiles[tiles.size - 1])
     tiles.push_unique(found.poll.group.lattice)
   }
 }
