@@ -249,3 +249,10 @@ pub fn Overlay.weigh(self, move: Move, limits: Limits) -> Weight {
 
   :fits(Fit { overlap, clashes })
 }
+
+// Whether the move lays the leading color of any point on a different one.
+pub fn Overlay.has_clash(self, move: Move) -> Bool {
+  // With no mismatches allowed, the first clash contradicts a move. With the least evidence, the
+  // only moves that are dismissed without a look are those that lay no square on another.
+  @weigh(move, Limits { evidence: 1, mismatches: 0 }) is :contradicted
+}

@@ -36,6 +36,13 @@ test "one stray square clashes twice, and is still one mismatch" {
   expect weight_of("ababcbabab", shift, Limits { evidence: 1, mismatches: 0 }) is :contradicted
 }
 
+test "a move has a clash if just one square lands on another color, and not if none lands" {
+  overlay = Overlay(chart.parse("ababx").survivors(), Lattice {})
+  expect overlay.has_clash(move_of(:upright, each(2, 4), 0))
+  expect not overlay.has_clash(move_of(:flip_vertical, 2, 0))
+  expect not overlay.has_clash(move_of(:upright, 5, 0))
+}
+
 test "the default limits follow the size of the chart, and its detail" {
   expect default_limits([]) == Limits { evidence: 6, mismatches: 0 }
   expect default_limits(chart.parse("aaaaaaaab".repeat(21)).survivors())

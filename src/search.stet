@@ -340,70 +340,67 @@ fn proposals(singles: [Move]) -> List<List<Move>> {
   all
 }
 
-// The moves that lay none of these squares on one of another color. Any other move rings one of
-// them, whatever it's taken with, and this saves holding a vote to find that out.
-fn without_clashes(moves: [Move], squares: [Survivor], lattice: Lattice) -> List<Move> {
-  overlay = Overlay(squares, lattice)
-  moves.filter(
-    move => overlay.weigh(move, Limits { evidence: 1, mismatches: 0 }) is not :contradicted
-  )
-}
+// A search for the turns that go with some repeats, and what it has found so far.
+type TurnSearch { survivors: [Survivor], limits: Limits, overlay: Overlay, found: Finding }
+  claim @found.is_within(@survivors, @limits)
+  claim @overlay.lattice == @found.poll.group.lattice and @overlay.squares == @survivors
 
-// Adds each proposal that still fits along with those before it, and with all that they imply.
-fn Finding.add_fitting(
-  edit self,
-  singles: [Move],
-  overlay: Overlay,
-  survivors: [Survivor],
-  kept: [Survivor],
-  limits: Limits,
-) {
-  proved require @is_within(survivors, limits) and @keeps(kept)
-  proved require overlay.lattice == @poll.group.lattice and overlay.squares == survivors
-  claim @is_within(survivors, limits) and @keeps(kept)
-  claim @poll.group.lattice == overlay.lattice
+// Adds each proposal that still fits along with those before it, and with all that they imply,
+// unless it would ring one of the `spared` squares.
+fn TurnSearch.add_fitting(edit self, singles: [Move], spared: [Survivor]) {
+  proved require @found.keeps(spared)
+  claim @found.keeps(spared)
 
   for proposal in proposals(singles) {
-    invariant @is_within(survivors, limits) and @poll.group.lattice == overlay.lattice
+    if proposal.all(move => @found.poll.group.has_turn(move.turn)) { continue }
 
-    if proposal.all(move => @poll.group.has_turn(move.turn)) { continue }
+    group = @found.poll.group.with_moves(proposal) else continue
+    added = group.moves[@found.poll.group.moves.size..]
+    symmetries = justify(added, @overlay, @limits) else continue
+    poll = poll_within(group, @survivors, @limits) else continue
+    if poll.mismatches(spared) > 0 { continue }
 
-    group = @poll.group.with_moves(proposal) else continue
-    added = group.moves[@poll.group.moves.size..]
-    symmetries = justify(added, overlay, limits) else continue
-    poll = poll_within(group, survivors, limits) else continue
-    if poll.mismatches(kept) > 0 { continue }
-
-    @poll = poll
-    @symmetries += symmetries
+    @found.poll = poll
+    @found.symmetries += symmetries
   }
 }
 
-// Adds the mirrors, rotations and sliding reflections to the repeats.
-fn Finding.add_turns(
-  edit self,
+// The moves that lay no sound stone on one of another color. Any other move rings one of them,
+// whatever it's taken with, and this saves holding a vote to find that out. A sound stone is one
+// that the repeats alone don't ring, so those that are repeats of each other have one color.
+fn without_clashes(moves: [Move], sound: [Survivor], lattice: Lattice) -> List<Move> {
+  overlay = Overlay(sound, lattice)
+  moves.filter(move => not overlay.has_clash(move))
+}
+
+// Adds the mirrors, rotations and sliding reflections to the repeats, and rings none of the
+// details.
+fn with_turns(
+  take repeats: Finding,
   frame: Frame,
   survivors: [Survivor],
-  kept: [Survivor],
+  details: [Survivor],
   limits: Limits,
-) {
-  proved require @is_within(survivors, limits) and @keeps(kept)
-  proved require every square in kept { survivors.has(square) }
-  claim @is_within(survivors, limits) and @keeps(kept)
-  claim @poll.group.lattice == old @poll.group.lattice
+) -> Finding {
+  proved require repeats.is_within(survivors, limits) and repeats.keeps(details)
+  proved require every square in details { survivors.has(square) }
+  claim result.is_within(survivors, limits) and result.keeps(details)
+  claim result.poll.group.lattice == repeats.poll.group.lattice
 
-  overlay = Overlay(survivors, @poll.group.lattice)
+  overlay = Overlay(survivors, repeats.poll.group.lattice)
   singles = candidates(overlay, frame, limits)
+  var search = TurnSearch { survivors, limits, overlay, found: repeats }
 
   // With few tiles, a false move can fit by ringing a stone. So on an all-over floor, those that
   // ring no further stone go first.
-  if overlay.lattice.repeats.size == 2 and not singles.is_empty() {
-    sound = survivors.filter(survivor => @poll.verdict_at(survivor.at) == :winner(survivor.color))
-    exact = without_clashes(singles, sound, overlay.lattice)
-    @add_fitting(exact, overlay, survivors, sound, limits)
+  if search.overlay.lattice.repeats.size == 2 and not singles.is_empty() {
+    sound = survivors.filter(each => search.found.poll.verdict_at(each.at) == :winner(each.color))
+    exact = without_clashes(singles, sound, search.overlay.lattice)
+    search.add_fitting(exact, spared: sound)
   }
 
-  @add_fitting(singles, overlay, survivors, kept, limits)
+  search.add_fitting(singles, spared: details)
+  search.found
 }
 
 pub fn discover(chart: Chart, limits: Limits) -> Finding {
@@ -430,8 +427,7 @@ pub fn discover(chart: Chart, limits: Limits) -> Finding {
   loop {
     recurring = details.recurring(tiles, survivors)
     if found.poll.mismatches(recurring) == 0 {
-      found.add_turns(chart.frame(), survivors, recurring, limits)
-      return Finding { ..found, tiles }
+      return Finding { ..with_turns(found, chart.frame(), survivors, recurring, limits), tiles }
     }
 
     found = longer_repeats(start.heeding(recurring), tiles[tiles.size - 1])
