@@ -2,13 +2,14 @@
 import ./chart { Chart, Color, Survivor }
 import ./details { recurs }
 import ./evidence { Limits }
+import ./finding { Symmetry }
 import ./floor { Floor, Sides }
 import ./grid { Point }
 import ./group { Group }
 import ./lattice { Lattice }
 import ./patch
 import ./poll { Poll, ballots_for, every_survivor_votes, relatives_share_ballots }
-import ./search { Symmetry }
+import ./search
 
 part proofs/restoration
 
@@ -87,7 +88,7 @@ pub fn restore(chart: Chart, limits: Limits, margin: Size, open: Sides = Sides {
   }
 
   claim result.keeps_details(chart.survivors())
-  claim search.account_for(result.symmetries, result.group, chart.survivors(), limits)
+  claim finding.account_for(result.symmetries, result.group, chart.survivors(), limits)
   claim patch.is_generating_patch(result.patch, result.group, chart)
 
   found = search.discover(chart, limits)

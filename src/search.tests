@@ -1,3 +1,5 @@
+import ./grid { Point }
+import ./moves { Move }
 import ./samples { move_of }
 
 fn found_in(text: Str, limits: Limits? = none) -> Finding {

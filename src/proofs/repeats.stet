@@ -1,5 +1,5 @@
-// Lemmas on what the search has accepted.
-part of search
+// Why a search that has found nothing is within any allowance.
+part of repeats
 
 // No square has two survivors.
 spec fn are_apart(survivors: [Survivor]) -> Bool {
@@ -20,19 +20,4 @@ proof fn nothing_disagrees_at_first(survivors: [Survivor], trivial: Group) {
       }
     }
   }
-}
-
-proof fn one_more_repeat(
-  listed: [Symmetry],
-  known: Lattice,
-  added: Symmetry,
-  finer: Lattice,
-  survivors: [Survivor],
-  limits: Limits,
-) {
-  require are_repeats_of(listed, known, survivors, limits), finer.joins(known, added.move.shift)
-  require added.move.turn is :upright, added.is_grounded(known, survivors, limits)
-  claim are_repeats_of(listed + [added], finer, survivors, limits)
-
-  joining_keeps_steps(known, shifts_of(listed), added.move.shift, finer)
 }
