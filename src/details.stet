@@ -2,7 +2,6 @@
 import ./chart { Color, Survivor }
 import ./grid { Point, Vector }
 import ./lattice { Lattice, folds_alike, linked_alike }
-import ./vote
 
 part proofs/details
 
@@ -113,24 +112,4 @@ pub fn recurring(tiles: [Lattice], survivors: [Survivor]) -> List<Survivor> {
   }
 
   found
-}
-
-// In a plain part the tile is one square, and all the survivors vote together. This square is of a
-// detail, and would lose that vote or tie.
-spec fn is_lost_if_plain(square: Survivor, survivors: [Survivor]) -> Bool {
-  recurs(square.at, lattice.finest(), survivors)
-    and not vote.wins(survivors.map(survivor => survivor.color), square.color)
-}
-
-pub spec fn may_be_plain(survivors: [Survivor]) -> Bool {
-  every survivor in survivors { not is_lost_if_plain(survivor, survivors) }
-}
-
-// The first square of a detail that would disagree if these were mended as a plain part.
-pub fn lost_if_plain(survivors: [Survivor]) -> Survivor? {
-  claim (result is none) == may_be_plain(survivors)
-  claim if result is some(lost) { survivors.has(lost) and is_lost_if_plain(lost, survivors) }
-
-  verdict = vote.tally(survivors.map(survivor => survivor.color))
-  recurring([lattice.finest()], survivors).first_where(square => verdict != :winner(square.color))
 }

@@ -5,6 +5,7 @@ import system
 import ./chart
 import ./evidence { Allowance, Evidence }
 import ./picture
+import ./plain
 import ./plan { Plan }
 import ./report
 import ./room { Wishes }
@@ -74,6 +75,7 @@ fn run(options: Options) {
   wishes = Wishes { evidence: options.evidence, mismatches: options.mismatches }
   margin = options.extend else if charted.is_wall_to_wall() { default_margin } else { 0 }
   divided = plan.divide(charted)
+  plain.check_parts(divided)
   warn(divided)
   mended = room.mend(divided, wishes, margin)
   output = if options.text { mended.floor.letters() } else { picture.svg(mended) }

@@ -560,7 +560,7 @@ test "what is printed and reported of a divided floor is the mended room" (seed:
     with scenarios {
   (input, wishes) = samples.each_divided_floor(seed)
   charted = chart.parse(input)
-  mended = room.mend(plan.divide(charted), wishes, seed % 3)
+  mended = room.mend(samples.checked_plan(charted), wishes, seed % 3)
   var options = "--text --extend {seed % 3}"
   if wishes.evidence is some(least) { options.add(" --evidence {least}") }
   if wishes.mismatches is some(most) { options.add(" --mismatches {most}") }

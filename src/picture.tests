@@ -4,7 +4,6 @@ import ./floor { Floor }
 import ./group { Group }
 import ./moves { Move, Turn }
 import ./naming
-import ./plan
 import ./samples
 
 fn svg_of(text: Str, margin: Size = 0) -> Text {
@@ -318,7 +317,7 @@ test "each part has its own axes and centers, wherever it lies all round them" (
 
 fn divided_room(seed: u32) -> Room {
   (text, wishes) = samples.each_divided_floor(seed)
-  room.mend(plan.divide(chart.parse(text)), wishes, seed % 3)
+  room.mend(samples.checked_plan(chart.parse(text)), wishes, seed % 3)
 }
 
 fn squares_of(mended: Room, number: Size) -> List<Point> {

@@ -1,8 +1,6 @@
 // Divides a floor into its parts, as the chart's part lines say.
-import ./chart { Chart, Color, PartLine, Place, Problem, Rectangle }
-import ./details
+import ./chart { Chart, PartLine, Place, Problem, Rectangle }
 import ./grid { Frame, Point }
-import ./vote
 
 // The part that has the squares which no line claims.
 const rest = "rest"
@@ -146,28 +144,8 @@ fn squares_of(chart: Chart, owners: [List<Size>], count: Size) -> List<List<Poin
   squares
 }
 
-// No plain part has a recurring detail that its vote would go against.
-pub spec fn Plan.spares_details(self) -> Bool {
-  every number in 0..@parts.size {
-    if @parts[number].is_plain { details.may_be_plain(@cut_out(number).survivors()) }
-  }
-}
-
-fn Plan.check_plain_parts(self) {
-  claim if succeeds { @spares_details() }
-
-  for number, each in @parts {
-    if not each.is_plain { continue }
-
-    lost = details.lost_if_plain(@cut_out(number).survivors()) else continue
-    first = @chart.part_lines.first_where(line => line.name == each.name and line.says is :plain)
-      else panic("only a line makes a part plain")
-    fail Problem.not_plain(first.line, each.name, lost.at.plus(each.frame.first()))
-  }
-}
-
 pub fn divide(chart: Chart) -> Plan {
-  claim if succeeds { identical(result.chart, chart) and result.spares_details() }
+  claim if succeeds { identical(result.chart, chart) }
   claim if succeeds {
     every point: Point {
       if chart.place(point) is not :no_floor {
@@ -205,9 +183,7 @@ pub fn divide(chart: Chart) -> Plan {
     Part { name, frame: grid.frame_around(squares[number]), is_plain: plain.has(name) }
   })
 
-  plan = Plan { chart, parts, owners }
-  plan.check_plain_parts()
-  plan
+  Plan { chart, parts, owners }
 }
 
 // The number of the part that has this square, or none if it isn't floor. A square past the chart's
@@ -232,19 +208,4 @@ pub fn Plan.cut_out(self, number: Size) -> Chart {
   }))
 
   Chart { width: frame.width, rows }
-}
-
-// The color of a part that isn't called plain but could be, if at least nine in ten of its
-// survivors have that color, and not all. The search may take the others for dots, and copy them.
-pub fn Plan.nearly_plain_color(self, number: Size) -> Color? {
-  if @parts[number].is_plain { return none }
-
-  survivors = @cut_out(number).survivors()
-  :winner(ground) = vote.tally(survivors.map(survivor => survivor.color)) else return none
-  odd = survivors.count(survivor => survivor.color != ground)
-  if 0 < 10 * odd <= survivors.size and details.lost_if_plain(survivors) is none {
-    ground
-  } else {
-    none
-  }
 }

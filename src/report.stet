@@ -5,6 +5,7 @@ import ./group { Group }
 import ./landmarks { Slant }
 import ./moves { Move }
 import ./naming
+import ./plain
 import ./plan { Plan }
 import ./restoration { Restoration }
 import ./room { MendedPart, Room }
@@ -137,7 +138,7 @@ fn objections(mended: MendedPart) -> List<Text> {
 pub fn warnings(plan: Plan) -> List<Text> {
   var lines = List<Text>()
   for number, each in plan.parts {
-    color = plan.nearly_plain_color(number) else continue
+    color = plain.nearly_plain_color(plan, number) else continue
     advice = "If it was laid in one color, add the line \"{each.name}: plain\"."
     lines.push("Part {each.name} is nearly all {Char(color)}. {advice}")
   }

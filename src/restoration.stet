@@ -8,6 +8,7 @@ import ./grid { Point }
 import ./group { Group }
 import ./lattice { Lattice }
 import ./patch
+import ./plain
 import ./poll { Poll, ballots_for, every_survivor_votes, relatives_share_ballots }
 import ./search
 
@@ -116,7 +117,7 @@ spec fn Restoration.follows_one_vote(self, survivors: [Survivor]) -> Bool {
 // Mends a chart that's said to be of one color. All of its squares are one family, so every
 // survivor votes on each of them.
 pub fn restore_plain(chart: Chart, margin: Size, open: Sides = Sides {}) -> Restoration {
-  proved require details.may_be_plain(chart.survivors())
+  proved require plain.may_be_plain(chart.survivors())
   claim identical(result.chart, chart) and result.is_plain()
   claim every point: Point {
     if chart.place(point) is not :no_floor { result.floor.frame.holds(point) }

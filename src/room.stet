@@ -3,6 +3,7 @@ import ./chart { Chart, Color, Survivor }
 import ./evidence { Allowance, Evidence, Limits }
 import ./floor { Floor, Sides, Square }
 import ./grid { Frame, Point }
+import ./plain
 import ./plan { Plan }
 import ./restoration { Restoration }
 
@@ -49,7 +50,7 @@ spec fn is_sound(square: Square, point: Point, plan: Plan) -> Bool {
 }
 
 fn mend_part(plan: Plan, number: Size, wishes: Wishes, margin: Size) -> MendedPart {
-  proved require plan.spares_details()
+  proved require plain.spares_details(plan)
   claim result.name == plan.parts[number].name
   claim plan.is_cut_out(number, result.corner, result.restored.chart)
   claim every point: Point, square: Square {
@@ -115,7 +116,7 @@ fn MendedPart.at(self, point: Point) -> Square {
 }
 
 pub fn mend(plan: Plan, wishes: Wishes, margin: Size) -> Room {
-  proved require plan.spares_details()
+  proved require plain.spares_details(plan)
   claim identical(result.plan, plan) and result.parts.size == plan.parts.size
   claim every number in 0..plan.parts.size {
     identical(result.parts[number], mend_part(plan, number, wishes, margin))
@@ -167,7 +168,7 @@ pub proof fn parts_are_independent(
   wishes: Wishes,
   margin: Size,
 ) {
-  require one.spares_details(), other.spares_details()
+  require plain.spares_details(one), plain.spares_details(other)
   require one.chart.width == other.chart.width, one.chart.rows.size == other.chart.rows.size
   require number < one.parts.size, other_number < other.parts.size
   require one.parts[number] == other.parts[other_number]

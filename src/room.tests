@@ -3,7 +3,7 @@ import ./chart { Color, Problem }
 import ./samples
 
 fn room_of(text: Str, wishes: Wishes = Wishes {}, margin: Size = 0) -> Room {
-  mend(plan.divide(chart.parse(text)), wishes, margin)
+  mend(samples.checked_plan(chart.parse(text)), wishes, margin)
 }
 
 test "each part has its own default limits, and the same ones that are set" {
@@ -139,13 +139,13 @@ fn model_lost_details(charted: Chart, name: Str) -> List<Point> {
 }
 
 fn problem_with(text: Str) -> Problem? {
-  _ = plan.divide(chart.parse(text)) catch problem { return problem }
+  _ = samples.checked_plan(chart.parse(text)) catch problem { return problem }
   none
 }
 
 test "a plain line is refused just when a square of a detail would disagree" (seed: u32) {
   (text, _) = samples.each_divided_floor(seed)
-  before = plan.divide(chart.parse(text))
+  before = samples.checked_plan(chart.parse(text))
   for each in before.parts {
     called = "{text}\n{each.name}: plain\n{each.name}: plain"
     lost = model_lost_details(before.chart, each.name).first()
@@ -172,11 +172,11 @@ test "changing colors in one part never changes how another is mended" (seed: u3
 
   is_plain = before.plan.parts.any(each => each.name == name and each.is_plain)
   if is_plain and not model_lost_details(changed, name).is_empty() {
-    expect plan.divide(changed) fails :not_plain(..)
+    expect samples.checked_plan(changed) fails :not_plain(..)
     return
   }
 
-  after = mend(plan.divide(changed), wishes, 2)
+  after = mend(samples.checked_plan(changed), wishes, 2)
   expect after.parts.filter(each => each.name != name)
     == before.parts.filter(each => each.name != name)
   for at in before.floor.frame.points() {

@@ -6,7 +6,8 @@ import ./grid { Frame, Point }
 import ./group { Group }
 import ./lattice { Lattice }
 import ./moves { Move, Turn }
-import ./plan
+import ./plain
+import ./plan { Plan }
 import ./room { Room, Wishes }
 
 pub fn move_of(turn: Turn, x: Int, y: Int) -> Move { Move { turn, shift: Point { x, y } } }
@@ -78,9 +79,16 @@ pub fn chart_of(frame: Frame, color_at: fn(Point) -> Color?) -> Chart {
   Chart { width: frame.width, rows }
 }
 
+// Divides a chart, and refuses it as the command does if a plain part has a detail.
+pub fn checked_plan(charted: Chart) -> Plan {
+  divided = plan.divide(charted)
+  plain.check_parts(divided)
+  divided
+}
+
 pub fn room_of(charted: Chart, limits: Limits, margin: Size) -> Room {
   wishes = Wishes { evidence: limits.evidence, mismatches: limits.mismatches }
-  room.mend(plan.divide(charted), wishes, margin)
+  room.mend(checked_plan(charted), wishes, margin)
 }
 
 fn random_square(frame: Frame, edit rng: random.Rng) -> Point {
@@ -283,7 +291,7 @@ fn with_plain_parts(text: Str, seed: u32) -> Text {
   for _ in 0..=rng.below(3) {
     at = rng.below(lines.size + 1)
     line = "{parts[rng.below(parts.size)].name}: plain"
-    _ = plan.divide(chart.parse("{line}\n{text}")) catch Problem.not_plain(..) { continue }
+    _ = checked_plan(chart.parse("{line}\n{text}")) catch Problem.not_plain(..) { continue }
     lines.insert(at, line)
   }
 
