@@ -718,7 +718,7 @@ test "just the parts that are nearly all one color and could be plain are warned
       for color in Set.of(own.map(survivor => survivor.color)) {
         others = own.count(survivor => survivor.color != color)
         if 0 < 10 * others <= own.size
-            and not each.is_plain
+            and each.kind is :patterned
             and run_command("--text", "{input}\n{each.name}: plain").exit_code == 0 {
           expected.push(warning(each.name, color))
         }

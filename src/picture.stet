@@ -92,14 +92,16 @@ fn patch_panel(area: Area, shown: [Tile], paints: Paints) -> Html {
 
 // With no symmetry, a part's patch is all of it, which is shown only if the floor isn't divided.
 fn shows_patch(room: Room, mended: MendedPart) -> Bool {
-  not (room.plan.chart.is_divided() and mended.restored.group.is_trivial())
+  :patterned(pattern) = mended.restored.design else return true
+  not (room.plan.chart.is_divided() and pattern.group.is_trivial())
 }
 
 // A part's axes and centers, where they lie on the part. `scale` is the pixels for each square.
 fn landmarks_view(mended: MendedPart, scale: F64) -> Html {
   restored = mended.restored
-  axes = landmarks.axes(restored.group, restored.floor.frame)
-  centers = landmarks.centers(restored.group, restored.floor.frame)
+  :patterned(pattern) = restored.design else return ""
+  axes = landmarks.axes(pattern.group, restored.floor.frame)
+  centers = landmarks.centers(pattern.group, restored.floor.frame)
     .filter(center => landmarks.is_on_floor(center.doubled, restored.chart))
 
   // Lines are 2 pixels wide, or thinner where a small patch crowds them together.
@@ -209,7 +211,7 @@ fn card(room: Room, mended: MendedPart, area: Area, paints: Paints) -> Html {
     "<path class='rule' d='M{area.x} {area.y - caption_height}h{area.width}'/>",
     labels.name(mended.name, Point { x: area.x, y: area.y - 6 }, "start"),
   ]
-  for at, line in [report.kind(mended.restored)] + report.highlights(mended) {
+  for at, line in [report.title(mended)] + report.highlights(mended) {
     shown.push("<text x='{area.x}' y='{area.y + 16 + at * line_height}'>{line}</text>\n")
   }
 
@@ -251,7 +253,7 @@ fn heading(room: Room) -> (Text, Text) {
   }
 
   only = room.parts[0]
-  (report.kind(only.restored), report.highlights(only).join(" · "))
+  (report.title(only), report.highlights(only).join(" · "))
 }
 
 pub fn svg(room: Room) -> Text {

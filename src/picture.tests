@@ -4,7 +4,8 @@ import ./floor { Floor }
 import ./group { Group }
 import ./moves { Move, Turn }
 import ./naming
-import ./samples
+import ./restoration { Pattern }
+import ./samples { pattern_of }
 
 fn svg_of(text: Str, margin: Size = 0) -> Text {
   svg(samples.room_of(chart.parse(text), Limits { evidence: 6, mismatches: 1 }, margin))
@@ -241,13 +242,20 @@ fn landmarks_of(group: Group, frame: Frame) -> Set<Text> {
   found
 }
 
+// A floor of which nothing survives, as if it had been found to have this group.
+fn blank_room(frame: Frame, group: Group) -> Room {
+  charted = samples.chart_of(frame, _ => none)
+  var blank = samples.room_of(charted, Limits { evidence: 6, mismatches: 0 }, 0)
+  edit restored = blank.parts[0].restored
+  restored.design = :patterned(Pattern { ..pattern_of(restored), group })
+  blank
+}
+
 test "the picture has every axis and center of the group, and no others" {
   (_, group) = each(samples.catalog())
-  blank = samples.chart_of(Frame { width: 15, height: 14 }, _ => none)
-  var unmended = samples.room_of(blank, Limits { evidence: 6, mismatches: 0 }, 0)
-  unmended.parts[0].restored.group = group
-  view = panel_of(svg(unmended), "Symmetries")
-  expect landmarks_in(view).sorted() == landmarks_of(group, blank.frame()).keys().sorted()
+  frame = Frame { width: 15, height: 14 }
+  view = panel_of(svg(blank_room(frame, group)), "Symmetries")
+  expect landmarks_in(view).sorted() == landmarks_of(group, frame).keys().sorted()
 }
 
 test "a place with no floor is blank" {
@@ -293,12 +301,9 @@ test "each part has its own axes and centers, wherever it lies all round them" (
 
   var expected = List<(Text, Point)>()
   for number, each in mended.parts {
-    if mended.plan.parts[number].is_plain { continue }
+    if mended.plan.parts[number].kind is :plain { continue }
 
-    frame = each.restored.chart.frame()
-    blank = samples.chart_of(frame, _ => none)
-    var whole = samples.room_of(blank, Limits { evidence: 6, mismatches: 0 }, 0)
-    whole.parts[0].restored.group = each.restored.group
+    var whole = blank_room(each.restored.chart.frame(), pattern_of(each.restored).group)
     whole.parts[0].restored.floor = Floor(each.restored.floor.frame, _ => :no_votes)
     for (kind, own) in spots_in(panel_of(svg(whole), "Symmetries")) {
       spot = own.plus(each.corner.times(20))
@@ -412,11 +417,11 @@ test "each part's card has its kind of pattern, its repeats, its place and any p
   var outlines = List<Text>()
   for number, each in mended.parts {
     card = card_of(page, each.name)
-    is_plain = mended.plan.parts[number].is_plain
-    kind = if is_plain { "Plain" } else { naming.name(each.restored.group) }
+    is_plain = mended.plan.parts[number].kind is :plain
+    kind = if is_plain { "Plain" } else { naming.name(pattern_of(each.restored).group) }
     expect card.contains(">{kind}</text>")
     expect card.count(">Repeats ")
-      == if is_plain { 0 } else { each.restored.group.lattice.repeats.size }
+      == if is_plain { 0 } else { pattern_of(each.restored).group.lattice.repeats.size }
 
     runs = attribute(card.cut_text("class='here'").1 else "", "d").split('M').list()[1..]
     located = runs.flat_map(run => {

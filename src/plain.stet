@@ -29,7 +29,7 @@ fn lost_if_plain(survivors: [Survivor]) -> Survivor? {
 // No plain part has a recurring detail that its vote would go against.
 pub spec fn spares_details(plan: Plan) -> Bool {
   every number in 0..plan.parts.size {
-    if plan.parts[number].is_plain { may_be_plain(plan.cut_out(number).survivors()) }
+    if plan.parts[number].kind is :plain { may_be_plain(plan.cut_out(number).survivors()) }
   }
 }
 
@@ -38,7 +38,7 @@ pub fn check_parts(plan: Plan) {
   claim if succeeds { spares_details(plan) }
 
   for number, each in plan.parts {
-    if not each.is_plain { continue }
+    if each.kind is not :plain { continue }
 
     lost = lost_if_plain(plan.cut_out(number).survivors()) else continue
     first = plan.chart.part_lines.first_where(
@@ -51,7 +51,7 @@ pub fn check_parts(plan: Plan) {
 // The color of a part that isn't called plain but could be, if at least nine in ten of its
 // survivors have that color, and not all. The search may take the others for dots, and copy them.
 pub fn nearly_plain_color(plan: Plan, number: Size) -> Color? {
-  if plan.parts[number].is_plain { return none }
+  if plan.parts[number].kind is :plain { return none }
 
   survivors = plan.cut_out(number).survivors()
   :winner(ground) = vote.tally(survivors.map(survivor => survivor.color)) else return none

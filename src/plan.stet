@@ -5,8 +5,11 @@ import ./grid { Frame, Point }
 // The part that has the squares which no line claims.
 const rest = "rest"
 
+// A part is patterned unless a line calls it plain.
+pub type Kind = patterned | plain
+
 // `frame` is the smallest rectangle round the part's squares.
-pub data Part { name: Text, frame: Frame, is_plain: Bool = false }
+pub data Part { name: Text, frame: Frame, kind: Kind = :patterned }
 
 pub type Plan {
   pub readonly chart: Chart,
@@ -157,7 +160,7 @@ pub fn divide(chart: Chart) -> Plan {
 
   claim if succeeds {
     every each in result.parts {
-      each.is_plain
+      (each.kind is :plain)
         == any line in chart.part_lines { line.name == each.name and line.says is :plain }
     }
   }
@@ -180,7 +183,8 @@ pub fn divide(chart: Chart) -> Plan {
   plain = Set.of(chart.part_lines.filter(each => each.says is :plain).map(each => each.name))
   parts = List.filled_by(count, number => {
     name = roll.names[number]
-    Part { name, frame: grid.frame_around(squares[number]), is_plain: plain.has(name) }
+    kind: Kind = if plain.has(name) { :plain } else { :patterned }
+    Part { name, frame: grid.frame_around(squares[number]), kind }
   })
 
   Plan { chart, parts, owners }

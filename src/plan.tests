@@ -76,7 +76,7 @@ test "a name with no squares is refused at its first line" {
 test "a plain line claims no squares, wherever and however often it stands" {
   plan = plan_of(each("b: plain\n{hall}", "{hall}\nb: plain", "b: plain\n{hall}\nb: plain"))
   expect initials_of(plan, plan.chart.frame()) == "aara/abbr/.bb./"
-  expect plan.parts.filter(each => each.is_plain).map(each => each.name) == ["b"]
+  expect plan.parts.filter(each => each.kind is :plain).map(each => each.name) == ["b"]
 }
 
 test "a plain line counts as naming its part" {

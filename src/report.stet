@@ -7,7 +7,7 @@ import ./moves { Move }
 import ./naming
 import ./plain
 import ./plan { Plan }
-import ./restoration { Restoration }
+import ./restoration { Design, Pattern, Restoration }
 import ./room { MendedPart, Room }
 import ./wording { counted, squares }
 
@@ -42,6 +42,46 @@ fn describe_move(group: Group, move: Move) -> Text {
   }
 }
 
+// All that's said of a part's design.
+data Description {
+  title: Text,
+  opening: List<Text>,       // The report's first lines, with any symmetries and their grounds.
+  repeats: List<Text> = [],  // The picture's lines on the final repeats.
+  allowance: Text = "",      // What the report adds to its count of disagreeing squares.
+}
+
+fn describe_pattern(pattern: Pattern) -> Description {
+  name = naming.name(pattern.group)
+  needed = squares(pattern.limits.evidence)
+  var opening: List<Text> = ["{name} (a symmetry has to overlap {needed})"]
+  for symmetry in pattern.symmetries {
+    grounds = match symmetry.grounds {
+      :overlap(count) => "overlaps {squares(count)}"
+      :repeats => "follows from the repeats"
+    }
+
+    opening.push("  {describe_move(pattern.group, symmetry.move)}: {grounds}")
+  }
+
+  if pattern.symmetries.is_empty() {
+    opening.push("  Try a lower --evidence, or a higher --mismatches")
+  }
+
+  Description {
+    title: name,
+    opening,
+    repeats: pattern.group.lattice.repeats.map(step => "Repeats {describe_step(step)}"),
+    allowance: " (up to {pattern.limits.mismatches} allowed)",
+  }
+}
+
+fn describe(design: Design) -> Description {
+  match design {
+    :patterned(pattern) => describe_pattern(pattern)
+    :plain => Description { title: "Plain", opening: ["Plain"] }
+  }
+}
+
 fn count_charted(restored: Restoration, matches: fn(Square) -> Bool) -> Int {
   restored.chart.frame().points().count(point => matches(restored.floor.at(point)))
 }
@@ -72,15 +112,12 @@ fn disagreements(mended: MendedPart) -> List<Text> {
   lines
 }
 
-pub fn kind(restored: Restoration) -> Text {
-  if restored.is_plain() { "Plain" } else { naming.name(restored.group) }
-}
+pub fn title(mended: MendedPart) -> Text { describe(mended.restored.design).title }
 
 // The main points about a part.
 pub fn highlights(mended: MendedPart) -> List<Text> {
   restored = mended.restored
-  steps = if restored.is_plain() { [] } else { restored.group.lattice.repeats }
-  repeats = steps.map(step => "Repeats {describe_step(step)}")
+  repeats = describe(restored.design).repeats
   disputed = counted(disagreements(mended).size, "square disagrees", "squares disagree")
   repeats + ["Patch of {squares(restored.patch.size)}", holes(restored), disputed]
 }
@@ -94,30 +131,10 @@ pub fn totals(room: Room) -> Text {
   "In all: filled {filled} of {lost}, disagreeing squares: {disputed}"
 }
 
-// The lines on a part's kind of pattern, and on any search for it.
-fn pattern(restored: Restoration) -> List<Text> {
-  limits = restored.limits else return [kind(restored)]
-  needed = squares(limits.evidence)
-  var lines: List<Text> = ["{kind(restored)} (a symmetry has to overlap {needed})"]
-  for symmetry in restored.symmetries {
-    grounds = match symmetry.grounds {
-      :overlap(count) => "overlaps {squares(count)}"
-      :repeats => "follows from the repeats"
-    }
-
-    lines.push("  {describe_move(restored.group, symmetry.move)}: {grounds}")
-  }
-
-  if restored.symmetries.is_empty() {
-    lines.push("  Try a lower --evidence, or a higher --mismatches")
-  }
-
-  lines
-}
-
 // The lines on what was found in a part, and what that filled.
 fn findings(restored: Restoration) -> List<Text> {
-  pattern(restored) + ["Generating patch: {squares(restored.patch.size)}", holes(restored)]
+  opening = describe(restored.design).opening
+  opening + ["Generating patch: {squares(restored.patch.size)}", holes(restored)]
 }
 
 // The line on the margin, if there is one.
@@ -130,8 +147,8 @@ fn extension(room: Room) -> List<Text> {
 
 fn objections(mended: MendedPart) -> List<Text> {
   disputed = disagreements(mended)
-  allowed = mended.restored.limits.map(limits => " (up to {limits.mismatches} allowed)") else ""
-  ["Disagreeing squares: {disputed.size}{allowed}"] + disputed
+  allowance = describe(mended.restored.design).allowance
+  ["Disagreeing squares: {disputed.size}{allowance}"] + disputed
 }
 
 // A line for each part that may have been laid in one color, but isn't called plain.

@@ -5,7 +5,7 @@ import ./floor { Square }
 import ./grid { Frame }
 import ./moves { Move, Turn }
 import ./naming
-import ./samples { chart_of }
+import ./samples { chart_of, pattern_of }
 
 const charted = Frame { width: 24, height: 24 }
 
@@ -37,7 +37,7 @@ test "every kind of pattern is found under damage, and mended to its design" {
 
     limits = Limits { ..evidence.default_limits(chart.survivors()), mismatches: 4 }
     restored = restore(chart, limits, 2)
-    expect naming.name(restored.group) == name
+    expect naming.name(pattern_of(restored).group) == name
     expect restored.patch.size == Set.of(charted.points().map(point => group.family(point))).size
     for point in restored.floor.frame.points() {
       is_strays_kin = group.family(point) == group.family(stray)
@@ -293,9 +293,9 @@ fn model_takes_exact_first(
 
 fn check_against_model(chart: Chart, limits: Limits) {
   restored = restore(chart, limits, 1)
-  moves = restored.symmetries.map(symmetry => symmetry.move)
+  moves = pattern_of(restored).symmetries.map(symmetry => symmetry.move)
   steps = moves.filter(move => move.turn is :upright).map(move => move.shift)
-  repeats = restored.group.lattice.repeats
+  repeats = pattern_of(restored).group.lattice.repeats
   expect repeats.all(repeat => steps.has(repeat))
   expect steps.all(step => are_repeats(grid.origin, step, repeats))
   turns = moves.filter(move => move.turn is not :upright)
@@ -315,7 +315,7 @@ fn check_against_model(chart: Chart, limits: Limits) {
 
   // The first tile is what fits if no detail is heeded, and it's given up only for one that it
   // loses.
-  tiles = restored.tiles.map(tile => tile.repeats)
+  tiles = pattern_of(restored).tiles.map(tile => tile.repeats)
   kept = Set.of(tiles.flat_map(tile => model_details(chart, tile))).keys()
   is_given_up = repeats != tiles[0]
   heeded = if is_given_up { kept } else { [] }
@@ -332,7 +332,7 @@ fn check_against_model(chart: Chart, limits: Limits) {
     }
   }
 
-  for at, symmetry in restored.symmetries {
+  for at, symmetry in pattern_of(restored).symmetries {
     known = model_basis(steps.first_items(at)) else panic("the steps so far have a basis")
 
     if at < steps.size and known.size < 2 and not (is_given_up and at == 0) {
@@ -454,7 +454,7 @@ test "no border grows sideways by its stripes" (seed: u32, is_upright: Bool) {
   motif = ["ABCD", "EFGH", "IJKL"]
   chart = samples.striped_border(motif[rng.below(2)..], 32, is_upright, edit rng)
   restored = restore(chart, evidence.default_limits(chart.survivors()), 3)
-  expect naming.name(restored.group) == "Border, p1"
+  expect naming.name(pattern_of(restored).group) == "Border, p1"
   if is_upright {
     expect restored.floor.frame.width == chart.width
   } else {
@@ -476,8 +476,8 @@ test "a floor has the same repeats when it's charted from the opposite corner" (
   (chart, limits) = samples.ruined_floor(seed)
   far = Point { x: chart.width - 1, y: chart.rows.size - 1 }
   opposite = chart_of(chart.frame(), point => chart.color_at(far.minus(point)))
-  ours = restore(chart, limits, 0).group.lattice.repeats
-  theirs = restore(opposite, limits, 0).group.lattice.repeats
+  ours = pattern_of(restore(chart, limits, 0)).group.lattice.repeats
+  theirs = pattern_of(restore(opposite, limits, 0)).group.lattice.repeats
   expect ours.all(step => are_repeats(grid.origin, step, theirs))
   expect theirs.all(step => are_repeats(grid.origin, step, ours))
 }
@@ -494,7 +494,7 @@ test "no tile is taken for a larger one" (width: TileSide, height: TileSide, see
   })
 
   survivors = chart.survivors()
-  lattice = restore(chart, evidence.default_limits(survivors), 0).group.lattice
+  lattice = pattern_of(restore(chart, evidence.default_limits(survivors), 0)).group.lattice
   [a, b] = lattice.repeats else return
   if Set.of(survivors.map(survivor => lattice.fold(survivor.at))).size == a.cross(b).abs() {
     expect [a.dot(a), b.dot(b)].sorted() == [width * width, height * height].sorted()

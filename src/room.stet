@@ -64,10 +64,10 @@ fn mend_part(plan: Plan, number: Size, wishes: Wishes, margin: Size) -> MendedPa
   }
 
   claim result.restored.keeps_details(result.restored.chart.survivors())
-  claim result.restored.is_plain() == plan.parts[number].is_plain
+  claim (result.restored.design is :plain) == (plan.parts[number].kind is :plain)
   claim every one: Point, other: Point {
     shown = result.restored.floor
-    if plan.parts[number].is_plain {
+    if plan.parts[number].kind is :plain {
       not floor.are_filled_differently(shown.square(one), shown.square(other))
     }
   }
@@ -75,10 +75,9 @@ fn mend_part(plan: Plan, number: Size, wishes: Wishes, margin: Size) -> MendedPa
   frame = plan.parts[number].frame
   alone = plan.cut_out(number)
   open = open_sides(frame, plan.chart.frame())
-  restored = if plan.parts[number].is_plain {
-    restoration.restore_plain(alone, margin, open)
-  } else {
-    restoration.restore(alone, limits_for(alone, wishes), margin, open)
+  restored = match plan.parts[number].kind {
+    :patterned => restoration.restore(alone, limits_for(alone, wishes), margin, open)
+    :plain => restoration.restore_plain(alone, margin, open)
   }
 
   MendedPart { name: plan.parts[number].name, corner: frame.first(), restored }
@@ -143,7 +142,7 @@ pub fn mend(plan: Plan, wishes: Wishes, margin: Size) -> Room {
   claim every one: Point, other: Point {
     if plan.owner(one) is some(number)
         and plan.owner(other) == number
-        and plan.parts[number].is_plain {
+        and plan.parts[number].kind is :plain {
       not floor.are_filled_differently(result.floor.square(one), result.floor.square(other))
     }
   }

@@ -1,6 +1,6 @@
 import random
 import ./chart { Color, Problem }
-import ./samples
+import ./samples { pattern_of }
 
 fn room_of(text: Str, wishes: Wishes = Wishes {}, margin: Size = 0) -> Room {
   mend(samples.checked_plan(chart.parse(text)), wishes, margin)
@@ -8,9 +8,9 @@ fn room_of(text: Str, wishes: Wishes = Wishes {}, margin: Size = 0) -> Room {
 
 test "each part has its own default limits, and the same ones that are set" {
   text = "{"abc".repeat(20)} xxxxxxx?\nend: rows 1-1, columns 61-68"
-  expect room_of(text).parts.map(each => each.restored.limits)
+  expect room_of(text).parts.map(each => pattern_of(each.restored).limits)
     == [Limits { evidence: 6, mismatches: 0 }, Limits { evidence: 18, mismatches: 2 }]
-  expect room_of(text, Wishes { evidence: 9 }).parts.map(each => each.restored.limits)
+  expect room_of(text, Wishes { evidence: 9 }).parts.map(each => pattern_of(each.restored).limits)
     == [Limits { evidence: 9, mismatches: 0 }, Limits { evidence: 9, mismatches: 2 }]
 }
 
@@ -100,8 +100,9 @@ test "divided floors match a slow model" (seed: u32) {
     }
 
     (corner, alone) = model_part(charted, mended.name, wishes, margin)
-    expect mended.corner == corner and mended.restored.limits == alone.limits
-    expect mended.restored.symmetries == alone.symmetries
+    pattern = pattern_of(alone)
+    expect mended.corner == corner and pattern_of(mended.restored).limits == pattern.limits
+    expect pattern_of(mended.restored).symmetries == pattern.symmetries
 
     for at in own {
       moved = at.minus(corner)
@@ -111,8 +112,8 @@ test "divided floors match a slow model" (seed: u32) {
     sources = own.filter(at => charted.frame().has(at)).map(at => at.minus(corner))
     patch = mended.restored.patch
     expect patch.all(at => sources.has(at))
-    expect Set.of(patch.map(at => alone.group.family(at))).size == patch.size
-    expect Set.of(sources.map(at => alone.group.family(at))).size == patch.size
+    expect Set.of(patch.map(at => pattern.group.family(at))).size == patch.size
+    expect Set.of(sources.map(at => pattern.group.family(at))).size == patch.size
   }
 
   reached = squares.keys().filter(at => squares[at] is not :no_votes)
@@ -170,7 +171,7 @@ test "changing colors in one part never changes how another is mended" (seed: u3
     }
   }
 
-  is_plain = before.plan.parts.any(each => each.name == name and each.is_plain)
+  is_plain = before.plan.parts.any(each => each.name == name and each.kind is :plain)
   if is_plain and not model_lost_details(changed, name).is_empty() {
     expect samples.checked_plan(changed) fails :not_plain(..)
     return

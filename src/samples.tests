@@ -8,6 +8,7 @@ import ./lattice { Lattice }
 import ./moves { Move, Turn }
 import ./plain
 import ./plan { Plan }
+import ./restoration { Pattern, Restoration }
 import ./room { Room, Wishes }
 
 pub fn move_of(turn: Turn, x: Int, y: Int) -> Move { Move { turn, shift: Point { x, y } } }
@@ -77,6 +78,11 @@ pub fn chart_of(frame: Frame, color_at: fn(Point) -> Color?) -> Chart {
   }))
 
   Chart { width: frame.width, rows }
+}
+
+pub fn pattern_of(restored: Restoration) -> Pattern {
+  :patterned(pattern) = restored.design else panic("a plain part has no pattern")
+  pattern
 }
 
 // Divides a chart, and refuses it as the command does if a plain part has a detail.
