@@ -1,11 +1,12 @@
-// Lays out the SVG page: the mended floor and its symmetries, and below them the chart, the
-// generating patch and a key. A divided floor has a card for each part, which holds its patch.
+// Draws the SVG page's panels, where layout.stet puts them. An undivided floor has one kind of
+// page, and a divided floor has another.
 import markup
 import ./drawing { Paints, Tile, unit }
 import ./floor { Square }
 import ./grid { Frame, Point }
-import ./labels { Side, View }
+import ./labels
 import ./landmarks { Axis, Center }
+import ./layout { Area, page_width }
 import ./palette
 import ./report
 import ./room { MendedPart, Room }
@@ -14,43 +15,13 @@ import ./wording
 const style: Html = embed "style.html"
 const parts_style: Html = embed "parts_style.html"
 
-// These are in pixels.
-const page_width = 1200
-const gutter = 36
-const column_width = (page_width - 3 * gutter) / 2
-const second_column = column_width + 2 * gutter
-const header_height = 130
-const caption_height = 28
-const tallest_panel = 720
-const largest_square = 44
-const footer_height = 220
-const cards_in_row = 3
-const card_width = (page_width - (cards_in_row + 1) * gutter) / cards_in_row
-const line_height = 20
-const thumbnail_height = 130
-
-// A place on the page, in pixels.
-data Area { x: Int, y: Int, width: Int, height: Int }
-
-// Where the next row of panels begins.
-fn Area.below(self) -> Int { @y + @height + gutter + caption_height }
-
-// The pixels for each square that make a frame fit in this room.
-fn scale_to_fit(frame: Frame, width: Int, height: Int) -> F64 {
-  min(F64(largest_square), min(F64(width) / F64(frame.width), F64(height) / F64(frame.height)))
-}
-
-fn pixels(squares: Int, scale: F64) -> Int {
-  (F64(squares) * scale).ceil().to_int() else panic("a panel fits on the page")
-}
-
 // Shows a frame of the floor at the top left of an area, below its caption.
 fn panel(caption: Str, area: Area, frame: Frame, content: Html) -> Html {
-  scale = scale_to_fit(frame, area.width, area.height)
+  size = layout.size_at(frame, layout.scale_to_fit(frame, area.width, area.height))
   view = "{frame.left * unit} {frame.top * unit} {frame.width * unit} {frame.height * unit}"
   """
     <text class="caption" x="{area.x}" y="{area.y - 10}">{caption}</text>
-    <svg x="{area.x}" y="{area.y}" width="{pixels(frame.width, scale)}" height="{pixels(frame.height, scale)}" viewBox="{view}" overflow="visible">
+    <svg x="{area.x}" y="{area.y}" width="{size.x}" height="{size.y}" viewBox="{view}" overflow="visible">
     {content}</svg>
 
     """
@@ -90,12 +61,6 @@ fn patch_panel(area: Area, shown: [Tile], paints: Paints) -> Html {
   panel("Generating patch", area, frame, patch_view(shown, paints))
 }
 
-// With no symmetry, a part's patch is all of it, which is shown only if the floor isn't divided.
-fn shows_patch(room: Room, mended: MendedPart) -> Bool {
-  :patterned(pattern) = mended.restored.design else return true
-  not (room.plan.chart.is_divided() and pattern.group.is_trivial())
-}
-
 // A part's axes and centers, where they lie on the part. `scale` is the pixels for each square.
 fn landmarks_view(mended: MendedPart, scale: F64) -> Html {
   restored = mended.restored
@@ -118,9 +83,9 @@ fn landmarks_view(mended: MendedPart, scale: F64) -> Html {
   )
 }
 
-fn symmetry_view(room: Room, paints: Paints, scale: F64) -> Html {
+// The floor with every part's axes and centers, and these patches.
+fn symmetry_view(room: Room, patches: [List<Point>], paints: Paints, scale: F64) -> Html {
   frame = room.floor.frame
-  patches = room.parts.filter(mended => shows_patch(room, mended)).map(mended => mended.patch())
   Html.join([
     drawing.tiles(tiles_at(room, frame.points()), paints),
     drawing.veil(frame),
@@ -145,7 +110,7 @@ fn charted_view(room: Room, paints: Paints) -> Html {
 }
 
 // The key draws its samples with the same functions as the floor does.
-fn key(left: Int, top: Int, has_borders: Bool) -> Html {
+fn key(corner: Point, has_borders: Bool) -> Html {
   paints: Paints = Map.of_pairs([
     ('a', palette.default_paint('a', Set())),
     ('b', palette.default_paint('b', Set())),
@@ -168,9 +133,9 @@ fn key(left: Int, top: Int, has_borders: Bool) -> Html {
     entries.push((drawing.borders(one, _ => 0), "Edge of a part"))
   }
 
-  var parts: List<Html> = ["<text class='caption' x='{left}' y='{top - 10}'>Key</text>\n"]
+  var parts: List<Html> = ["<text class='caption' x='{corner.x}' y='{corner.y - 10}'>Key</text>\n"]
   for at, (symbol, meaning) in entries {
-    place = "translate({left + 6 + at / 5 * 320} {top + 6 + at % 5 * 38})"
+    place = "translate({corner.x + 6 + at / 5 * 320} {corner.y + 6 + at % 5 * 38})"
     parts.push("<g transform='{place}'>{symbol}<text x='36' y='15'>{meaning}</text></g>\n")
   }
 
@@ -205,122 +170,111 @@ fn drawn_together(shown: [Tile]) -> List<Tile> {
   shown.map(tile => Tile { ..tile, at: Point { x: columns[tile.at.x], y: rows[tile.at.y] } })
 }
 
-// A part's name and its main points, and at the bottom of the area, where it lies and its patch.
-fn card(room: Room, mended: MendedPart, area: Area, paints: Paints) -> Html {
+// With no symmetry, a part's patch is all of it, and a divided floor doesn't show that.
+fn shows_patch(mended: MendedPart) -> Bool {
+  match mended.restored.design {
+    :patterned(pattern) => not pattern.group.is_trivial()
+    :plain => true
+  }
+}
+
+// A part's name and these lines, and at the bottom of the area, where it lies and its patch.
+fn card(room: Room, mended: MendedPart, lines: [Text], area: Area, paints: Paints) -> Html {
   var shown: List<Html> = [
-    "<path class='rule' d='M{area.x} {area.y - caption_height}h{area.width}'/>",
+    "<path class='rule' d='M{area.x} {area.y - layout.caption_height}h{area.width}'/>",
     labels.name(mended.name, Point { x: area.x, y: area.y - 6 }, "start"),
   ]
-  for at, line in [report.title(mended)] + report.highlights(mended) {
-    shown.push("<text x='{area.x}' y='{area.y + 16 + at * line_height}'>{line}</text>\n")
+  for at, line in lines {
+    shown.push("<text x='{area.x}' y='{area.y + 16 + at * layout.line_height}'>{line}</text>\n")
   }
 
-  left = Area {
-    ..area,
-    y: area.y + area.height - thumbnail_height,
-    width: (area.width - gutter) / 2,
-    height: thumbnail_height,
-  }
-
+  (left, right) = layout.thumbnails(area)
   charted = room.plan.chart.frame()
   shown.push(panel("Where it lies", left, charted, drawing.locator(charted, mended.squares())))
-  if shows_patch(room, mended) {
-    right = Area { ..left, x: left.x + left.width + gutter }
+  if shows_patch(mended) {
     shown.push(patch_panel(right, drawn_together(tiles_at(room, mended.patch())), paints))
   }
 
   Html.join(shown)
 }
 
-// A card for each part, in rows from `top` down, and where the last row ends.
-fn cards(room: Room, top: Int, paints: Paints) -> (Html, Int) {
-  lines = 1 + (room.parts.map(mended => report.highlights(mended).size).max() else 0)
-  height = lines * line_height + gutter + thumbnail_height
-  var area = Area { x: gutter, y: top, width: card_width, height }, shown = List<Html>()
-  for at, mended in room.parts {
-    area.x = gutter + at % cards_in_row * (card_width + gutter)
-    if at > 0 and at % cards_in_row == 0 { area.y = area.below() }
-    shown.push(card(room, mended, area, paints))
-  }
+// All that differs between the two pages. `key` is where the key's top left corner goes.
+data Page { title: Text, headline: Text, panels: List<Html>, key: Point, height: Int }
 
-  (Html.join(shown), area.y + height)
+// The mended floor and its symmetries, and below them the chart and the generating patch.
+fn undivided_page(room: Room, paints: Paints) -> Page {
+  only = room.parts[0]
+  patch = only.patch()
+  frame = room.floor.frame
+  places = layout.undivided(frame)
+  Page {
+    title: report.title(only),
+    headline: report.highlights(only).join(" · "),
+    panels: [
+      panel("Mended", places.mended, frame, mended_view(room, paints)),
+      panel(
+        "Symmetries",
+        places.symmetries,
+        frame,
+        symmetry_view(room, [patch], paints, places.scale),
+      ),
+      panel("As charted", places.charted, room.plan.chart.frame(), charted_view(room, paints)),
+      patch_panel(places.patch, tiles_at(room, patch), paints),
+    ],
+    key: places.key,
+    height: places.height,
+  }
 }
 
-// The page's title, and the line below it.
-fn heading(room: Room) -> (Text, Text) {
-  if room.plan.chart.is_divided() {
-    return ("A floor in {wording.counted(room.parts.size, "part", "parts")}", report.totals(room))
+// The mended floor with its parts' names, its symmetries, the chart, and a card for each part.
+fn divided_page(room: Room, paints: Paints) -> Page {
+  lines = room.parts.map(mended => [report.title(mended)] + report.highlights(mended))
+  patches = room.parts.filter(mended => shows_patch(mended)).map(mended => mended.patch())
+  frame = room.floor.frame
+  places = layout.divided(room, card_lines: lines.map(each => each.size).max() else 0)
+  var shown: List<Html> = [
+    panel("Mended", places.mended, frame, mended_view(room, paints)),
+    labels.draw(room, places.named, places.names),
+    panel(
+      "Symmetries",
+      places.symmetries,
+      frame,
+      symmetry_view(room, patches, paints, places.named.scale),
+    ),
+    panel("As charted", places.charted, room.plan.chart.frame(), charted_view(room, paints)),
+  ]
+  for at, mended in room.parts {
+    shown.push(card(room, mended, lines[at], places.cards[at], paints))
   }
 
-  only = room.parts[0]
-  (report.title(only), report.highlights(only).join(" · "))
+  Page {
+    title: "A floor in {wording.counted(room.parts.size, "part", "parts")}",
+    headline: report.totals(room),
+    panels: shown,
+    key: places.key,
+    height: places.height,
+  }
 }
 
 pub fn svg(room: Room) -> Text {
-  paints = room.plan.chart.paints()
-  frame = room.floor.frame
-  is_wall_to_wall = room.plan.chart.is_wall_to_wall()
-  is_divided = room.plan.chart.is_divided()
-
-  // The two large panels go side by side, unless the floor is long and low.
-  is_stacked = frame.width > 2 * frame.height
-  names_width = if is_divided { labels.width(room) } else { 0 }
-  width = if is_stacked { page_width - 2 * gutter } else { column_width - names_width / 2 }
-  scale = scale_to_fit(frame, width, tallest_panel)
-  first = Area { x: gutter, y: header_height, width, height: pixels(frame.height, scale) }
-  side: Side = if is_stacked { :below } else { :right }
-  named = if is_divided {
-    Area { ..first, height: labels.height(room, side, first.height) }
+  charted = room.plan.chart
+  paints = charted.paints()
+  page = if charted.is_divided() {
+    divided_page(room, paints)
   } else {
-    first
+    undivided_page(room, paints)
   }
 
-  second = if is_stacked {
-    Area { ..first, y: named.below() }
-  } else {
-    Area { ..first, x: page_width - gutter - width }
-  }
-
-  view = View {
-    corner: Point { x: first.x, y: first.y },
-    size: Point { x: pixels(frame.width, scale), y: first.height },
-    scale,
-  }
-
-  footer = Area {
-    x: gutter,
-    y: max(named.below(), second.below()),
-    width: if is_divided { column_width } else { (column_width - gutter) / 2 },
-    height: footer_height,
-  }
-
-  (patches, bottom) = if is_divided {
-    cards(room, footer.below(), paints)
-  } else {
-    beside = Area { ..footer, x: footer.x + footer.width + gutter }
-    (patch_panel(beside, tiles_at(room, room.parts[0].patch()), paints), footer.y + footer.height)
-  }
-
-  page_height = bottom + gutter
-
-  panels = [
-    panel("Mended", first, frame, mended_view(room, paints)),
-    if is_divided { labels.draw(room, view, side) } else { "" },
-    panel("Symmetries", second, frame, symmetry_view(room, paints, scale)),
-    panel("As charted", footer, room.plan.chart.frame(), charted_view(room, paints)),
-    patches,
-    key(second_column, footer.y, not is_wall_to_wall),
-  ]
-
-  (title, headline) = heading(room)
-  styles = Html.join([style, if is_wall_to_wall { "" } else { parts_style }])
-  page: Html = """
-    <svg xmlns="http://www.w3.org/2000/svg" width="{page_width}" height="{page_height}" viewBox="0 0 {page_width} {page_height}">
+  // Even an undivided floor has borders, if some of its places have no floor.
+  has_borders = not charted.is_wall_to_wall()
+  styles = Html.join([style, if has_borders { parts_style } else { "" }])
+  whole: Html = """
+    <svg xmlns="http://www.w3.org/2000/svg" width="{page_width}" height="{page.height}" viewBox="0 0 {page_width} {page.height}">
     {styles}<rect class="paper" width="100%" height="100%"/>
-    <text class="title" x="{gutter}" y="52">{title}</text>
-    <text x="{gutter}" y="78">{headline}</text>
-    {Html.join(panels)}</svg>
+    <text class="title" x="{layout.gutter}" y="52">{page.title}</text>
+    <text x="{layout.gutter}" y="78">{page.headline}</text>
+    {Html.join(page.panels)}{key(page.key, has_borders)}</svg>
 
     """
-  page.xml()
+  whole.xml()
 }
