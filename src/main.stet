@@ -9,6 +9,7 @@ import ./plain
 import ./plan { Plan }
 import ./report
 import ./room { Wishes }
+import ./source { OverwritesChart }
 
 // Finds the repeats and symmetries of a damaged floor, fills its holes and extends it.
 data Options {
@@ -24,40 +25,6 @@ Options is cli.Cli { chart as "CHART", out as "-o --out" }
 
 const default_margin = 4
 
-type OverwritesChart {}
-
-// Reads the chart, unless it's the file that the result would be saved over.
-fn read_chart(options: Options) -> List<u8> {
-  if options.chart is some(from) {
-    if options.out is some(to) and io.is_same_file(from.path(), to.path()) {
-      fail OverwritesChart {}
-    }
-
-    return io.reader(from.path()).read_all()
-  }
-
-  redirected = io.open_stdin() else return io.read_stdin()
-  if options.out is some(to)
-      and io.stat(to.path()) is some(saved)
-      and saved.is_same_file(redirected.stat()) {
-    fail OverwritesChart {}
-  }
-
-  redirected.read_all()
-}
-
-// Whether the chart comes on standard input or through a pipe, so that any file may be its source.
-fn is_streamed(options: Options) -> Bool {
-  from = options.chart else return true
-  from.text() is "/dev/stdin" | "/dev/fd/0" or io.stat(from.path())?.kind != :file
-}
-
-// Whether it's a file with exactly these bytes. A device or a pipe is never read.
-fn has_bytes(path: Path, bytes: [u8]) -> Bool {
-  saved = io.stat(path) else return false
-  saved.kind is :file and saved.size == bytes.size and io.read(path) == bytes
-}
-
 fn warn(divided: Plan) {
   for line in report.warnings(divided) { io.print_error(line) }
 }
@@ -66,11 +33,7 @@ fn run(options: Options) {
   // The search can take minutes, so the warnings don't wait for it.
   claim before room.mend(_, _, _) { warn returned _ }
 
-  bytes = read_chart(options)
-  if options.out is some(to) and is_streamed(options) and has_bytes(to.path(), bytes) {
-    fail OverwritesChart {}
-  }
-
+  bytes = source.read_chart(options.chart, options.out?.path())
   charted = chart.parse(bytes.utf8_lossy())
   wishes = Wishes { evidence: options.evidence, mismatches: options.mismatches }
   margin = options.extend else if charted.is_wall_to_wall() { default_margin } else { 0 }
