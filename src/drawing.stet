@@ -10,7 +10,8 @@ pub const unit = 20
 
 pub type Paints = Map<Color, Paint>
 
-pub data Tile { at: Point, square: Square }
+// One square of the floor, and where to draw it.
+pub data PlacedSquare { at: Point, square: Square }
 
 fn paint_for(paints: Paints, color: Color) -> Paint {
   paints.get(color) else panic("every color on the floor is one that survived")
@@ -18,16 +19,16 @@ fn paint_for(paints: Paints, color: Color) -> Paint {
 
 fn middle_of(point: Point) -> Point { point.times(unit).plus(Point { x: unit / 2, y: unit / 2 }) }
 
-// Draws each tile in its color, and a question mark on those that are unknown. A place with no
+// Draws each square in its color, and a question mark on those that are unknown. A place with no
 // floor is left blank.
-pub fn tiles(shown: [Tile], paints: Paints) -> Html {
+pub fn faces(shown: [PlacedSquare], paints: Paints) -> Html {
   var shapes = Map<Color, Text>(), parts = List<Html>()
-  for tile in shown {
-    if tile.square is :no_floor { continue }
+  for placed in shown {
+    if placed.square is :no_floor { continue }
 
-    corner = tile.at.times(unit)
+    corner = placed.at.times(unit)
     shape = "M{corner.x} {corner.y}h{unit}v{unit}h-{unit}z"
-    if tile.square.color() is some(color) {
+    if placed.square.color() is some(color) {
       shapes.get_or_insert(color, "").add(shape)
     } else {
       parts.push("<path class='mortar' d='{shape}'/>")
@@ -43,11 +44,11 @@ pub fn tiles(shown: [Tile], paints: Paints) -> Html {
 }
 
 // Puts a dot on each square that was filled.
-pub fn dots(shown: [Tile], paints: Paints) -> Html {
+pub fn dots(shown: [PlacedSquare], paints: Paints) -> Html {
   var parts = List<Html>()
-  for tile in shown {
-    :filled(color) = tile.square else continue
-    middle = middle_of(tile.at)
+  for placed in shown {
+    :filled(color) = placed.square else continue
+    middle = middle_of(placed.at)
     ink = if paint_for(paints, color).is_dark() { "#fff" } else { "#000" }
     parts.push("<circle class='filled' cx='{middle.x}' cy='{middle.y}' r='2.2' fill='{ink}'/>\n")
   }
@@ -56,11 +57,11 @@ pub fn dots(shown: [Tile], paints: Paints) -> Html {
 }
 
 // Rings each square that disagrees. The color that won the vote, if any, is set in its corner.
-pub fn rings(shown: [Tile], paints: Paints) -> Html {
+pub fn rings(shown: [PlacedSquare], paints: Paints) -> Html {
   var parts = List<Html>()
-  for tile in shown {
-    :disputed(_, voted) = tile.square else continue
-    middle = middle_of(tile.at)
+  for placed in shown {
+    :disputed(_, voted) = placed.square else continue
+    middle = middle_of(placed.at)
     if voted is some(color) {
       corner = "M{middle.x} {middle.y + unit / 2}h{unit / 2}v-{unit / 2}z"
       parts.push("<path class='voted' fill='{paint_for(paints, color).hex()}' d='{corner}'/>")

@@ -19,8 +19,8 @@ pub data Limits {
 // How many squares there are of each color, by its letter.
 type Census { counts: [Int; 128] = [0; 128] }
 
-// The squares that aren't of the commonest color. They are what tells one pattern from another.
-fn Census.detail(self) -> Int { @counts.sum() - (@counts.max() else 0) }
+// Counts the squares that aren't of the commonest color. They tell one pattern from another.
+fn Census.rarer_squares(self) -> Int { @counts.sum() - (@counts.max() else 0) }
 
 fn census_of(survivors: [Survivor]) -> Census {
   var census = Census {}
@@ -28,12 +28,12 @@ fn census_of(survivors: [Survivor]) -> Census {
   census
 }
 
-// The allowance goes by detail and not by area, or a few dots on a plain ground could all be
-// dismissed as mistakes.
+// The allowance goes by the rarer colors and not by area, or a few dots on a bare ground could all
+// be dismissed as mistakes.
 pub fn default_limits(survivors: [Survivor]) -> Limits {
   Limits {
     evidence: max(6, (3 * survivors.size).ceil_div(10)),
-    mismatches: census_of(survivors).detail().ceil_div(20),
+    mismatches: census_of(survivors).rarer_squares().ceil_div(20),
   }
 }
 
@@ -80,7 +80,7 @@ pub type Overlay {
   frame: Frame,
   leaders: List<Pile?>,  // One for each square of the frame.
   survivors: Size,
-  detail: Int,
+  rarer_squares: Int,
   row_motif: List<Survivor>,
   column_motif: List<Survivor>,
   pub readonly squares: ProofOnly<List<Survivor>>,
@@ -158,14 +158,14 @@ pub fn Overlay.new(survivors: [Survivor], lattice: Lattice) -> Overlay {
     if pile.leads { leaders[index] = pile }
   }
 
-  detail = census_of(survivors).detail()
+  rarer_squares = census_of(survivors).rarer_squares()
   Overlay {
     lattice,
     piles,
     frame,
     leaders,
     survivors: survivors.size,
-    detail,
+    rarer_squares,
     row_motif: stripes.motif(:rows, survivors),
     column_motif: stripes.motif(:columns, survivors),
     squares: proof_only(survivors),
@@ -241,9 +241,11 @@ pub fn Overlay.weigh(self, move: Move, limits: Limits) -> Weight {
 
   if overlap < limits.evidence { return :too_little }
 
-  // Plain ground matches itself anywhere, so the move has to take in some detail too: at least half
-  // of what that much evidence would hold on average.
-  if 2 * landed.detail() * @survivors < limits.evidence * @detail { return :too_little }
+  // Bare ground matches itself anywhere, so the move has to take in some of the rarer colors too:
+  // at least half of what that much evidence would hold on average.
+  if 2 * landed.rarer_squares() * @survivors < limits.evidence * @rarer_squares {
+    return :too_little
+  }
 
   if not (@carries(@row_motif, move) and @carries(@column_motif, move)) { return :too_little }
 

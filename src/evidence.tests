@@ -23,7 +23,7 @@ test "a mirror gets no evidence from the squares on its own axis" {
   expect weight_of("abab", move_of(:flip_horizontal, 0, 0), lenient, [(2, 0)]) is :too_little
 }
 
-test "an overlap of one plain color is no evidence" {
+test "an overlap of just one color is no evidence" {
   expect weight_of("aaaabcaaaa", move_of(:upright, 6, 0), lenient) is :too_little
   expect weight_of("aaaaaaaaaa", move_of(:upright, 6, 0), lenient)
     == :fits(Fit { overlap: 4, clashes: 0 })
@@ -43,7 +43,7 @@ test "a move has a clash if just one square lands on another color, and not if n
   expect not overlay.has_clash(move_of(:upright, 5, 0))
 }
 
-test "the default limits follow the size of the chart, and its detail" {
+test "the default limits follow the size of the chart, and its rarer colors" {
   expect default_limits([]) == Limits { evidence: 6, mismatches: 0 }
   expect default_limits(chart.parse("aaaaaaaab".repeat(21)).survivors())
     == Limits { evidence: 57, mismatches: 2 }

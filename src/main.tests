@@ -100,7 +100,7 @@ fn letters_of(frame: Frame, color_at: fn(Point) -> Color?) -> Text {
     .join("")
 }
 
-// The claims end at `restore`, so this covers the way in to it and the ways out.
+// No claim covers reading the chart and the options, or writing the results, so this test does.
 test "what is printed and reported is the restored floor" (seed: u32) with scenarios {
   (charted, limits) = samples.damaged_floor(seed, longest_side: 10)
   input = letters_of(charted.frame(), at => charted.color_at(at))
@@ -331,7 +331,7 @@ test "a chart of only dots has no squares" with scenarios {
   })
 }
 
-test "a field inside a plain band is mended, and so is the band" with scenarios {
+test "a field inside a one-color band is mended, and so is the band" with scenarios {
   chart = """
     field: rows 2-7, columns 2-13
     kkk??kkkkkkkkk

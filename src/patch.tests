@@ -15,7 +15,7 @@ fn shape_of(group: Group, text: Str = whole_floor) -> Text {
   shape
 }
 
-test "a plain repeat needs its whole tile" {
+test "repeats alone need their whole tile" {
   expect shape_of(group_of([(3, 0), (0, 2)])) == "###/###/"
 }
 

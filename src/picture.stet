@@ -1,7 +1,7 @@
 // Draws the SVG page's panels, where layout.stet puts them. An undivided floor has one kind of
 // page, and a divided floor has another.
 import markup
-import ./drawing { Paints, Tile, unit }
+import ./drawing { Paints, PlacedSquare, unit }
 import ./floor { Square }
 import ./grid { Frame, Point }
 import ./labels
@@ -27,8 +27,8 @@ fn panel(caption: Str, area: Area, frame: Frame, content: Html) -> Html {
     """
 }
 
-fn tiles_at(room: Room, points: [Point]) -> List<Tile> {
-  points.map(at => Tile { at, square: room.floor.at(at) })
+fn squares_at(room: Room, points: [Point]) -> List<PlacedSquare> {
+  points.map(at => PlacedSquare { at, square: room.floor.at(at) })
 }
 
 fn borders(room: Room) -> Html {
@@ -38,9 +38,9 @@ fn borders(room: Room) -> Html {
 
 fn mended_view(room: Room, paints: Paints) -> Html {
   charted = room.plan.chart.frame()
-  inside = tiles_at(room, charted.points())
+  inside = squares_at(room, charted.points())
   Html.join([
-    drawing.tiles(tiles_at(room, room.floor.frame.points()), paints),
+    drawing.faces(squares_at(room, room.floor.frame.points()), paints),
     drawing.dots(inside, paints),
     borders(room),
     if room.floor.frame == charted { "" } else { drawing.chart_edge(charted) },
@@ -48,16 +48,16 @@ fn mended_view(room: Room, paints: Paints) -> Html {
   ])
 }
 
-fn patch_view(shown: [Tile], paints: Paints) -> Html {
+fn patch_view(shown: [PlacedSquare], paints: Paints) -> Html {
   Html.join([
-    drawing.tiles(shown, paints),
-    drawing.patch_outline(shown.map(tile => tile.at)),
+    drawing.faces(shown, paints),
+    drawing.patch_outline(shown.map(placed => placed.at)),
     drawing.rings(shown, paints),
   ])
 }
 
-fn patch_panel(area: Area, shown: [Tile], paints: Paints) -> Html {
-  frame = grid.frame_around(shown.map(tile => tile.at))
+fn patch_panel(area: Area, shown: [PlacedSquare], paints: Paints) -> Html {
+  frame = grid.frame_around(shown.map(placed => placed.at))
   panel("Generating patch", area, frame, patch_view(shown, paints))
 }
 
@@ -87,10 +87,10 @@ fn landmarks_view(mended: MendedPart, scale: F64) -> Html {
 fn symmetry_view(room: Room, patches: [List<Point>], paints: Paints, scale: F64) -> Html {
   frame = room.floor.frame
   Html.join([
-    drawing.tiles(tiles_at(room, frame.points()), paints),
+    drawing.faces(squares_at(room, frame.points()), paints),
     drawing.veil(frame),
     borders(room),
-    Html.join(patches.map(patch => patch_view(tiles_at(room, patch), paints))),
+    Html.join(patches.map(patch => patch_view(squares_at(room, patch), paints))),
     Html.join(room.parts.map(mended => landmarks_view(mended, scale))),
   ])
 }
@@ -103,10 +103,10 @@ fn charted_view(room: Room, paints: Paints) -> Html {
       :no_floor => :no_floor
     }
 
-    Tile { at, square }
+    PlacedSquare { at, square }
   })
 
-  drawing.tiles(shown, paints)
+  drawing.faces(shown, paints)
 }
 
 // The key draws its samples with the same functions as the floor does.
@@ -143,9 +143,9 @@ fn key(corner: Point, has_borders: Bool) -> Html {
 }
 
 fn sample(square: Square, paints: Paints) -> Html {
-  shown = [Tile { at: grid.origin, square }]
+  shown = [PlacedSquare { at: grid.origin, square }]
   Html.join([
-    drawing.tiles(shown, paints),
+    drawing.faces(shown, paints),
     drawing.dots(shown, paints),
     drawing.rings(shown, paints),
   ])
@@ -164,10 +164,13 @@ fn close_gaps(numbers: [Int]) -> Map<Int, Int> {
 }
 
 // A patch can have pieces on opposite sides of a room, which would be tiny at their true distance.
-fn drawn_together(shown: [Tile]) -> List<Tile> {
-  columns = close_gaps(shown.map(tile => tile.at.x))
-  rows = close_gaps(shown.map(tile => tile.at.y))
-  shown.map(tile => Tile { ..tile, at: Point { x: columns[tile.at.x], y: rows[tile.at.y] } })
+fn drawn_together(shown: [PlacedSquare]) -> List<PlacedSquare> {
+  columns = close_gaps(shown.map(placed => placed.at.x))
+  rows = close_gaps(shown.map(placed => placed.at.y))
+  shown.map(placed => PlacedSquare {
+    ..placed,
+    at: Point { x: columns[placed.at.x], y: rows[placed.at.y] },
+  })
 }
 
 // With no symmetry, a part's patch is all of it, and a divided floor doesn't show that.
@@ -192,7 +195,7 @@ fn card(room: Room, mended: MendedPart, lines: [Text], area: Area, paints: Paint
   charted = room.plan.chart.frame()
   shown.push(panel("Where it lies", left, charted, drawing.locator(charted, mended.squares())))
   if shows_patch(mended) {
-    shown.push(patch_panel(right, drawn_together(tiles_at(room, mended.patch())), paints))
+    shown.push(patch_panel(right, drawn_together(squares_at(room, mended.patch())), paints))
   }
 
   Html.join(shown)
@@ -219,7 +222,7 @@ fn undivided_page(room: Room, paints: Paints) -> Page {
         symmetry_view(room, [patch], paints, places.scale),
       ),
       panel("As charted", places.charted, room.plan.chart.frame(), charted_view(room, paints)),
-      patch_panel(places.patch, tiles_at(room, patch), paints),
+      patch_panel(places.patch, squares_at(room, patch), paints),
     ],
     key: places.key,
     height: places.height,

@@ -438,12 +438,12 @@ test "each part's card has its kind of pattern, its repeats, its place and any p
 
     sources = each.restored.patch.map(at => at.plus(each.corner))
     outlines += outline_of(sources)
-    shown = drawn_together(sources.map(at => Tile { at, square: mended.floor.at(at) }))
-    places = shown.map(tile => tile.at)
+    shown = drawn_together(sources.map(at => PlacedSquare { at, square: mended.floor.at(at) }))
+    places = shown.map(placed => placed.at)
     layers: List<List<Text>> = [
-      shown.flat_map(tile => face_of(tile.at, tile.square.color(), charted.paints())),
+      shown.flat_map(placed => face_of(placed.at, placed.square.color(), charted.paints())),
       outline_of(places),
-      shown.flat_map(tile => ring_of(tile.at, tile.square, charted.paints())),
+      shown.flat_map(placed => ring_of(placed.at, placed.square, charted.paints())),
     ]
     expect_panel(card, "Generating patch", grid.frame_around(places), layers)
   }
@@ -454,6 +454,6 @@ test "each part's card has its kind of pattern, its repeats, its place and any p
 
 test "the pieces of a patch are drawn one square apart, each in its own shape" {
   far = [(4, 7), (5, 7), (5, 8), (40, 7), (41, 30)]
-  shown = drawn_together(far.map(((x, y)) => Tile { at: Point { x, y }, square: :tied }))
-  expect shown.map(tile => (tile.at.x, tile.at.y)) == [(0, 0), (1, 0), (1, 1), (3, 0), (4, 3)]
+  shown = drawn_together(far.map(((x, y)) => PlacedSquare { at: Point { x, y }, square: :tied }))
+  expect shown.map(placed => (placed.at.x, placed.at.y)) == [(0, 0), (1, 0), (1, 1), (3, 0), (4, 3)]
 }

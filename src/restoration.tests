@@ -114,7 +114,7 @@ fn model_fits(
     and model_keeps(chart, kept, repeats, turns)
 }
 
-fn detail_of(colors: [Color]) -> Int {
+fn model_rarer_squares(colors: [Color]) -> Int {
   colors.size - (colors.map(color => colors.count(other => other == color)).max() else 0)
 }
 
@@ -132,7 +132,7 @@ fn model_certain(chart: Chart, point: Point, repeats: [Point]) -> Color? {
 fn model_passes_stripes(all: [Survivor], landed: [Survivor], line_of: fn(Point) -> Int) -> Bool {
   motif = all.filter(survivor => {
     line = all.filter(other => line_of(other.at) == line_of(survivor.at))
-    10 * detail_of(line.map(other => other.color)) > line.size
+    10 * model_rarer_squares(line.map(other => other.color)) > line.size
   })
 
   motif.is_empty() or landed.any(survivor => motif.has(survivor))
@@ -151,10 +151,10 @@ fn model_overlap(chart: Chart, move: Move, repeats: [Point], limits: Limits) -> 
 
   landed = all.filter(from => all.any(to => are_repeats(move.apply(from.at), to.at, repeats)))
   overlap = landed.count(from => not are_repeats(from.at, move.apply(from.at), repeats))
-  detail = detail_of(landed.map(survivor => survivor.color))
-  has_detail =
-    2 * detail * all.size >= limits.evidence * detail_of(all.map(survivor => survivor.color))
-  if overlap < limits.evidence or not has_detail { return none }
+  rarer = model_rarer_squares(landed.map(survivor => survivor.color))
+  has_rarer = 2 * rarer * all.size
+    >= limits.evidence * model_rarer_squares(all.map(survivor => survivor.color))
+  if overlap < limits.evidence or not has_rarer { return none }
 
   has_motif =
     model_passes_stripes(all, landed, at => at.y) and model_passes_stripes(all, landed, at => at.x)
@@ -248,7 +248,7 @@ fn model_outvoted(chart: Chart, repeats: [Point], turns: [Move]) -> Int {
   while left.first() is some(first) {
     at = first.at
     family = left.filter(other => are_related(at, other.at, repeats, turns))
-    outvoted += detail_of(family.map(survivor => survivor.color))
+    outvoted += model_rarer_squares(family.map(survivor => survivor.color))
     left.retain(other => not family.has(other))
   }
 

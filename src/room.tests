@@ -39,7 +39,7 @@ fn model_name(charted: Chart, point: Point) -> Text? {
   last?.name else "rest"
 }
 
-// Mends a part as the ticket says: the smallest rectangle round it, with all other squares missing.
+// Mends a part as its own chart: the smallest rectangle round it, with all other squares missing.
 // It's extended on every side, and knows nothing of dots.
 fn model_part(charted: Chart, name: Str, wishes: Wishes, margin: Size) -> (Point, Restoration) {
   own = charted.frame().points().filter(at => model_name(charted, at) == name)

@@ -29,7 +29,7 @@ test "the limits are exact" {
   expect repeats_in(chart, Limits { evidence: 9, mismatches: 0 }) == []
 }
 
-test "wide stripes aren't taken for a plain floor, though few neighbors differ" {
+test "wide stripes aren't taken for a one-color floor, though few neighbors differ" {
   stripes = ("a".repeat(30) + "b".repeat(30)).repeat(2)
   expect repeats_in(stripes) == [(60, 0)]
 }
@@ -116,7 +116,7 @@ test "a repeat is found whichever end of the chart is the better kept" {
   expect repeats_in(rows.reversed().join("\n")) == [(3, 0), (0, -2)]
 }
 
-test "a plain floor repeats, whichever corner its one stray square is in" {
+test "a one-color floor repeats, whichever corner its one stray square is in" {
   expect repeats_in("xaaaaa\naaaaaa\naaa?aa\naaaaaa") == [(1, 0), (0, 1)]
   expect repeats_in("aaaaaa\naa?aaa\naaaaaa\naaaaax") == [(-1, 0), (0, -1)]
 }
