@@ -3,7 +3,7 @@ import random
 import ./chart { Color }
 import ./floor { Square }
 import ./grid { Frame }
-import ./moves { Move, Turn }
+import ./model { are_related, are_repeats }
 import ./naming
 import ./samples { chart_of, pattern_of }
 
@@ -48,249 +48,6 @@ test "every kind of pattern is found under damage, and mended to its design" {
   }
 }
 
-fn are_repeats(first: Point, second: Point, repeats: [Point]) -> Bool {
-  step = second.minus(first)
-  match repeats {
-    [only] => step.cross(only) == 0 and step.dot(only) % only.dot(only) == 0
-    [a, b] => step.cross(a) % a.cross(b) == 0 and step.cross(b) % a.cross(b) == 0
-    else => step.x == 0 and step.y == 0
-  }
-}
-
-// The model's relatives of a square: it turns the square in each way, and asks which of the
-// survivors are then a whole number of repeats away.
-fn are_related(first: Point, second: Point, repeats: [Point], turns: [Move]) -> Bool {
-  are_repeats(first, second, repeats)
-    or turns.any(move => are_repeats(move.apply(first), second, repeats))
-}
-
-fn model_square(chart: Chart, point: Point, repeats: [Point], turns: [Move]) -> Square {
-  voters = chart.survivors().filter(survivor => are_related(point, survivor.at, repeats, turns))
-  votes = voters.map(voter => voters.count(other => other.color == voter.color))
-  leaders =
-    Set.of(range_of(voters.size).filter(at => votes[at] == votes.max()).map(at => voters[at].color))
-  winner = if leaders.size == 1 { leaders.keys().first() } else { none }
-  if chart.color_at(point) is some(original) {
-    if winner == original { :kept(original) } else { :disputed(original, winner) }
-  } else if winner is some(color) {
-    :filled(color)
-  } else if voters.is_empty() {
-    :no_votes
-  } else {
-    :tied
-  }
-}
-
-fn range_of(size: Size) -> List<Int> { List.filled_by(size, at => at) }
-
-fn model_mismatches(chart: Chart, repeats: [Point], turns: [Move]) -> Int {
-  chart.survivors()
-    .count(survivor => model_square(chart, survivor.at, repeats, turns) is :disputed(..))
-}
-
-// The squares that survived at least three times, all in one color, at one place in every tile, or
-// in every second, third or fourth.
-fn model_details(chart: Chart, tile: [Point]) -> List<Survivor> {
-  all = chart.survivors()
-  all.filter(survivor => [1, 2, 3, 4].any(spacing => {
-    spaced = tile.map(step => Point { x: step.x * spacing, y: step.y * spacing })
-    copies = all.filter(other => are_repeats(survivor.at, other.at, spaced))
-    copies.size >= 3 and copies.all(other => other.color == survivor.color)
-  }))
-}
-
-fn model_keeps(chart: Chart, kept: [Survivor], repeats: [Point], turns: [Move]) -> Bool {
-  kept.all(detail => model_square(chart, detail.at, repeats, turns) is :kept(_))
-}
-
-fn model_fits(
-  chart: Chart,
-  kept: [Survivor],
-  repeats: [Point],
-  turns: [Move],
-  limits: Limits,
-) -> Bool {
-  model_mismatches(chart, repeats, turns) <= limits.mismatches
-    and model_keeps(chart, kept, repeats, turns)
-}
-
-fn model_rarer_squares(colors: [Color]) -> Int {
-  colors.size - (colors.map(color => colors.count(other => other == color)).max() else 0)
-}
-
-// The color that at least two repeats of a square have, if no repeat has another.
-fn model_certain(chart: Chart, point: Point, repeats: [Point]) -> Color? {
-  copies = chart.survivors().filter(survivor => are_repeats(point, survivor.at, repeats))
-  if copies.size >= 2 and copies.all(other => other.color == copies[0].color) {
-    copies[0].color
-  } else {
-    none
-  }
-}
-
-// Whether one of the squares that land is in a line that isn't a stripe, if there's such a line.
-fn model_passes_stripes(all: [Survivor], landed: [Survivor], line_of: fn(Point) -> Int) -> Bool {
-  motif = all.filter(survivor => {
-    line = all.filter(other => line_of(other.at) == line_of(survivor.at))
-    10 * model_rarer_squares(line.map(other => other.color)) > line.size
-  })
-
-  motif.is_empty() or landed.any(survivor => motif.has(survivor))
-}
-
-// The move's overlap, or none if that isn't enough evidence, or the repeats contradict it.
-fn model_overlap(chart: Chart, move: Move, repeats: [Point], limits: Limits) -> Int? {
-  all = chart.survivors()
-  for from in all {
-    if model_certain(chart, from.at, repeats) is some(color)
-        and model_certain(chart, move.apply(from.at), repeats) is some(other)
-        and other != color {
-      return none
-    }
-  }
-
-  landed = all.filter(from => all.any(to => are_repeats(move.apply(from.at), to.at, repeats)))
-  overlap = landed.count(from => not are_repeats(from.at, move.apply(from.at), repeats))
-  rarer = model_rarer_squares(landed.map(survivor => survivor.color))
-  has_rarer = 2 * rarer * all.size
-    >= limits.evidence * model_rarer_squares(all.map(survivor => survivor.color))
-  if overlap < limits.evidence or not has_rarer { return none }
-
-  has_motif =
-    model_passes_stripes(all, landed, at => at.y) and model_passes_stripes(all, landed, at => at.x)
-  if has_motif { overlap } else { none }
-}
-
-// Every step from one square of the chart to another.
-fn model_steps(chart: Chart) -> List<Point> {
-  corner = Point { x: chart.width - 1, y: chart.rows.size - 1 }
-  grid.frame_around([corner, corner.times(-1)]).points().filter(step => step != grid.origin)
-}
-
-// One or two of the steps that all the others are made of, or none if there aren't any such.
-fn model_basis(steps: [Point]) -> List<Point>? {
-  var choices = steps.map(step => List.filled(1, step))
-  for a in steps {
-    choices += steps.filter(b => a.cross(b) != 0).map(b => List.filled(1, a) + [b])
-  }
-
-  choices.push([])
-  choices.first_where(basis => steps.all(step => are_repeats(grid.origin, step, basis)))
-}
-
-// The squared length of the shortest step that fits and isn't yet a repeat, in any direction.
-fn model_shortest(chart: Chart, known: [Point], kept: [Survivor], limits: Limits) -> Int? {
-  model_steps(chart)
-    .filter(step => not are_repeats(grid.origin, step, known))
-    .filter(step => {
-      model_basis(known + [step]) is some(repeats)
-        and model_overlap(chart, Move { shift: step }, known, limits) is not none
-        and model_fits(chart, kept, repeats, [], limits)
-    })
-    .map(step => step.dot(step))
-    .min()
-}
-
-// Whether a shorter step could stand for one of the repeats, and make just the same ones.
-fn model_can_shorten(chart: Chart, repeats: [Point]) -> Bool {
-  [a, b] = repeats else return false
-  model_steps(chart).filter(step => are_repeats(grid.origin, step, repeats)).any(step => {
-    [(a, b), (b, a)].any(((long, kept)) => {
-      step.dot(step) < long.dot(long) and step.cross(kept).abs() == long.cross(kept).abs()
-    })
-  })
-}
-
-fn model_implies(move: Move, repeats: [Point]) -> Bool {
-  Frame { width: 3, height: 3 }.points().all(at => are_repeats(at, move.apply(at), repeats))
-}
-
-fn model_has(turns: [Move], move: Move, repeats: [Point]) -> Bool {
-  turns.any(known => known.turn == move.turn and are_repeats(known.shift, move.shift, repeats))
-}
-
-// The moves with all that they imply, or none if that includes a new repeat.
-fn model_closure(turns: [Move], repeats: [Point]) -> List<Move>? {
-  if turns.any(move => repeats.any(step => not are_repeats(step, move.turn.apply(step), repeats))) {
-    return none
-  }
-
-  for product in turns.flat_map(second => turns.map(first => second.after(first))) {
-    if model_has(turns + [Move {}], product, repeats) { continue }
-    if product.turn is :upright or turns.any(move => move.turn == product.turn) { return none }
-    return model_closure(turns + [product], repeats)
-  }
-
-  copy turns
-}
-
-// Every mirror, rotation and sliding reflection that has grounds of its own.
-fn model_grounded(chart: Chart, repeats: [Point], limits: Limits) -> List<Move> {
-  side = max(chart.width, chart.rows.size)
-  var tried = List<Move>()
-  for shift in Frame { left: -side, top: -side, width: 3 * side, height: 3 * side }.points() {
-    for turn in Turn.all.filter(turn => turn is not :upright) {
-      move = Move { turn, shift }
-      if model_closure([move], repeats) is not none and not model_has(tried, move, repeats) {
-        tried.push(move)
-      }
-    }
-  }
-
-  tried.filter(move => {
-    model_implies(move, repeats) or model_overlap(chart, move, repeats, limits) is not none
-  })
-}
-
-// The squares that would disagree even if every tie were broken. More symmetries can't lower this.
-fn model_outvoted(chart: Chart, repeats: [Point], turns: [Move]) -> Int {
-  var left = chart.survivors(), outvoted = 0
-  while left.first() is some(first) {
-    at = first.at
-    family = left.filter(other => are_related(at, other.at, repeats, turns))
-    outvoted += model_rarer_squares(family.map(survivor => survivor.color))
-    left.retain(other => not family.has(other))
-  }
-
-  outvoted
-}
-
-// Whether any number of the grounded moves can be added to `turns`, within the allowance.
-fn model_can_grow(
-  chart: Chart,
-  kept: [Survivor],
-  repeats: [Point],
-  turns: [Move],
-  grounded: [Move],
-  limits: Limits,
-) -> Bool {
-  grounded.filter(move => not model_has(turns, move, repeats)).any(move => {
-    larger = model_closure(turns + [move], repeats) else return false
-    larger.all(implied => model_has(grounded, implied, repeats))
-      and model_outvoted(chart, repeats, larger) <= limits.mismatches
-      and (model_fits(chart, kept, repeats, larger, limits)
-        or model_can_grow(chart, kept, repeats, larger, grounded, limits))
-  })
-}
-
-// Whether the turns begin with some that ring no square which the repeats alone don't, and to which
-// no more of that kind could be added.
-fn model_takes_exact_first(
-  chart: Chart,
-  repeats: [Point],
-  turns: [Move],
-  grounded: [Move],
-  limits: Limits,
-) -> Bool {
-  sound = chart.survivors().filter(survivor => model_keeps(chart, [survivor], repeats, []))
-  range_of(turns.size + 1).any(count => {
-    first = turns[..count]
-    model_closure(first, repeats) == first
-      and model_keeps(chart, sound, repeats, first)
-      and not model_can_grow(chart, sound, repeats, first, grounded, limits)
-  })
-}
-
 fn check_against_model(chart: Chart, limits: Limits) {
   restored = restore(chart, limits, 1)
   moves = pattern_of(restored).symmetries.map(symmetry => symmetry.move)
@@ -301,58 +58,58 @@ fn check_against_model(chart: Chart, limits: Limits) {
   turns = moves.filter(move => move.turn is not :upright)
 
   for point in restored.floor.frame.points() {
-    expect restored.floor.at(point) == model_square(chart, point, repeats, turns)
+    expect restored.floor.at(point) == model.square_at(chart, point, repeats, turns)
   }
 
   around = Frame { left: -1, top: -1, width: chart.width + 2, height: chart.rows.size + 2 }
   reached = around.points().filter(point => {
-    chart.frame().has(point) or model_square(chart, point, repeats, turns) is not :no_votes
+    chart.frame().has(point) or model.square_at(chart, point, repeats, turns) is not :no_votes
   })
 
   expect restored.floor.frame == grid.frame_around(reached)
-  expect model_mismatches(chart, repeats, turns) <= limits.mismatches
-  expect model_keeps(chart, model_details(chart, repeats), repeats, turns)
+  expect model.mismatches(chart, repeats, turns) <= limits.mismatches
+  expect model.keeps(chart, model.details_of(chart, repeats), repeats, turns)
 
   // The first tile is what fits if no detail is heeded, and it's given up only for one that it
   // loses.
   tiles = pattern_of(restored).tiles.map(tile => tile.repeats)
-  kept = Set.of(tiles.flat_map(tile => model_details(chart, tile))).keys()
+  kept = Set.of(tiles.flat_map(tile => model.details_of(chart, tile))).keys()
   is_given_up = repeats != tiles[0]
   heeded = if is_given_up { kept } else { [] }
-  expect model_keeps(chart, kept, repeats, turns)
-  expect tiles.all(tile => model_mismatches(chart, tile, []) <= 2 * limits.mismatches)
-  expect model_mismatches(chart, tiles[0], []) <= limits.mismatches
+  expect model.keeps(chart, kept, repeats, turns)
+  expect tiles.all(tile => model.mismatches(chart, tile, []) <= 2 * limits.mismatches)
+  expect model.mismatches(chart, tiles[0], []) <= limits.mismatches
   if is_given_up {
-    expect model_shortest(chart, tiles[0], [], limits) is none
-    expect not model_keeps(chart, kept, tiles[0], [])
+    expect model.shortest_step(chart, tiles[0], [], limits) is none
+    expect not model.keeps(chart, kept, tiles[0], [])
 
     // A first repeat that keeps the details is passed over only for a better pair.
-    if repeats.size < 2 and model_shortest(chart, [], kept, limits) is some(shortest) {
+    if repeats.size < 2 and model.shortest_step(chart, [], kept, limits) is some(shortest) {
       expect repeats.any(repeat => repeat.dot(repeat) <= shortest)
     }
   }
 
   for at, symmetry in pattern_of(restored).symmetries {
-    known = model_basis(steps.first_items(at)) else panic("the steps so far have a basis")
+    known = model.basis_of(steps.first_items(at)) else panic("the steps so far have a basis")
 
     if at < steps.size and known.size < 2 and not (is_given_up and at == 0) {
-      expect model_shortest(chart, known, heeded, limits) == steps[at].dot(steps[at])
+      expect model.shortest_step(chart, known, heeded, limits) == steps[at].dot(steps[at])
     }
 
     match symmetry.grounds {
-      :overlap(overlap) => expect model_overlap(chart, symmetry.move, known, limits) == overlap
+      :overlap(overlap) => expect model.overlap_of(chart, symmetry.move, known, limits) == overlap
       :repeats => expect restored.floor.frame.points()
         .all(point => { are_repeats(point, symmetry.move.apply(point), repeats) })
     }
   }
 
-  expect model_shortest(chart, repeats, heeded, limits) is none
-  expect not model_can_shorten(chart, repeats)
-  expect model_closure(turns, repeats) == turns
-  grounded = model_grounded(chart, repeats, limits)
-  expect not model_can_grow(chart, kept, repeats, turns, grounded, limits)
+  expect model.shortest_step(chart, repeats, heeded, limits) is none
+  expect not model.can_shorten(chart, repeats)
+  expect model.closure_of(turns, repeats) == turns
+  grounded = model.grounded_turns(chart, repeats, limits)
+  expect not model.can_grow(chart, kept, repeats, turns, grounded, limits)
   if repeats.size == 2 {
-    expect model_takes_exact_first(chart, repeats, turns, grounded, limits)
+    expect model.takes_exact_first(chart, repeats, turns, grounded, limits)
   }
 
   for point in chart.frame().points() {
