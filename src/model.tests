@@ -58,12 +58,12 @@ pub fn details_of(chart: Chart, tile: [Point]) -> List<Survivor> {
   }))
 }
 
-pub fn keeps(chart: Chart, kept: [Survivor], repeats: [Point], turns: [Move]) -> Bool {
-  kept.all(detail => square_at(chart, detail.at, repeats, turns) is :kept(_))
+pub fn keeps(chart: Chart, spared: [Survivor], repeats: [Point], turns: [Move]) -> Bool {
+  spared.all(each => square_at(chart, each.at, repeats, turns) is :kept(_))
 }
 
-fn fits(chart: Chart, kept: [Survivor], repeats: [Point], turns: [Move], limits: Limits) -> Bool {
-  mismatches(chart, repeats, turns) <= limits.mismatches and keeps(chart, kept, repeats, turns)
+fn fits(chart: Chart, spared: [Survivor], repeats: [Point], turns: [Move], limits: Limits) -> Bool {
+  mismatches(chart, repeats, turns) <= limits.mismatches and keeps(chart, spared, repeats, turns)
 }
 
 fn rarer_squares(colors: [Color]) -> Int {
@@ -130,13 +130,13 @@ pub fn basis_of(steps: [Point]) -> List<Point>? {
 }
 
 // The squared length of the shortest step that fits and isn't yet a repeat, in any direction.
-pub fn shortest_step(chart: Chart, known: [Point], kept: [Survivor], limits: Limits) -> Int? {
+pub fn shortest_step(chart: Chart, known: [Point], spared: [Survivor], limits: Limits) -> Int? {
   steps_of(chart)
     .filter(step => not are_repeats(grid.origin, step, known))
     .filter(step => {
       basis_of(known + [step]) is some(repeats)
         and overlap_of(chart, Move { shift: step }, known, limits) is not none
-        and fits(chart, kept, repeats, [], limits)
+        and fits(chart, spared, repeats, [], limits)
     })
     .map(step => step.dot(step))
     .min()
@@ -146,8 +146,8 @@ pub fn shortest_step(chart: Chart, known: [Point], kept: [Survivor], limits: Lim
 pub fn can_shorten(chart: Chart, repeats: [Point]) -> Bool {
   [a, b] = repeats else return false
   steps_of(chart).filter(step => are_repeats(grid.origin, step, repeats)).any(step => {
-    [(a, b), (b, a)].any(((long, kept)) => {
-      step.dot(step) < long.dot(long) and step.cross(kept).abs() == long.cross(kept).abs()
+    [(a, b), (b, a)].any(((long, other)) => {
+      step.dot(step) < long.dot(long) and step.cross(other).abs() == long.cross(other).abs()
     })
   })
 }
@@ -209,7 +209,7 @@ fn count_outvoted(chart: Chart, repeats: [Point], turns: [Move]) -> Int {
 // Whether any number of the grounded moves can be added to `turns`, within the allowance.
 pub fn can_grow(
   chart: Chart,
-  kept: [Survivor],
+  spared: [Survivor],
   repeats: [Point],
   turns: [Move],
   grounded: [Move],
@@ -219,8 +219,8 @@ pub fn can_grow(
     larger = closure_of(turns + [move], repeats) else return false
     larger.all(implied => has_move(grounded, implied, repeats))
       and count_outvoted(chart, repeats, larger) <= limits.mismatches
-      and (fits(chart, kept, repeats, larger, limits)
-        or can_grow(chart, kept, repeats, larger, grounded, limits))
+      and (fits(chart, spared, repeats, larger, limits)
+        or can_grow(chart, spared, repeats, larger, grounded, limits))
   })
 }
 

@@ -3,7 +3,8 @@ import random
 import ./chart { Color }
 import ./floor { Square }
 import ./grid { Frame }
-import ./model { are_related, are_repeats }
+import ./model { are_repeats }
+import ./model_checks { check_against_model }
 import ./naming
 import ./samples { chart_of, pattern_of }
 
@@ -45,75 +46,6 @@ test "every kind of pattern is found under damage, and mended to its design" {
         expect color == colors[point]
       }
     }
-  }
-}
-
-fn check_against_model(chart: Chart, limits: Limits) {
-  restored = restore(chart, limits, 1)
-  moves = pattern_of(restored).symmetries.map(symmetry => symmetry.move)
-  steps = moves.filter(move => move.turn is :upright).map(move => move.shift)
-  repeats = pattern_of(restored).group.lattice.repeats
-  expect repeats.all(repeat => steps.has(repeat))
-  expect steps.all(step => are_repeats(grid.origin, step, repeats))
-  turns = moves.filter(move => move.turn is not :upright)
-
-  for point in restored.floor.frame.points() {
-    expect restored.floor.at(point) == model.square_at(chart, point, repeats, turns)
-  }
-
-  around = Frame { left: -1, top: -1, width: chart.width + 2, height: chart.rows.size + 2 }
-  reached = around.points().filter(point => {
-    chart.frame().has(point) or model.square_at(chart, point, repeats, turns) is not :no_votes
-  })
-
-  expect restored.floor.frame == grid.frame_around(reached)
-  expect model.mismatches(chart, repeats, turns) <= limits.mismatches
-  expect model.keeps(chart, model.details_of(chart, repeats), repeats, turns)
-
-  // The first tile is what fits if no detail is heeded, and it's given up only for one that it
-  // loses.
-  tiles = pattern_of(restored).tiles.map(tile => tile.repeats)
-  kept = Set.of(tiles.flat_map(tile => model.details_of(chart, tile))).keys()
-  is_given_up = repeats != tiles[0]
-  heeded = if is_given_up { kept } else { [] }
-  expect model.keeps(chart, kept, repeats, turns)
-  expect tiles.all(tile => model.mismatches(chart, tile, []) <= 2 * limits.mismatches)
-  expect model.mismatches(chart, tiles[0], []) <= limits.mismatches
-  if is_given_up {
-    expect model.shortest_step(chart, tiles[0], [], limits) is none
-    expect not model.keeps(chart, kept, tiles[0], [])
-
-    // A first repeat that keeps the details is passed over only for a better pair.
-    if repeats.size < 2 and model.shortest_step(chart, [], kept, limits) is some(shortest) {
-      expect repeats.any(repeat => repeat.dot(repeat) <= shortest)
-    }
-  }
-
-  for at, symmetry in pattern_of(restored).symmetries {
-    known = model.basis_of(steps.first_items(at)) else panic("the steps so far have a basis")
-
-    if at < steps.size and known.size < 2 and not (is_given_up and at == 0) {
-      expect model.shortest_step(chart, known, heeded, limits) == steps[at].dot(steps[at])
-    }
-
-    match symmetry.grounds {
-      :overlap(overlap) => expect model.overlap_of(chart, symmetry.move, known, limits) == overlap
-      :repeats => expect restored.floor.frame.points()
-        .all(point => { are_repeats(point, symmetry.move.apply(point), repeats) })
-    }
-  }
-
-  expect model.shortest_step(chart, repeats, heeded, limits) is none
-  expect not model.can_shorten(chart, repeats)
-  expect model.closure_of(turns, repeats) == turns
-  grounded = model.grounded_turns(chart, repeats, limits)
-  expect not model.can_grow(chart, kept, repeats, turns, grounded, limits)
-  if repeats.size == 2 {
-    expect model.takes_exact_first(chart, repeats, turns, grounded, limits)
-  }
-
-  for point in chart.frame().points() {
-    expect restored.patch.count(source => are_related(source, point, repeats, turns)) == 1
   }
 }
 
@@ -163,6 +95,13 @@ type Spacing = Int where 2 <= it <= 4
 
 // This doesn't go by the search's rules. The tiles differ only in their centers, which start over
 // after `spacing` tiles. Three whole copies of that survive, and a fourth has a stray stone.
+//
+// It asks for more than the rules promise, so a long run can draw a floor that meets one of the
+// limits in README.md. Two such floors are known, both with the default limits (`is_lax` false):
+// - Spacing 2, all-over, seed 4425, where a detail has a stray among its copies. The stray falls on
+//   a center that should be X, so the other Xs are no detail, and are outvoted.
+// - Spacing 4, border, seed 259, where the tile is never found. The repeat of 3 doesn't fit, and
+//   one of 9 does. That rings six centers, which aren't details of the larger tile.
 test "a floor whose centers recur is mended to its design" (
   spacing: Spacing,
   is_border: Bool,
