@@ -1,7 +1,6 @@
 // These tests run the real main on a simulated machine.
 import server/scenarios { CommandResult, read_file, read_file_bytes, run_command, write_file }
 import ./chart { Color }
-import ./grid { Frame, Point }
 import ./restoration
 import ./samples
 
@@ -94,16 +93,10 @@ test "no number is written with commas" with scenarios {
   })
 }
 
-fn letters_of(frame: Frame, color_at: fn(Point) -> Color?) -> Text {
-  frame.points()
-    .map(at => "{Char(color_at(at) else '?')}{if at.x == frame.right() - 1 { "\n" } else { "" }}")
-    .join("")
-}
-
 // No claim covers reading the chart and the options, or writing the results, so this test does.
 test "what is printed and reported is the restored floor" (seed: u32) with scenarios {
   (charted, limits) = samples.damaged_floor(seed, longest_side: 10)
-  input = letters_of(charted.frame(), at => charted.color_at(at))
+  input = samples.text_of(charted.frame(), "\n", at => charted.color_at(at) else '?')
   options = "--evidence {limits.evidence} --mismatches {limits.mismatches} --extend {seed % 3}"
   restored = restoration.restore(charted, limits, seed % 3)
   mended = restored.floor
@@ -119,7 +112,8 @@ test "what is printed and reported is the restored floor" (seed: u32) with scena
   with_tool(() => {
     printed = run_command("--text {options}", input)
     expect printed.exit_code == 0
-    expect printed.stdout == letters_of(mended.frame, at => mended.at(at).color())
+    expect printed.stdout
+      == samples.text_of(mended.frame, "\n", at => mended.at(at).color() else '?')
     expect printed.stderr.contains("\nFilled {filled} of {holes.size} hole")
     expect printed.stderr.lines().last_items(disagreements.size + 1).join("\n")
       == (
@@ -127,7 +121,7 @@ test "what is printed and reported is the restored floor" (seed: u32) with scena
           + disagreements
       ).join("\n")
     expect run_command(options, input) == CommandResult {
-      stdout: picture.svg(samples.room_of(charted, limits, seed % 3)),
+      stdout: picture.svg(samples.room_with_limits(charted, limits, seed % 3)),
       stderr: printed.stderr,
     }
   })
@@ -560,7 +554,7 @@ test "what is printed and reported of a divided floor is the mended room" (seed:
     with scenarios {
   (input, wishes) = samples.each_divided_floor(seed)
   charted = chart.parse(input)
-  mended = room.mend(samples.checked_plan(charted), wishes, seed % 3)
+  mended = samples.room_of(input, wishes, seed % 3)
   var options = "--text --extend {seed % 3}"
   if wishes.evidence is some(least) { options.add(" --evidence {least}") }
   if wishes.mismatches is some(most) { options.add(" --mismatches {most}") }

@@ -5,14 +5,7 @@ const whole_floor = "????????????\n".repeat(12)
 // Draws the patch of a chart, with a slash after each row.
 fn shape_of(group: Group, text: Str = whole_floor) -> Text {
   patch = generating_patch(group, chart.parse(text))
-  frame = grid.frame_around(patch)
-  var shape = ""
-  for point in frame.points() {
-    shape.add(if patch.has(point) { "#" } else { "." })
-    if point.x == frame.right() - 1 { shape.add("/") }
-  }
-
-  shape
+  samples.text_of(grid.frame_around(patch), "/", at => if patch.has(at) { '#' } else { '.' })
 }
 
 test "repeats alone need their whole tile" {

@@ -8,7 +8,7 @@ import ./restoration { Pattern }
 import ./samples { pattern_of }
 
 fn svg_of(text: Str, margin: Size = 0) -> Text {
-  svg(samples.room_of(chart.parse(text), Limits { evidence: 6, mismatches: 1 }, margin))
+  svg(samples.room_with_limits(chart.parse(text), Limits { evidence: 6, mismatches: 1 }, margin))
 }
 
 // The part of the page from a caption to the end of its panel.
@@ -165,12 +165,12 @@ fn check_picture(restored: Room) {
 
 test "every panel has just the squares and marks of the floor" (seed: u32) {
   (charted, limits) = samples.damaged_floor(seed, longest_side: 10)
-  check_picture(samples.room_of(charted, limits, seed % 3))
+  check_picture(samples.room_with_limits(charted, limits, seed % 3))
 }
 
 test "a tie rings both sides with no color in their corners, and its hole stays unknown" {
   charted = chart.parse("abxde\nabyde\nab?de\nab?de")
-  restored = samples.room_of(charted, Limits { evidence: 12, mismatches: 2 }, 0)
+  restored = samples.room_with_limits(charted, Limits { evidence: 12, mismatches: 2 }, 0)
   expect marks_in(panel_of(svg(restored), "Mended")).filter(mark => mark.cut(' ').0 != "tiles") == [
     "mortar M40 40h20v20h-20z",
     "? 50 55",
@@ -245,7 +245,7 @@ fn landmarks_of(group: Group, frame: Frame) -> Set<Text> {
 // A floor of which nothing survives, as if it had been found to have this group.
 fn blank_room(frame: Frame, group: Group) -> Room {
   charted = samples.chart_of(frame, _ => none)
-  var blank = samples.room_of(charted, Limits { evidence: 6, mismatches: 0 }, 0)
+  var blank = samples.room_with_limits(charted, Limits { evidence: 6, mismatches: 0 }, 0)
   edit restored = blank.parts[0].restored
   restored.design = :patterned(Pattern { ..pattern_of(restored), group })
   blank
@@ -322,7 +322,7 @@ test "each part has its own axes and centers, wherever it lies all round them" (
 
 fn divided_room(seed: u32) -> Room {
   (text, wishes) = samples.each_divided_floor(seed)
-  room.mend(samples.checked_plan(chart.parse(text)), wishes, seed % 3)
+  samples.room_of(text, wishes, seed % 3)
 }
 
 fn squares_of(mended: Room, number: Size) -> List<Point> {

@@ -1,16 +1,12 @@
+import ./samples
+
 fn plan_of(text: Str) -> Plan { divide(chart.parse(text)) }
 
 fn names_in(text: Str) -> List<Text> { plan_of(text).parts.map(each => each.name) }
 
 // Draws the first letter of each square's part, with a slash after each row.
 fn initials_of(plan: Plan, frame: Frame) -> Text {
-  var text = ""
-  for point in frame.points() {
-    text.push(plan.owner_at(point).map(number => plan.parts[number].name[0]) else '.')
-    if point.x == frame.right() - 1 { text.push('/') }
-  }
-
-  text
+  samples.text_of(frame, "/", at => plan.owner_at(at).map(own => plan.parts[own].name[0]) else '.')
 }
 
 const hall = """

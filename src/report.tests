@@ -3,7 +3,7 @@ import ./evidence { Evidence, Limits }
 import ./samples
 
 fn summary_of(text: Str, evidence: Evidence, mismatches: Size) -> Text {
-  summary(samples.room_of(chart.parse(text), Limits { evidence, mismatches }, 2))
+  summary(samples.room_with_limits(chart.parse(text), Limits { evidence, mismatches }, 2))
 }
 
 test "lists each symmetry with its grounds" {

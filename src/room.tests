@@ -1,10 +1,6 @@
 import random
 import ./chart { Color, Problem }
-import ./samples { pattern_of }
-
-fn room_of(text: Str, wishes: Wishes = Wishes {}, margin: Size = 0) -> Room {
-  mend(samples.checked_plan(chart.parse(text)), wishes, margin)
-}
+import ./samples { pattern_of, room_of }
 
 test "each part has its own default limits, and the same ones that are set" {
   text = "{"abc".repeat(20)} xxxxxxx?\nend: rows 1-1, columns 61-68"

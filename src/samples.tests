@@ -1,6 +1,6 @@
 // What the tests of several modules build their examples from.
 import random
-import ./chart { Chart, Color, Place, Problem }
+import ./chart { Chart, Color, Place, Problem, Survivor }
 import ./evidence { Limits }
 import ./grid { Frame, Point }
 import ./group { Group }
@@ -80,6 +80,17 @@ pub fn chart_of(frame: Frame, color_at: fn(Point) -> Color?) -> Chart {
   Chart { width: frame.width, rows }
 }
 
+// Writes a grid as text, with `row_end` after each row.
+pub fn text_of(frame: Frame, row_end: Str, letter_at: fn(Point) -> u8) -> Text {
+  var text = ""
+  for point in frame.points() {
+    text.push(letter_at(point))
+    if point.x == frame.right() - 1 { text.add(row_end) }
+  }
+
+  text
+}
+
 pub fn pattern_of(restored: Restoration) -> Pattern {
   :patterned(pattern) = restored.design else panic("a plain part has no pattern")
   pattern
@@ -92,13 +103,37 @@ pub fn checked_plan(charted: Chart) -> Plan {
   divided
 }
 
-pub fn room_of(charted: Chart, limits: Limits, margin: Size) -> Room {
+pub fn room_of(text: Str, wishes: Wishes = Wishes {}, margin: Size = 0) -> Room {
+  room.mend(checked_plan(chart.parse(text)), wishes, margin)
+}
+
+pub fn room_with_limits(charted: Chart, limits: Limits, margin: Size) -> Room {
   wishes = Wishes { evidence: limits.evidence, mismatches: limits.mismatches }
   room.mend(checked_plan(charted), wishes, margin)
 }
 
 fn random_square(frame: Frame, edit rng: random.Rng) -> Point {
   Point { x: rng.below(frame.width), y: rng.below(frame.height) }
+}
+
+// Stones of a wrong color, anywhere in the frame. Two may fall on one square.
+fn random_strays(count: Size, color: Color, frame: Frame, edit rng: random.Rng) -> List<Survivor> {
+  List.filled_by(count, _ => Survivor { at: random_square(frame, edit rng), color })
+}
+
+// Charts a design with these strays. Each other square is lost with a chance of so many in ten.
+fn damaged_chart(
+  frame: Frame,
+  strays: [Survivor],
+  edit rng: random.Rng,
+  tenths_lost_at: fn(Point, edit random.Rng) -> Int,
+  design_at: fn(Point, edit random.Rng) -> Color,
+) -> Chart {
+  chart_of(frame, point => {
+    if strays.first_where(stray => stray.at == point) is some(stray) { return stray.color }
+    if rng.below(10) < tenths_lost_at(point, edit rng) { return none }
+    design_at(point, edit rng)
+  })
 }
 
 // Up to two repeats, and whichever of a few moves near the middle of the frame go with them.
@@ -130,18 +165,18 @@ pub fn damaged_floor(seed: u32, longest_side: Size) -> (Chart, Limits) {
   var rng = random.new(seed), colors = Map<Point, Color>()
   frame = Frame { width: 2 + rng.below(longest_side - 1), height: 1 + rng.below(longest_side) }
   group = random_group(frame, edit rng)
-  strays = List.filled_by(rng.below(4), _ => random_square(frame, edit rng))
+  strays = random_strays(rng.below(4), 'X', frame, edit rng)
   color_count = 2 + rng.below(6)
   tenths_lost = rng.below(4)
-  chart = chart_of(frame, point => {
-    if strays.has(point) {
-      'X'
-    } else if rng.below(10) < tenths_lost {
-      none
-    } else {
-      colors.get_or_insert(group.family(point), u8(97 + rng.below(color_count)))
-    }
-  })
+  chart = damaged_chart(
+    frame,
+    strays,
+    edit rng,
+    (_, _) => tenths_lost,
+    (point, edit dice) => {
+      colors.get_or_insert(group.family(point), u8(97 + dice.below(color_count)))
+    },
+  )
 
   evidence = 1 + chart.survivors().size * (2 + rng.below(5)) / 10
   (chart, Limits { evidence, mismatches: max(0, strays.size + rng.below(4) - 1) })
@@ -155,17 +190,19 @@ pub fn ruined_floor(seed: u32) -> (Chart, Limits) {
   slide = rng.below(2) * rng.below(tile.x)
   lattice = group_of([(tile.x, 0), (slide, tile.y)]).lattice
   frame = Frame { width: 4 + rng.below(7), height: 1 + rng.below(7) }
-  strays = List.filled_by(rng.below(2), _ => random_square(frame, edit rng))
-  chart = chart_of(frame, point => {
-    place = Point { x: point.x / tile.x, y: point.y / tile.y }
-    if strays.has(point) {
-      'X'
-    } else if rng.below(10) < tenths_lost.get_or_insert(place, [0, 5, 9, 9][rng.below(4)]) {
-      none
-    } else {
-      colors.get_or_insert(lattice.fold(point), u8(97 + rng.below(6)))
-    }
-  })
+  strays = random_strays(rng.below(2), 'X', frame, edit rng)
+  chart = damaged_chart(
+    frame,
+    strays,
+    edit rng,
+    (point, edit dice) => {
+      place = Point { x: point.x / tile.x, y: point.y / tile.y }
+      tenths_lost.get_or_insert(place, [0, 5, 9, 9][dice.below(4)])
+    },
+    (point, edit dice) => {
+      colors.get_or_insert(lattice.fold(point), u8(97 + dice.below(6)))
+    },
+  )
 
   evidence = 1 + chart.survivors().size * (3 + rng.below(3)) / 10
   (chart, Limits { evidence, mismatches: strays.size })
@@ -199,19 +236,17 @@ pub fn detailed_floor(seed: u32) -> (Chart, Limits) {
     group_of([(spacing * tile.x, 0), (rng.below(2) * tile.x, (1 + rng.below(2)) * tile.y)]).lattice
   height = 1 + rng.below(6)
   frame = Frame { width: 5 + rng.below(4 + 12 / height), height }
-  strays = List.filled_by(rng.below(2), _ => random_square(frame, edit rng))
+  strays = random_strays(rng.below(2), 'Z', frame, edit rng)
   tenths_lost = rng.below(4)
-  chart = chart_of(frame, point => {
-    if strays.has(point) {
-      'Z'
-    } else if rng.below(10) < tenths_lost {
-      none
-    } else if lattice.has(point) {
-      'X'
-    } else {
-      u8(97 + point.y % tile.y * tile.x + point.x % tile.x)
-    }
-  })
+  chart = damaged_chart(
+    frame,
+    strays,
+    edit rng,
+    (_, _) => tenths_lost,
+    (point, _) => {
+      if lattice.has(point) { 'X' } else { u8(97 + point.y % tile.y * tile.x + point.x % tile.x) }
+    },
+  )
 
   survivors = chart.survivors().size
   (chart, Limits { evidence: 1 + survivors * 3 / 10, mismatches: rng.below(2 + survivors / 3) })
@@ -226,19 +261,17 @@ pub fn dotted_floor(seed: u32) -> (Chart, Limits) {
   height = if rng.below(3) == 0 { 3 + rng.below(2) } else { width }
   lattice = group_of([(width, 0), (0, height)]).lattice
   frame = Frame { width: 2 * width - 1 + rng.below(3), height: 2 * height - 2 + rng.below(4) }
-  strays = List.filled_by(rng.below(3) / 2, _ => random_square(frame, edit rng))
+  strays = random_strays(rng.below(3) / 2, 'X', frame, edit rng)
   tenths_lost = rng.below(4)
-  chart = chart_of(frame, point => {
-    if strays.has(point) {
-      'X'
-    } else if rng.below(10) < tenths_lost {
-      none
-    } else if lattice.has(point) {
-      'k'
-    } else {
-      'w'
-    }
-  })
+  chart = damaged_chart(
+    frame,
+    strays,
+    edit rng,
+    (_, _) => tenths_lost,
+    (point, _) => {
+      if lattice.has(point) { 'k' } else { 'w' }
+    },
+  )
 
   evidence = 1 + chart.survivors().size * 3 / 10
   (chart, Limits { evidence, mismatches: 1 + strays.size * rng.below(3) })
@@ -259,23 +292,19 @@ fn divided_floor(seed: u32) -> (Text, Wishes) {
   sure = random_square(frame, edit rng)
   groups = names.map(_ => random_group(frame, edit rng))
 
-  var text = "", used = Set<Int>(), colors = Map<(Int, Point), Int>()
-  for at in frame.points() {
-    if at != sure and gaps.any(gap => gap.has(at)) {
-      text.add(".")
-    } else {
-      number = claims.last_where(((_, claimed)) => claimed.has(at)).map(last => last.0) else 0
-      _ = used.add(number)
-      color = colors.get_or_insert((number, groups[number].family(at)), 97 + rng.below(4))
-      text.push(match rng.below(30) {
-        0 => 'X'
-        1..=6 => '?'
-        else => u8(color)
-      })
-    }
+  var used = Set<Int>(), colors = Map<(Int, Point), Int>()
+  var text = text_of(frame, "\n", at => {
+    if at != sure and gaps.any(gap => gap.has(at)) { return '.' }
 
-    if at.x == frame.right() - 1 { text.add("\n") }
-  }
+    number = claims.last_where(((_, claimed)) => claimed.has(at)).map(last => last.0) else 0
+    _ = used.add(number)
+    color = colors.get_or_insert((number, groups[number].family(at)), 97 + rng.below(4))
+    match rng.below(30) {
+      0 => 'X'
+      1..=6 => '?'
+      else => u8(color)
+    }
+  })
 
   for (number, claimed) in claims {
     if not used.has(number) { continue }
