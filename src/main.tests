@@ -8,6 +8,18 @@ fn with_tool(scene: fn()) {
   scenarios.run(main, autostart: false, files: [("in", "abcabcaxcab?\n")], scene)
 }
 
+// The command mends the chart just so, and its report has these words.
+fn expect_mended(chart: Str, options: Str, mended: Str, reported: Str) {
+  with_tool(() => {
+    printed = run_command("--text {options}", chart)
+    expect printed.exit_code == 0
+    expect printed.stdout == "{mended}\n"
+    expect printed.stderr.contains(reported)
+  })
+}
+
+// ---- Reading, options and printing ----
+
 test "reads a file or standard input" with scenarios {
   with_tool(() => {
     expect run_command("in --text --extend 0") == CommandResult {
@@ -39,34 +51,8 @@ test "the limits can be set" with scenarios {
   })
 }
 
-test "a bad chart exits with 1, and a missing one with 2" with scenarios {
-  with_tool(() => {
-    expect run_command("", input: "ab\na") == CommandResult {
-      exit_code: 1,
-      stderr: "mend: line 2: this row has 1 square, but the first has 2\n",
-    }
-
-    expect run_command("", input: "a!") == CommandResult {
-      exit_code: 1,
-      stderr: "mend: line 1: '!' isn't a letter from A to Z or a '?' (or a '.' for no floor)\n",
-    }
-
-    expect run_command("x")
-      == CommandResult { exit_code: 2, stderr: "mend: \"x\": no such file or folder\n" }
-  })
-}
-
-test "the picture is printed or saved, but never over the chart" with scenarios {
-  with_tool(() => {
-    printed = run_command("in")
-    expect printed.stdout.starts_with("<svg xmlns=")
-    expect run_command("in -o out.svg") == CommandResult { stderr: printed.stderr }
-    expect read_file("out.svg") == printed.stdout
-
-    expect run_command("in -o ./in")
-      == CommandResult { exit_code: 2, stderr: "mend: --out would overwrite the chart\n" }
-    expect read_file("in") == "abcabcaxcab?\n"
-  })
+test "a chart with no symmetry is printed as it is, and isn't an error" with scenarios {
+  expect_mended("abcabcaxcab?\n", "--evidence 9", "abcabcaxcab?", "No symmetry found")
 }
 
 fn has_grouped_digits(text: Str) -> Bool {
@@ -127,15 +113,228 @@ test "what is printed and reported is the restored floor" (seed: u32) with scena
   })
 }
 
-// The command mends the chart just so, and its report has these words.
-fn expect_mended(chart: Str, options: Str, mended: Str, reported: Str) {
+// ---- Saving with -o ----
+
+test "the picture is printed or saved, but never over the chart" with scenarios {
   with_tool(() => {
-    printed = run_command("--text {options}", chart)
-    expect printed.exit_code == 0
-    expect printed.stdout == "{mended}\n"
-    expect printed.stderr.contains(reported)
+    printed = run_command("in")
+    expect printed.stdout.starts_with("<svg xmlns=")
+    expect run_command("in -o out.svg") == CommandResult { stderr: printed.stderr }
+    expect read_file("out.svg") == printed.stdout
+
+    expect run_command("in -o ./in")
+      == CommandResult { exit_code: 2, stderr: "mend: --out would overwrite the chart\n" }
+    expect read_file("in") == "abcabcaxcab?\n"
   })
 }
+
+test "a chart that's piped in isn't saved over" with scenarios {
+  with_tool(() => {
+    write_file("floor.txt", "abcabcabcab?\n")
+    expect run_command("-o floor.txt", input: "abcabcabcab?\n")
+      == CommandResult { exit_code: 2, stderr: "mend: --out would overwrite the chart\n" }
+
+    printed = run_command("floor.txt --text --extend 0")
+    expect printed.exit_code == 0 and printed.stdout == "abcabcabcabc\n"
+    expect printed.stderr.contains("Filled 1 of 1 hole")
+  })
+}
+
+// The bytes needn't be a chart, and the file may be longer, shorter or differ in one byte.
+test "a file is spared just when it has the bytes that were piped in" (seed: u32, tail: List<u8>)
+    with scenarios {
+  input = concat([each("", "abcabcab?\n# "), tail])
+  var changed = copy input
+  if not changed.is_empty() { changed[seed % changed.size] ^= 1 }
+  had = each(input, changed, concat([input, "\n"]), copy input[..seed % (input.size + 1)])
+  with_tool(() => {
+    printed = run_command("--text", input)
+    write_file("out", had)
+    saved = run_command("--text -o out", input)
+    if had == input {
+      expect saved
+        == CommandResult { exit_code: 2, stderr: "mend: --out would overwrite the chart\n" }
+    } else {
+      expect saved == CommandResult { ..printed, stdout: "" }
+    }
+
+    expect read_file_bytes("out")
+      == if saved.exit_code == 0 { copy printed.stdout.bytes } else { had }
+  })
+}
+
+// ---- Mistakes in a chart ----
+
+test "a bad chart exits with 1, and a missing one with 2" with scenarios {
+  with_tool(() => {
+    expect run_command("", input: "ab\na") == CommandResult {
+      exit_code: 1,
+      stderr: "mend: line 2: this row has 1 square, but the first has 2\n",
+    }
+
+    expect run_command("", input: "a!") == CommandResult {
+      exit_code: 1,
+      stderr: "mend: line 1: '!' isn't a letter from A to Z or a '?' (or a '.' for no floor)\n",
+    }
+
+    expect run_command("x")
+      == CommandResult { exit_code: 2, stderr: "mend: \"x\": no such file or folder\n" }
+  })
+}
+
+test "a second paint or a short row exits with 1, and gives its line" with scenarios {
+  (input, message) = each(
+    ("r = #8c2f22\nrwrwrwrw\nr = #b23a30\n", "line 3: r already has a paint"),
+    ("abcabc\n\nabca?\n", "line 3: this row has 5 squares, but the first has 6"),
+  )
+
+  with_tool(() => {
+    expect run_command("--text", input)
+      == CommandResult { exit_code: 1, stderr: "mend: {message}\n" }
+  })
+}
+
+test "a chart of only dots has no squares" with scenarios {
+  with_tool(() => {
+    expect run_command("", input: "..\n..")
+      == CommandResult { exit_code: 1, stderr: "mend: the chart has no squares\n" }
+  })
+}
+
+test "a mistake in a part line exits with 1, and gives its line" with scenarios {
+  rows = "abcabcabcabc\ndefdefdefdef\n"
+  covered = "panel: rows 1-1, columns 4-6\nfield: rows 1-2, columns 1-12\n"
+  (input, message) = each(
+    ("{rows}field: rows 1-3, columns 1-12\n", "line 3: this range runs off the chart"),
+    ("{rows}field: rows 2-1, columns 1-12\n", "line 3: this range runs backwards"),
+    ("{rows}field: rows 1-2\n", "line 3: expected a part, as in field: rows 5-32, columns 5-44"),
+    (
+      "# The later line takes all of the panel.\n{covered}{rows}",
+      "line 2: the part panel ends up with no squares",
+    ),
+    (
+      "band: rows 1-1, columns 1-6\nkkk?kk\nababab\nBand: plain\n",
+      "line 4: the part Band ends up with no squares",
+    ),
+    ("kkk?kk\nrest: plain k\n", "line 2: expected a part, as in field: rows 5-32, columns 5-44"),
+  )
+
+  with_tool(() => {
+    expect run_command("--text", input)
+      == CommandResult { exit_code: 1, stderr: "mend: {message}\n" }
+  })
+}
+
+test "a plain line that would outvote a recurring detail is a mistake" with scenarios {
+  band = "band: rows 2-4, columns 1-12\nband: plain\n"
+  (input, line, part, square) = each(
+    ("rest: plain\nkkkxkkkxkkk?kkkx\n", 1, "rest", "row 1, column 4"),
+    (
+      "rest: plain\n{band}ggggg?gggggg\nkkkkkkkkkkkk\nkxkkxkk?kkxk\nkkkkk?kkkkkk\nband: plain\n",
+      3,
+      "band",
+      "row 3, column 2",
+    ),
+    ("kxkxkx?\nrest: plain\n", 2, "rest", "row 1, column 1"),
+  )
+
+  with_tool(() => {
+    expect run_command("--text {each("", "-o out")}", input) == CommandResult {
+      exit_code: 1,
+      stderr: "mend: line {line}: the part {part} isn't plain, as a detail recurs at {square}\n",
+    }
+
+    expect read_file("out") is none
+  })
+}
+
+// ---- Symmetries and votes ----
+
+test "a long repeat is listed before the shorter one that it lends evidence" with scenarios {
+  expect_mended(
+    "abc???abc???abcabc\n",
+    "--extend 1",
+    "cabcabcabcabcabcabca",
+    "Repeat, 6 right: overlaps 6 squares\n  Repeat, 3 right: overlaps 12 squares",
+  )
+}
+
+test "a medallion is mended by its quarter turns" with scenarios {
+  chart = "abcma\nme?eb\ncfgfc\nbef??\namc??\n"
+  expect_mended(chart, "", "abcma\nmefeb\ncfgfc\nbefem\namcba", "Medallion, C4")
+}
+
+test "a square that's lost in every repeat is filled by a sliding reflection" with scenarios {
+  chart = """
+    aaddddaaddddaadddd
+    b?ddddb?ddddb?dddd
+    dddbcddddbcddddbcd
+    dddaaddddaaddddaad
+    """
+  expect_mended(chart, "--extend 0", chart.replace("?", "c"), "Sliding reflection, horizontal")
+}
+
+test "a panel that's cut off is extended as far as its mirror reaches" with scenarios {
+  chart = """
+    # A panel, cut off on its right.
+    r = #8c2f22
+
+    r b c d c b
+    e f g h g ?
+    i j k l k j
+    """
+  expect_mended(chart, "", "rbcdcbr\nefghgfe\nijklkji", "Extended from 6 x 3 to 7 x 3")
+}
+
+test "a hole with a tied vote or no votes stays unknown" with scenarios {
+  expect_mended(
+    "ab?dex?b?dey?b?de?\n",
+    "--extend 0 --evidence 7 --mismatches 2",
+    "ab?dexab?deyab?de?",
+    "Filled 2 of 6 holes (1 tied, 3 with no votes)",
+  )
+}
+
+test "no dots are invented in the holes of a sound floor" with scenarios {
+  chart = """
+    kwwwkwwwk
+    w?www?www
+    wwwwwwwww
+    wwwwwwwww
+    kwwwkwwwk
+    w?wwwwwww
+    wwwwwwwww
+    wwwwwwwww
+    kwwwkwwwk
+    """
+  expect_mended(chart, "--extend 0", chart.replace("?", "w"), "p4m")
+}
+
+test "no dots are invented in the margin of a whole floor" with scenarios {
+  chart = """
+    kwwwkww
+    wwwwwww
+    wwwwwww
+    wwwwwww
+    kwwwkww
+    wwwwwww
+    """
+  mended = """
+    wwwwwwwwwww
+    wwwwwwwwwww
+    wwkwwwkwwwk
+    wwwwwwwwwww
+    wwwwwwwwwww
+    wwwwwwwwwww
+    wwkwwwkwwwk
+    wwwwwwwwwww
+    wwwwwwwwwww
+    wwwwwwwwwww
+    """
+  expect_mended(chart, "--extend 2", mended, "Disagreeing squares: 0")
+}
+
+// ---- Stripes ----
 
 test "a border with stripes on one side gains no rows" with scenarios {
   chart = """
@@ -157,7 +356,7 @@ test "a border with stripes on one side gains no rows" with scenarios {
   expect_mended(chart, "", mended, "Border")
 }
 
-test "nor does a damaged one with stripes on both" with scenarios {
+test "a damaged border with stripes on both sides gains no rows" with scenarios {
   chart = """
     kkkkkkkkkkkkkkkkkkkkkkkk
     aaaaakaaaaaaaaaaaaaaaaaa
@@ -205,6 +404,8 @@ test "a motif on a mirror's axis lets the stripes restore a lost one" with scena
   expect_mended(chart, "--extend 0", mended, "Mirror")
 }
 
+// ---- Details that recur ----
+
 // A border of tiles that differ only in their sixth square.
 fn border_of(sixths: Str) -> Text { sixths.char_list().map(sixth => "abcde{sixth}gh").join("") }
 
@@ -213,7 +414,7 @@ test "a detail in every third tile is kept if it survived three times" with scen
   expect_mended(chart, "--extend 0", border_of("ffxffxffxffx"), "Disagreeing squares: 0 (")
 }
 
-test "and outvoted if it survived only twice" with scenarios {
+test "a detail in every third tile is outvoted if it survived only twice" with scenarios {
   chart = border_of("ffxff?ffx")
   expect_mended(chart, "--extend 0", border_of("ffxfffffx"), "Disagreeing squares: 2 (")
 }
@@ -298,6 +499,8 @@ test "a detail is kept whatever the allowance" with scenarios {
   expect_mended(chart, "--extend 0 --mismatches 10", mended, "Disagreeing squares: 0 (")
 }
 
+// ---- Parts, and places with no floor ----
+
 test "an L-shaped room with a pillar is mended, and isn't extended" with scenarios {
   chart = """
     abcabc......
@@ -316,13 +519,6 @@ test "an L-shaped room with a pillar is mended, and isn't extended" with scenari
     defdefdefdef
     """
   expect_mended(chart, "", mended, "Filled 4 of 4 holes")
-}
-
-test "a chart of only dots has no squares" with scenarios {
-  with_tool(() => {
-    expect run_command("", input: "..\n..")
-      == CommandResult { exit_code: 1, stderr: "mend: the chart has no squares\n" }
-  })
 }
 
 test "a field inside a one-color band is mended, and so is the band" with scenarios {
@@ -454,6 +650,42 @@ test "a part's pieces vote together, and a part with no symmetry keeps its holes
   expect_mended(chart, "", mended, "In all: filled 5 of 13 holes")
 }
 
+test "what is printed and reported of a divided floor is the mended room" (seed: u32)
+    with scenarios {
+  (input, wishes) = samples.each_divided_floor(seed)
+  charted = chart.parse(input)
+  mended = samples.room_of(input, wishes, seed % 3)
+  var options = "--text --extend {seed % 3}"
+  if wishes.evidence is some(least) { options.add(" --evidence {least}") }
+  if wishes.mismatches is some(most) { options.add(" --mismatches {most}") }
+
+  holes = charted.frame().points().filter(at => charted.place_at(at) is :hole)
+  filled = holes.count(at => mended.floor.at(at).color() is not none)
+  disputed = charted.frame().points().filter(at => mended.floor.at(at) is :disputed(..))
+  with_tool(() => {
+    printed = run_command(options, input)
+    expect printed.exit_code == 0 and printed.stdout == mended.floor.letters()
+
+    lines = printed.stderr.lines()
+    expect lines
+        .filter(line => line.starts_with("  Row "))
+        .map(line => copy line.cut_text(" is ").0)
+        .sorted()
+      == disputed.map(at => "  Row {at.y + 1}, column {at.x + 1}").sorted()
+
+    counts = lines.filter(line => line.starts_with("Filled ")).map(line => line.words().list())
+    expect counts.size == mended.parts.size
+    expect counts.filter_map(words => words[1].to_int()).sum() == filled
+    expect counts.filter_map(words => words[3].to_int()).sum() == holes.size
+
+    noun = if holes.size == 1 { "hole" } else { "holes" }
+    total = "In all: filled {filled} of {holes.size} {noun}, disagreeing squares: {disputed.size}"
+    expect (lines[lines.size - 1] == total) == not charted.part_lines.is_empty()
+  })
+}
+
+// ---- Plain parts ----
+
 test "a band that's called plain is filled in spite of its odd stones" with scenarios {
   chart = """
     field: rows 2-7, columns 2-13
@@ -526,126 +758,6 @@ test "a square that's added to a plain part takes its color" with scenarios {
   )
 }
 
-test "a mistake in a part line exits with 1, and gives its line" with scenarios {
-  rows = "abcabcabcabc\ndefdefdefdef\n"
-  covered = "panel: rows 1-1, columns 4-6\nfield: rows 1-2, columns 1-12\n"
-  (input, message) = each(
-    ("{rows}field: rows 1-3, columns 1-12\n", "line 3: this range runs off the chart"),
-    ("{rows}field: rows 2-1, columns 1-12\n", "line 3: this range runs backwards"),
-    ("{rows}field: rows 1-2\n", "line 3: expected a part, as in field: rows 5-32, columns 5-44"),
-    (
-      "# The later line takes all of the panel.\n{covered}{rows}",
-      "line 2: the part panel ends up with no squares",
-    ),
-    (
-      "band: rows 1-1, columns 1-6\nkkk?kk\nababab\nBand: plain\n",
-      "line 4: the part Band ends up with no squares",
-    ),
-    ("kkk?kk\nrest: plain k\n", "line 2: expected a part, as in field: rows 5-32, columns 5-44"),
-  )
-
-  with_tool(() => {
-    expect run_command("--text", input)
-      == CommandResult { exit_code: 1, stderr: "mend: {message}\n" }
-  })
-}
-
-test "what is printed and reported of a divided floor is the mended room" (seed: u32)
-    with scenarios {
-  (input, wishes) = samples.each_divided_floor(seed)
-  charted = chart.parse(input)
-  mended = samples.room_of(input, wishes, seed % 3)
-  var options = "--text --extend {seed % 3}"
-  if wishes.evidence is some(least) { options.add(" --evidence {least}") }
-  if wishes.mismatches is some(most) { options.add(" --mismatches {most}") }
-
-  holes = charted.frame().points().filter(at => charted.place_at(at) is :hole)
-  filled = holes.count(at => mended.floor.at(at).color() is not none)
-  disputed = charted.frame().points().filter(at => mended.floor.at(at) is :disputed(..))
-  with_tool(() => {
-    printed = run_command(options, input)
-    expect printed.exit_code == 0 and printed.stdout == mended.floor.letters()
-
-    lines = printed.stderr.lines()
-    expect lines
-        .filter(line => line.starts_with("  Row "))
-        .map(line => copy line.cut_text(" is ").0)
-        .sorted()
-      == disputed.map(at => "  Row {at.y + 1}, column {at.x + 1}").sorted()
-
-    counts = lines.filter(line => line.starts_with("Filled ")).map(line => line.words().list())
-    expect counts.size == mended.parts.size
-    expect counts.filter_map(words => words[1].to_int()).sum() == filled
-    expect counts.filter_map(words => words[3].to_int()).sum() == holes.size
-
-    noun = if holes.size == 1 { "hole" } else { "holes" }
-    total = "In all: filled {filled} of {holes.size} {noun}, disagreeing squares: {disputed.size}"
-    expect (lines[lines.size - 1] == total) == not charted.part_lines.is_empty()
-  })
-}
-
-test "no dots are invented in the holes of a sound floor" with scenarios {
-  chart = """
-    kwwwkwwwk
-    w?www?www
-    wwwwwwwww
-    wwwwwwwww
-    kwwwkwwwk
-    w?wwwwwww
-    wwwwwwwww
-    wwwwwwwww
-    kwwwkwwwk
-    """
-  expect_mended(chart, "--extend 0", chart.replace("?", "w"), "p4m")
-}
-
-test "nor in the margin of a whole one" with scenarios {
-  chart = """
-    kwwwkww
-    wwwwwww
-    wwwwwww
-    wwwwwww
-    kwwwkww
-    wwwwwww
-    """
-  mended = """
-    wwwwwwwwwww
-    wwwwwwwwwww
-    wwkwwwkwwwk
-    wwwwwwwwwww
-    wwwwwwwwwww
-    wwwwwwwwwww
-    wwkwwwkwwwk
-    wwwwwwwwwww
-    wwwwwwwwwww
-    wwwwwwwwwww
-    """
-  expect_mended(chart, "--extend 2", mended, "Disagreeing squares: 0")
-}
-
-test "a plain line that would outvote a recurring detail is a mistake" with scenarios {
-  band = "band: rows 2-4, columns 1-12\nband: plain\n"
-  (input, line, part, square) = each(
-    ("rest: plain\nkkkxkkkxkkk?kkkx\n", 1, "rest", "row 1, column 4"),
-    (
-      "rest: plain\n{band}ggggg?gggggg\nkkkkkkkkkkkk\nkxkkxkk?kkxk\nkkkkk?kkkkkk\nband: plain\n",
-      3,
-      "band",
-      "row 3, column 2",
-    ),
-    ("kxkxkx?\nrest: plain\n", 2, "rest", "row 1, column 1"),
-  )
-
-  with_tool(() => {
-    expect run_command("--text {each("", "-o out")}", input) == CommandResult {
-      exit_code: 1,
-      stderr: "mend: line {line}: the part {part} isn't plain, as a detail recurs at {square}\n",
-    }
-
-    expect read_file("out") is none
-  })
-}
-
 test "two odd stones are no detail, and a tie still leaves a plain part's holes" with scenarios {
   expect_mended(
     "sill: rows 2-2, columns 1-16\nsill: plain\nrest: plain\nkkkxkkkxkkk?kkkk\nggrrb???????????\n",
@@ -654,6 +766,8 @@ test "two odd stones are no detail, and a tie still leaves a plain part's holes"
     "In all: filled 1 of 12 holes, disagreeing squares: 7",
   )
 }
+
+// ---- The warning that a part may be plain ----
 
 fn warning(name: Str, color: Color) -> Text {
   "Part {name} is nearly all {Char(color)}. If it was laid in one color, add the line \"{name}: plain\"."
@@ -722,101 +836,5 @@ test "just the parts that are nearly all one color and could be plain are warned
     lines = run_command("--text", input).stderr.lines()
     expect lines.first_items(expected.size).join("\n") == expected.join("\n")
     expect lines.count(line => line.contains("nearly all")) == expected.size
-  })
-}
-
-test "a chart that's piped in isn't saved over" with scenarios {
-  with_tool(() => {
-    write_file("floor.txt", "abcabcabcab?\n")
-    expect run_command("-o floor.txt", input: "abcabcabcab?\n")
-      == CommandResult { exit_code: 2, stderr: "mend: --out would overwrite the chart\n" }
-
-    printed = run_command("floor.txt --text --extend 0")
-    expect printed.exit_code == 0 and printed.stdout == "abcabcabcabc\n"
-    expect printed.stderr.contains("Filled 1 of 1 hole")
-  })
-}
-
-// The bytes needn't be a chart, and the file may be longer, shorter or differ in one byte.
-test "a file is spared just when it has the bytes that were piped in" (seed: u32, tail: List<u8>)
-    with scenarios {
-  input = concat([each("", "abcabcab?\n# "), tail])
-  var changed = copy input
-  if not changed.is_empty() { changed[seed % changed.size] ^= 1 }
-  had = each(input, changed, concat([input, "\n"]), copy input[..seed % (input.size + 1)])
-  with_tool(() => {
-    printed = run_command("--text", input)
-    write_file("out", had)
-    saved = run_command("--text -o out", input)
-    if had == input {
-      expect saved
-        == CommandResult { exit_code: 2, stderr: "mend: --out would overwrite the chart\n" }
-    } else {
-      expect saved == CommandResult { ..printed, stdout: "" }
-    }
-
-    expect read_file_bytes("out")
-      == if saved.exit_code == 0 { copy printed.stdout.bytes } else { had }
-  })
-}
-
-test "a medallion is mended by its quarter turns" with scenarios {
-  chart = "abcma\nme?eb\ncfgfc\nbef??\namc??\n"
-  expect_mended(chart, "", "abcma\nmefeb\ncfgfc\nbefem\namcba", "Medallion, C4")
-}
-
-test "a square that's lost in every repeat is filled by a sliding reflection" with scenarios {
-  chart = """
-    aaddddaaddddaadddd
-    b?ddddb?ddddb?dddd
-    dddbcddddbcddddbcd
-    dddaaddddaaddddaad
-    """
-  expect_mended(chart, "--extend 0", chart.replace("?", "c"), "Sliding reflection, horizontal")
-}
-
-test "a hole with a tied vote or no votes stays unknown" with scenarios {
-  expect_mended(
-    "ab?dex?b?dey?b?de?\n",
-    "--extend 0 --evidence 7 --mismatches 2",
-    "ab?dexab?deyab?de?",
-    "Filled 2 of 6 holes (1 tied, 3 with no votes)",
-  )
-}
-
-test "a chart with no symmetry is printed as it is, and isn't an error" with scenarios {
-  expect_mended("abcabcaxcab?\n", "--evidence 9", "abcabcaxcab?", "No symmetry found")
-}
-
-test "a long repeat is listed before the shorter one that it lends evidence" with scenarios {
-  expect_mended(
-    "abc???abc???abcabc\n",
-    "--extend 1",
-    "cabcabcabcabcabcabca",
-    "Repeat, 6 right: overlaps 6 squares\n  Repeat, 3 right: overlaps 12 squares",
-  )
-}
-
-test "a panel that's cut off is extended as far as its mirror reaches" with scenarios {
-  chart = """
-    # A panel, cut off on its right.
-    r = #8c2f22
-
-    r b c d c b
-    e f g h g ?
-    i j k l k j
-    """
-  expect_mended(chart, "", "rbcdcbr\nefghgfe\nijklkji", "Extended from 6 x 3 to 7 x 3")
-}
-
-test "a second paint or a short row exits with 1, and gives its line" with scenarios {
-  (input, message) = each(
-    ("r = #8c2f22\nrwrwrwrw\nr = #b23a30\n", "line 3: r already has a paint"),
-    ("abcabc\n\nabca?\n", "line 3: this row has 5 squares, but the first has 6"),
-  )
-
-  with_tool(() => {
-    expect run_command("--text", input)
-      == CommandResult { exit_code: 1, stderr: "mend: {message}\n" }
   })
 }

@@ -102,7 +102,7 @@ test "a design that is nearly symmetric in every repeat isn't made symmetric" {
     == [move_of(:flip_horizontal, 0, 6)]
 }
 
-test "nor is it given a second repeat that is nearly right" {
+test "a border isn't given a second repeat that is nearly right in every repeat" {
   chart = ("ab".repeat(4) + "\n" + "cd".repeat(4) + "\n").repeat(2)
     + "ab".repeat(4)
     + "\n"
@@ -146,7 +146,7 @@ test "stripes on both sides don't make a border repeat across" {
   expect turns_in(edging + braid + edging) == []
 }
 
-test "nor do stripes that run down the chart" {
+test "stripes that run down the chart don't make a border repeat across" {
   chart = "kakrrwkak\nkakbrrkak\nkakwwrkak\nkakwbwkak\n".repeat(5)
   expect repeats_in(chart) == [(0, 4)]
   expect turns_in(chart) == []
@@ -184,7 +184,7 @@ test "a first repeat that keeps the details is given up if no second goes with i
   expect steps_listed(found_in(chart, Limits { evidence: 76, mismatches: 10 })) == [(0, 6), (6, 0)]
 }
 
-test "or if its second is longer than both of another pair" {
+test "a first repeat is given up if its second is longer than both of another pair" {
   chart = tiled(["XooXoo", "ooXooX", "?XooXo", "X?oXoo"])
   expect steps_listed(found_in(chart, Limits { evidence: 65, mismatches: 10 })) == [(-3, 3), (6, 3)]
 }
@@ -205,7 +205,7 @@ test "details are kept where the allowance runs out before their tile is reached
   expect repeats_in(tiled(centers)) == [(3, 3), (-3, 3)]
 }
 
-test "but a tile that only strays keep from fitting changes nothing" {
+test "a tile that only strays keep from fitting changes nothing" {
   chart = "acaacaacaaZaacaaca\nbabbabbabbabbabbab\nacaacaacaacaacacca\nbabbabbabbabbabbaa"
   expect repeats_in(chart) == [(-3, 2)]
 }
