@@ -202,7 +202,7 @@ fn card(room: Room, mended: MendedPart, lines: [Text], area: Area, paints: Paint
 }
 
 // All that differs between the two pages. `key` is where the key's top left corner goes.
-data Page { title: Text, headline: Text, panels: List<Html>, key: Point, height: Int }
+data Page { title: Text, headline: Text, panels: Html, key: Point, height: Int }
 
 // The mended floor and its symmetries, and below them the chart and the generating patch.
 fn undivided_page(room: Room, paints: Paints) -> Page {
@@ -213,7 +213,7 @@ fn undivided_page(room: Room, paints: Paints) -> Page {
   Page {
     title: report.title(only),
     headline: report.highlights(only).join(" · "),
-    panels: [
+    panels: Html.join([
       panel("Mended", places.mended, frame, mended_view(room, paints)),
       panel(
         "Symmetries",
@@ -223,7 +223,7 @@ fn undivided_page(room: Room, paints: Paints) -> Page {
       ),
       panel("As charted", places.charted, room.plan.chart.frame(), charted_view(room, paints)),
       patch_panel(places.patch, squares_at(room, patch), paints),
-    ],
+    ]),
     key: places.key,
     height: places.height,
   }
@@ -253,7 +253,7 @@ fn divided_page(room: Room, paints: Paints) -> Page {
   Page {
     title: "A floor in {wording.counted(room.parts.size, "part", "parts")}",
     headline: report.totals(room),
-    panels: shown,
+    panels: Html.join(shown),
     key: places.key,
     height: places.height,
   }
@@ -276,7 +276,7 @@ pub fn svg(room: Room) -> Text {
     {styles}<rect class="paper" width="100%" height="100%"/>
     <text class="title" x="{layout.gutter}" y="52">{page.title}</text>
     <text x="{layout.gutter}" y="78">{page.headline}</text>
-    {Html.join(page.panels)}{key(page.key, has_borders)}</svg>
+    {page.panels}{key(page.key, has_borders)}</svg>
 
     """
   whole.xml()
