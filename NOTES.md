@@ -59,7 +59,7 @@ On the whole floor:
 - The default evidence and the default allowance are both rounded up.
 - A symmetry's overlap counts the squares of stripes, but not a square that lands on itself or on its
   own repeat.
-- The ground isn't evidence by itself. Apart from their commonest color, the squares that land on
+- Bare ground isn't evidence by itself. Apart from their commonest color, the squares that land on
   survivors have to number at least half of what that much evidence would hold on average.
 - Rows and columns are judged for stripes apart, and a symmetry has to pass for both, even where
   every row is a stripe and only some columns are. For this, a square counts even if it lands on

@@ -1,62 +1,132 @@
 # Mend a Repeating Pattern
 
-Give it a chart of a damaged floor. It finds the shortest repeats, then the mirrors, rotations and
-sliding reflections, and lets the squares that they relate vote on each missing color. It writes an
-SVG of the mended and extended floor, with its axes, its smallest generating patch and any original
-squares that disagree.
+This command helps a restorer to mend a patterned floor. You give it a chart of what remains. It
+finds how the pattern repeats, reflects and turns, and lets the surviving copies of each missing
+square vote on its color. It never changes a square that survived.
 
-Build it with `stet build`, which writes tmp/main.
+## A first floor
 
+The chart examples/small.txt has a letter for each color, and a `?` for each missing square:
+
+    abcabcabcabc
+    defd?fdefdef
+    abcabcaxcab?
+    de?defdefdef
+
+Build the program, which writes tmp/main, and run it on that chart:
+
+    stet build
+    tmp/main examples/small.txt --text --extend 0
+
+It prints the mended floor:
+
+    abcabcabcabc
+    defdefdefdef
+    abcabcaxcabc
+    defdefdefdef
+
+It also writes this report on standard error:
+
+    All-over pattern, pm (a symmetry has to overlap 14 squares)
+      Repeat, 2 down: overlaps 21 squares
+      Repeat, 3 right: overlaps 34 squares
+      Mirror, horizontal: follows from the repeats
+    Generating patch: 6 squares
+    Filled 3 of 3 holes
+    Disagreeing squares: 1 (up to 2 allowed)
+      Row 3, column 8 is x, but the vote is for b
+
+All three missing squares were filled. The `x` doesn't fit the pattern, so it's reported, and left for
+you to judge. Without those two options, you get an SVG picture, with the pattern carried four squares
+past the chart's edge. Try these commands, and open the pictures in a browser:
+
+    tmp/main examples/small.txt -o tmp/small.svg      # the floor above
     tmp/main examples/stars.txt -o tmp/stars.svg      # an all-over pattern, with two wrong stones
     tmp/main examples/meander.txt -o tmp/meander.svg  # a border
     tmp/main examples/whirl.txt -o tmp/whirl.svg      # a medallion
     tmp/main examples/room.txt -o tmp/room.svg        # a room, with a border, a field and a panel
-    echo 'abcabcaxcab?' | tmp/main --text --extend 3
 
-The last one prints `abcabcabcaxcabcabc`, and this report on standard error:
+## Reading the report
 
-    Border, p1 (a symmetry has to overlap 6 squares)
-      Repeat, 3 right: overlaps 8 squares
-    Generating patch: 3 squares
-    Filled 1 of 1 hole
-    Extended from 12 x 1 to 18 x 1
-    Disagreeing squares: 1 (up to 1 allowed)
-      Row 1, column 8 is x, but the vote is for b
+A missing square is a *hole*, and one that remains is a *survivor*, or a stone. A *stray* is a stone
+of the wrong color, perhaps from an old repair, like the `x` above. Any other stone is *sound*.
+
+A *symmetry* is a way to lay the pattern on itself. It's a mirror, a rotation by a half or a quarter
+turn, a *sliding reflection*, which mirrors and then moves along as footprints do, or a *repeat*, which
+is a step such as "3 right". The *tile* is the block that the repeats copy, which is 3 by 2 squares
+above. The *generating patch* is the smallest piece from which all of the symmetries make the floor.
+
+A symmetry's evidence is its *overlap*. That's the number of survivors that it lays on another
+survivor, or on an earlier-listed repeat of one, whether or not the colors match. A symmetry that
+takes every square to one of its own repeats "follows from the repeats", and needs no overlap.
+
+The squares that the symmetries carry to each other are a *family*, and each survivor has one vote in
+its family. A hole takes the color with the most votes, and stays `?` after a tie or with no votes. A
+survivor *disagrees*, and counts as one *mismatch*, if its own color didn't win. So after a tie, all of
+the family's survivors disagree.
+
+The report's first line names the kind of pattern. An *all-over pattern* repeats in two directions, a
+*border* in one, and a *medallion* in none. Then comes the standard name for its set of symmetries,
+which is called a wallpaper, frieze or point group. In a name such as p4m, a 2 stands for half turns, a
+4 for quarter turns, an m for mirrors, a g for sliding reflections, and a 1 for none of some kind. It
+begins with c if the tiles are staggered across the mirrors like bricks, and otherwise with p. So p1
+has only repeats, and p4m has quarter turns and mirrors too. The medallions C2 and C4 have half or
+quarter turns alone, and D1, D2 and D4 have that many mirrors.
+
+The symmetries are listed in the order found. Where holes hide a short repeat, a longer one may come
+first, and lend it the evidence.
+
+## Reading the picture
+
+The picture shows the mended floor, its symmetries, the chart, the generating patch and a key. Its
+heading has the kind of pattern and just the final repeats.
+
+- A **dot** marks a hole that was filled by vote, and a **question mark** is a square that's unknown.
+- A **ring** marks a survivor that disagrees. It keeps its own color, and its corner shows the color
+  that won the vote, if any did.
+- A **dotted line** is the edge of the chart, and the squares outside it were added.
+- Under "Symmetries", solid blue lines are mirrors, and dashed green ones are sliding reflections.
+  Yellow squares are the centers of quarter turns, and white lenses are those of half turns. The
+  generating patch has a black outline.
 
 ## Charts and options
 
 A chart has a line for each row, with a letter for each color (`a` and `A` differ) and `?` for each
-missing square. A `.` is a place with no floor, as at a pillar or in an L-shaped room: it isn't a
-hole, and stays blank. Spaces, blank lines and lines that begin with `#` are ignored. A line such as
-`r = #8c2f22` chooses a letter's paint.
+hole. A `.` is a place with no floor, as at a pillar or in an L-shaped room: it isn't a hole, and
+stays blank. Spaces, blank lines and lines that begin with `#` are ignored. A line such as
+`r = #8c2f22` chooses a letter's paint. If no file is named, the chart is read from standard input.
 
 | Option | What it sets | Default |
 |-|-|-|
 | `-o FILE` | where to save the result | standard output |
 | `--text` | letters, as in a chart, and not SVG | |
-| `--extend N` | how many squares to add on each side, as far as any votes reach | 4, or 0 if the chart has part lines or a `.` |
-| `--evidence N` | the fewest surviving squares that a symmetry has to overlap | 30% of them, and at least 6 |
-| `--mismatches N` | the most surviving squares that may disagree, in all | 1 for each 20 that aren't of the commonest color |
+| `--extend N` | the *margin*: how many squares to add on each side, as far as any votes reach | 4, or 0 if the chart has parts (see below) or a `.` |
+| `--evidence N` | the fewest survivors that a symmetry has to overlap | 30% of them, and at least 6 |
+| `--mismatches N` | the *allowance*: the most survivors that may disagree, in all | 1 for each 20 that aren't of the commonest color |
 
-The report lists the symmetries in the order found. Where holes hide a short repeat, a longer one
-may come first, and lend it the evidence. The picture's heading has just the final repeats. On an
-all-over floor, the mirrors, rotations and sliding reflections that ring no further stone are taken
-first, and the others only if they fit along with those.
+The program exits with 1 for a mistake in the chart, and with 2 for a bad option or a file that it
+can't read or write. It also exits with 2 if `-o` names the chart's file, or one with exactly the bytes
+that came on standard input or through a pipe. A chart that's altered on the way in, as by `sed`, isn't
+protected.
 
-If it finds too little, lower `--evidence` or raise `--mismatches`. Each repeat has to fit before
-anything more is looked for, so where a floor repeats only twice, allow two mismatches for each stray
-square: it ties with its one copy, and both count. If the ringed squares form a pattern of their
-own, they may be part of the design (see Limits): lower `--mismatches`.
+## Details that recur
 
-It exits with 1 for a mistake in the chart, and with 2 for a bad option or a file that it can't read
-or write. It also exits with 2 if `-o` names the chart's file, or one with exactly the bytes that came
-on standard input or through a pipe. A chart that's altered on the way in, as by `sed`, isn't protected.
+Look at one place in every tile, or in every second, third or fourth (both ways, on an all-over
+floor). If it has survived there at least three times, always in the same color, it's a *recurring
+detail*. No symmetry may leave a square of one disagreeing, whatever `--mismatches` allows. So where
+tile centers alternate, the repeat of one tile is given up for the shortest repeats that keep them,
+and isn't listed. Strays are still outvoted and ringed.
 
-A floor of 1,000 by 1,000 takes about 3 seconds if its tile is 20 squares wide, and a minute and a
-half if it's 200. One where no repeat fits is slower: a second or two at 100 by 100, about 20 at 200
-by 200, and over a minute at 300 by 300. Giving up repeats for a detail takes more searches: about 6
-seconds in all for that first floor if its centers alternate, and 20 if every fourth differs. It's
-slower still with a very low `--evidence`, where many steps fit by chance.
+A false mirror, rotation or sliding reflection can also fit by ringing a sound stone. So on an all-over
+floor, those that ring no further stone are taken first, and the others only if they fit along with
+those.
+
+## Stripes
+
+A row is a *stripe* if at least nine in ten of its survivors have one color. The survivors of the other
+rows are the *motif*. If there is one, then every symmetry, repeats included, has to lay a square of it
+on a survivor, or on a known repeat of one. The same goes for columns. So a border's stripes can't
+reflect it, or make it repeat sideways, by themselves.
 
 ## Dividing a floor into parts
 
@@ -96,9 +166,6 @@ is in pieces, the card draws them closer together.
 It's a mistake if a part line is malformed, a range runs backwards or off the chart, or a name ends
 up with no squares. The message gives the line's number.
 
-A part takes time by the rectangle round it. A room like this one, but 1,000 by 1,000, takes about 8
-seconds, or 40 if its border is left in one piece.
-
 ## Plain parts
 
 Bands, thresholds and corner stones are often of one color, with a few odd stones from old repairs.
@@ -129,16 +196,16 @@ centers, and its card says `Plain`.
 If two colors tie for commonest, or nothing of the part survives, its holes stay `?`. After a tie, all
 of its survivors are ringed.
 
-A plain part's tile is one square, so a dot in every second, third or fourth square can be a recurring
-detail (see below). If a square of one would be ringed, the chart has a mistake, and nothing is
+A plain part's tile is one square, so a spot in every second, third or fourth square can be a
+recurring detail. If a square of one would be ringed, the chart has a mistake, and nothing is
 written. The message gives the part's first `plain` line, and one such square:
 
     mend: line 1: the part rest isn't plain, as a detail recurs at row 1, column 4
 
-Don't use the line where dots at wider spacing are part of the design. They would be ringed, and the
-lost ones filled with the ground.
+Don't use the line where spots at wider spacing are part of the design. They would be ringed, and the
+lost ones filled with the commonest color.
 
-Without the line, a few odd stones can pass for sparse dots and be copied into holes, and the search
+Without the line, a few odd stones can pass for sparse spots and be copied into holes, and the search
 can take minutes. So if at least nine in ten of a part's survivors have one color, but not all, and a
 `plain` line for it wouldn't be refused, there's a warning on standard error:
 
@@ -147,133 +214,119 @@ can take minutes. So if at least nine in ten of a part's survivors have one colo
 The warnings come before any part is searched, in the parts' order, and don't change the answer. A
 chart with no part lines is `rest`, and a chart that's refused gets none.
 
-## Details that recur
+## Limits, and what to do about them
 
-Look at one place in every tile, or in every second, third or fourth (both ways, on an all-over
-floor). If it has survived there at least three times, always in the same color, it's a *recurring
-detail*. No symmetry may leave a square of one disagreeing, whatever `--mismatches` allows. So where
-tile centers alternate, the repeat of one tile is given up for the shortest repeats that keep them,
-and isn't listed. Stray stones are still outvoted and ringed.
+### Part of the design is ringed, or its holes are filled wrongly
 
-## Stripes
+If the ringed squares form a pattern of their own, they may be part of the design. Lower
+`--mismatches`, so that fewer of them can be outvoted.
 
-A row is a *stripe* if at least nine in ten of its survivors have one color. If any row with
-survivors isn't a stripe, then every symmetry, repeats included, has to lay a survivor of such a row
-on a survivor, or on a known repeat of one. The same goes for columns. So a border's stripes can't
-reflect it, or make it repeat sideways, by themselves.
-
-## Limits
-
-- A detail can be outvoted like a stray if it survived only twice, comes at wider spacing, or has a
-  stray among its copies. So can one in every second tile across and every third down. Its holes are
-  then filled wrongly, which is common on a floor of only four or five tiles a side. And three strays
-  of one color can pass for a detail.
-- A dot in every fifth square or wider, on stripes or a checkerboard, can be ringed and lost.
-  `--mismatches 0` keeps it on a sound floor.
-- A shorter repeat that rings a sound stone beats a longer exact one.
-- A stray among a long repeat's few copies can be copied, unringed.
-- With three quarters of a floor lost, the default evidence may find nothing, so lower `--evidence`.
+- A detail can be outvoted like a stray if it survived only twice, comes at wider spacing than every
+  fourth tile, or has a stray among its copies. So can one in every second tile across and every third
+  down. Its holes are then filled wrongly, which is common on a floor of only four or five tiles a side.
+- A spot in every fifth square or wider, on stripes or a checkerboard, can be ringed and lost.
+  `--mismatches 0` keeps it on a floor with no strays.
 - A tile is known only by repeats that fit, or nearly do. So a small floor, about 1 in 100 of those
   tried with four or five tiles a side, can have a detail ringed because its tile was never found.
-- The longer repeats need their evidence as always, and can't leave a stray tied with a square of a
-  detail. So a floor that holds them only about twice may be called a border, or get no repeat.
+- A shorter repeat that rings a sound stone beats a longer exact one.
+- The sides of a thin frame can be outvoted by the floor inside it, and their holes filled with the
+  floor's pattern. Make the frame a part of its own.
+
+### A stray is taken for part of the design
+
+- Three strays of one color can pass for a detail, and a stray among a long repeat's few copies can be
+  copied into holes. Neither is ringed, so look over the filled squares. If the part was laid in one
+  color, call it plain.
+- The generating patch is chosen by position alone, so it can hold a stray. `abcabcaxcab?` gives the
+  patch `cax`. That square is ringed, so go by the color in its corner.
+
+### Too little is found
+
+Lower `--evidence`, or raise `--mismatches`.
+
+- With three quarters of a floor lost, the default evidence may find nothing.
+- Each repeat has to fit before anything more is looked for. So where a floor repeats only twice, allow
+  two mismatches for each stray. It ties with its one copy, and both count.
+- The longer repeats that keep a detail need their evidence as always, and can't leave a stray tied
+  with a square of that detail. So a floor that holds them only about twice may be called a border, or
+  get no repeat.
+- A true mirror is refused if all that it would lay the motif on is lost.
+
+### A symmetry is found that the floor doesn't have
+
+Nothing can show that a symmetry which fits the remains was the maker's. On a small floor, a chance
+one is sometimes accepted even with little damage. So look at the axes and read the report's overlaps,
+and set `--evidence` above the overlap of one that you doubt.
+
 - Stripes are only known along rows and columns, and not on the slant. One with more than a tenth of
   its survivors stray, or a band of two colors in turn, counts as motif and can still pass for a
-  symmetry. A motif so sparse that its rows are nine tenths ground counts as stripes.
-- One square of the motif that lands on a survivor is enough, even if it lands on itself. And a true
-  mirror is refused if all that it would lay the motif on is lost.
-- The sides of a thin frame can be outvoted by the floor inside it, and their holes filled with the
-  floor's pattern, unless the frame is made a part of its own.
-- The generating patch is chosen by position alone, so it can hold a wrong stone, ringed and with the
-  vote in its corner. `abcabcaxcab?` gives the patch `cax`.
+  symmetry. A motif so sparse that its rows are nine tenths one color counts as stripes.
+- One square of the motif that lands on a survivor meets the rule on stripes, even if it lands on itself.
+
+### It's slow
+
+A floor of 1,000 by 1,000 takes about 3 seconds if its tile is 20 squares wide, and a minute and a
+half if it's 200. One where no repeat fits takes a second or two at 100 by 100, about 20 at 200 by 200,
+and over a minute at 300 by 300. Giving up repeats for a detail takes more searches: about 6 seconds in
+all for that first floor if its centers alternate, and 20 if every fourth differs. It's slower still
+with a very low `--evidence`, where many steps fit by chance.
+
+A part takes time by the rectangle round it. A room like examples/room.txt, but 1,000 by 1,000, takes
+about 8 seconds, or 40 if its border is left in one piece. So divide a border as shown above, and call
+any part of one color plain.
 
 ## What's proved
 
 The proofs cover the mending, from the chart as it was read to the mended floor, in every run that
-finishes. Reading the chart and the options, and writing the letters, the report and the picture, are
-only tested. So is how far the margin reaches: an added square may be left out, or left unknown.
-
-Nor do the proofs say that anything is found. Refusing a chart, or "No symmetry found", would meet them
-all. Overflow and indexes are checked as it runs.
+finishes. They don't say that anything is found: refusing a chart, or "No symmetry found", would meet
+them all. Nor do they say how far the margin reaches, so an added square may be left out, or left
+unknown. Overflow and indexes are checked as the program runs. `stet prove` checks the proofs.
 
 **On the whole floor** (src/plan.stet and src/room.stet):
 
-- A square's part is named by the last line that claims it, or else is `rest`. That all the squares
-  of one name are mended together is only tested.
-- An added square goes with the nearest square of the chart.
-- Each part is mended from all of its own squares and no others. So a hole never gets a color that
-  none of its own part's survivors has.
-- If two floors are divided alike and run with the same options, a part that's the same in both is
-  mended the same way, whatever the other parts hold and whichever of them are plain.
-- A part is mended as plain exactly when a line says so. All that's filled in it is then one color.
-- A `.` stays a place with no floor, and so does an added square that goes with one. No other square
-  becomes one, and no generating patch has one.
+- A square's part is named by the last line that claims it, or else is `rest`. An added square goes
+  with the nearest square of the chart. A part is mended as plain exactly when a line says so.
+- Each part is mended from all of its own squares and no others, so a hole only gets a color that
+  survives in its part. On floors that are divided alike and run with the same options, it doesn't
+  matter what the other parts hold, or which of them are plain.
+- A square has no floor exactly when it's a `.`, or an added square that goes with one.
 
-**In a plain part** (`restore_plain` in src/restoration.stet):
+**In every part,** or a chart with no part lines (src/restoration.stet):
 
-- If one surviving color is commoner than any other, every hole and added square takes it. Otherwise
-  they stay unknown.
-- Every survivor keeps its color. It disagrees unless that color is commoner than any other.
-- No square of a recurring detail disagrees, where the tile is one square. That's checked on every
-  run, before any mending, and a chart that would break it is refused.
-- The generating patch is one of the part's squares.
+- The squares fall into separate families, and every survivor votes once, in its own. A hole or an
+  added square gets a color exactly when that color has more votes than any other. One vote can be
+  enough, even a stray's.
+- Every survivor keeps its color, and disagrees exactly when that color didn't win.
+- The generating patch has exactly one of the part's squares from each family that has any.
+- No square of a recurring detail disagrees, where the tile is what the final repeats make. For a plain
+  part, that's checked on every run, and a chart that would break it is refused.
+- A plain part is one family, so all that's filled in it has one color.
 
-**In any other part,** or a chart with no part lines (`restore` in src/restoration.stet). Two squares
-are *related* if whole repeats carry one to the other, perhaps after one of the listed mirrors,
-rotations or sliding reflections.
+**In a part that isn't plain:**
 
-- Related squares form families: a square's relatives are all related to each other, and to no
-  square outside the family.
-- Every survivor votes once on each square of its family, and on no others.
-- Every survivor keeps its color, and disagrees exactly when that color didn't win its vote. So if two
-  related survivors differ, at least one disagrees.
-- A hole or an added square gets a color exactly when that color has more votes than any other. One
-  vote can be enough, even a stray's. A tie or no votes leaves it unknown.
-- No more squares disagree than the part's limit on mismatches.
-- No square of a recurring detail disagrees, where a tile is what the final repeats make. For a
-  shorter tile that was given up, this is only tested.
-- The vote uses the listed symmetries and no others.
-- Each listed overlap is the true count, and is at least the part's limit on evidence. It counts the
-  survivors that land on another survivor, or on an earlier-listed repeat of one, whether or not the
-  colors match. A symmetry needs no overlap if it takes every square to one of its own repeats.
-- If any row with survivors isn't a stripe, each symmetry lays a survivor of such a row on a
-  survivor, which may be itself, or on a repeat of one. The same goes for columns.
-- The generating patch has exactly one square from each family that the part has on the chart. That
-  may be a square that disagrees.
+- The families come from the listed symmetries and no others.
+- Each listed overlap is the true count, and is at least the part's limit on evidence. A symmetry that
+  has none listed takes every square to one of its own repeats.
+- Each symmetry meets the rule on stripes, and no more squares disagree than the part's allowance.
 
 ## What's only tested
 
-- That the repeats are the shortest that fit, and that no more mirrors, rotations or sliding
-  reflections would fit, alone or together. That on an all-over floor, those that ring no further
-  stone are taken first. Also the rules in NOTES.md that refuse plain ground and recurring
-  differences, and how far the margin reaches. These are compared with a slow model, on random charts
-  of up to 5 by 5 and damaged designs of up to 20 by 10.
-- That the details of a shorter tile are kept once its repeats are given up, and that nothing is
-  given up without need. These are compared with the model too, and with floors whose centers start
-  over every two to four tiles. The choice among pairs of longer repeats has only examples.
-- That the symmetries are found and named correctly. Damaged floors of all 12 wallpaper groups, 7
-  frieze groups and 6 point groups that fit a square grid are mended, and compared with their designs.
-- That each name makes one part, that its rectangle is the smallest, the parts' order, the limits
-  that each gets from the options, and how far their margins reach. Random divided floors of up to 12
-  by 10 are compared with a slow model, which mends each part as an ordinary chart. That the report
-  counts no `.` as a hole, and its totals and its rows and columns, are checked by running the
-  command on such floors. Reading part lines, and the mistakes in them, have only examples.
-- That a plain part's margin is all that `--extend` asks for if anything of it survives, that its
-  patch has its commonest color, and that adding a plain line leaves the floor divided alike. These
-  are checked on the same floors, with some of their parts called plain.
-- That a plain line is refused only where a detail would be ringed, and with the right line and square.
-  This is compared with the model, for each part of those floors.
-- Which parts are warned of as nearly all one color. The command is run on random floors of up to 39
-  by 4, with and without the line that it suggests.
-- The picture. On damaged designs of up to 10 by 10, each panel is read back, and its squares, dots,
-  rings, question marks and patch outline are compared with the floor. The axes and centers are
-  compared with each of those 25 groups. On divided floors, the outlines, names, cards, axes and
-  centers are read back too, with and without plain parts. Nothing checks how a viewer shows the SVG.
-- Reading the chart and the options, and writing the letters and the report's holes and
-  disagreements, by running the command on such designs. The default limits, the paints and the rest
-  of the report have only examples.
-- That `-o` never replaces the chart's file, whether that's named, linked, given with `<` or piped in.
+`stet test --scripts` runs the tests. Many compare the program with a slow, simple model of its rules.
 
-Nothing can show that a symmetry which fits the remains was the maker's. On a small floor, a chance
-one is sometimes accepted even with little damage. So read the report's overlaps, and look at the
-axes.
+- **The search** is compared with the model on random floors of up to 20 by 10. That covers finding the
+  shortest repeats and all the other symmetries that fit, taking first those that ring no further
+  stone, refusing bare ground and recurring differences as NOTES.md says, and how far the margin
+  reaches. It also covers giving up a tile only for a detail, and then keeping that tile's details.
+- **Finding and naming each kind of pattern** is tested by mending damaged floors of all 25 kinds that
+  fit a square grid, and comparing them with their designs.
+- **Dividing a floor** is compared with a model on random floors of up to 12 by 10. That covers making
+  one part of each name, and the parts' rectangles, order, limits and margins. It also covers the color
+  of a plain part's patch, when and how a plain line is refused, and that it leaves the floor divided
+  alike.
+- **Reading the chart and the options, and writing the letters, the report and the warnings,** are
+  tested by running the command on small random floors.
+- **The picture** is read back, and compared with the mended floor, its symmetries and its parts.
+  Nothing checks how a viewer shows the SVG.
+- **Only examples** test the choice among pairs of longer repeats, part lines and their mistakes, the
+  default limits, the paints, the report apart from its holes and disagreements, and that `-o` never
+  replaces the chart.

@@ -93,3 +93,11 @@ expect_example meander 'Border, p1 ' 'Filled 128 of 128 holes' 'Disagreeing squa
 expect_example whirl 'Medallion, C4' 'Filled 173 of 177 holes' 'Disagreeing squares: 0 ('
 expect_example room 'Part corners' 'Border, p11m' 'All-over pattern, p4m' 'Medallion, D4' \
   'Row 9, column 37 is r' 'In all: filled 316 of 316 holes, disagreeing squares: 1'
+
+# README.md begins with a chart, its command and its result, which have to be as shown.
+shown() { awk -v RS= -v block="$1" '/^    / && ++seen == block' "$examples/../README.md" | cut -c5-; }
+shown 1 | cmp - "$examples/small.txt"
+shown 2 | grep -qxF 'tmp/main examples/small.txt --text --extend 0'
+expect_exit 0 "$PROGRAM" "$examples/small.txt" --text --extend 0
+shown 3 | cmp - out
+shown 4 | cmp - err

@@ -1,0 +1,4 @@
+abcabcabcabc
+defd?fdefdef
+abcabcaxcab?
+de?defdefdef
