@@ -90,6 +90,8 @@ pub fn Group.with_move(self, added: Move) -> Group? {
     // Closing the moves under the generators is enough, as every move is made of generators.
     invariant every move in moves { follows_from(@lattice, generators, move) }
     invariant are_turns_of(@lattice, moves) and @moves.is_prefix_of(moves)
+
+    // Each move that's done, followed by any generator, makes one of the moves.
     invariant every g in 0..generators.size, j in 0..done {
       has_product(@lattice, moves, generators[g], moves[j])
     }

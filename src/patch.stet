@@ -86,8 +86,6 @@ fn one_of_each_family(group: Group, points: [Point]) -> List<Point> {
     prove every source in chosen {
       group.relates(source, point) == group.relates(source, family)
         and group.relates(point, source) == group.relates(source, family)
-    } by {
-      relatives_alike(group, point, family, source)
     }
 
     // A family has only one head, so adding this one accounts for all of it.

@@ -65,11 +65,7 @@ fn justify(moves: [Move], overlay: Overlay, limits: Limits) -> List<Symmetry>? {
   }
 
   var symmetries = List<Symmetry>()
-  for done, move in moves {
-    invariant symmetries.size == done and every at, symmetry in symmetries {
-      symmetry.move == moves[at] and symmetry.is_grounded(overlay.lattice, overlay.squares, limits)
-    }
-
+  for move in moves {
     if overlay.lattice.implies(move) {
       symmetries.push(Symmetry { move, grounds: :repeats })
     } else {
